@@ -8,11 +8,7 @@ pub data Signals { invitation: Size, crowding: Size }
 
 pub type Choice = land | reject
 
-pub fn is_tired(energy: Int) -> Bool {
-  claim result == (energy <= tired_energy)
-
-  energy <= tired_energy
-}
+pub fn is_tired(energy: Int) -> Bool { energy <= tired_energy }
 
 pub fn choose(signals: Signals, energy: Int) -> Choice {
   claim (result == :reject) == (signals.crowding > signals.invitation and energy > tired_energy)
