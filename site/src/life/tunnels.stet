@@ -1,0 +1,77 @@
+// The tunnels in one trunk. Places are measured in patches of inner bark.
+import shading { Vec2, direction, floor, vec2 }
+import ../rules/bark { InnerBark, Patch }
+
+pub const sheet_size: Vec2 = vec2(F32(bark.columns), F32(bark.rows))
+
+// One bite's length of tunnel.
+pub data Cut { from: Vec2, to: Vec2, radius: F32, eater: Size }
+
+// A cut is only added once its eater has been fed the patch at its end.
+pub type Tunnels { pub readonly bark: InnerBark, pub readonly cuts: List<Cut> = [] }
+
+pub fn Tunnels.new() -> Tunnels { Tunnels { bark: InnerBark() } }
+
+pub fn patch_under(at: Vec2) -> Patch? {
+  bark.patch_at(floor(at.x).to_int_clamped(-1, 999), floor(at.y).to_int_clamped(-1, 999))
+}
+
+pub fn Tunnels.admit(edit self) -> Size { @bark.admit() }
+
+// Whether this place is whole, or is part of the eater's own tunnel.
+fn Tunnels.is_open_to(self, eater: Size, at: Vec2) -> Bool {
+  patch = patch_under(at) else return false
+  (@bark.eater_of(patch) else eater) == eater
+}
+
+pub fn Tunnels.is_whole(self, at: Vec2) -> Bool {
+  patch = patch_under(at) else return false
+  @bark.eater_of(patch) is none
+}
+
+fn Tunnels.nibble(edit self, eater: Size, at: Vec2) {
+  if patch_under(at) is some(patch) { _ = @bark.feed(eater, patch) }
+}
+
+// Eats a way from one place to the next, unless somebody else's tunnel is there. A diagonal bite
+// takes the corner between the two patches as well, so that no tunnel can slip across another.
+pub fn Tunnels.chew(edit self, cut: Cut) -> Bool {
+  corner = vec2(cut.to.x, cut.from.y)
+  is_diagonal = floor(cut.to.x) != floor(cut.from.x) and floor(cut.to.y) != floor(cut.from.y)
+  if not @is_open_to(cut.eater, cut.to) { return false }
+  if is_diagonal and not @is_open_to(cut.eater, corner) { return false }
+
+  if is_diagonal { @nibble(cut.eater, corner) }
+  side = (cut.to - cut.from).normalize_or_zero().perpendicular() * (cut.radius * 0.7)
+  for at in [cut.to, cut.to + side, cut.to - side] { @nibble(cut.eater, at) }
+  @cuts.push(cut)
+  true
+}
+
+const swerves: [F32; _] = [0.0, -0.3, 0.3, -0.65, 0.65, -1.1, 1.1]
+
+// The heading, near the wanted one, that has the most whole bark ahead of it. Keeping clear of the
+// neighbors like this is what makes a brood's tunnels fan out.
+pub fn Tunnels.best_heading(self, at: Vec2, wanted: Vec2) -> Vec2 {
+  var best = wanted, best_score: F32 = -99
+  for swerve in swerves {
+    heading = wanted.rotate(direction(swerve))
+    score = @room_ahead(at, heading) - swerve.abs() * 1.6
+    if score > best_score { (best, best_score) = (heading, score) }
+  }
+
+  best
+}
+
+fn Tunnels.room_ahead(self, at: Vec2, heading: Vec2) -> F32 {
+  side = heading.perpendicular() * 1.1
+  @worth(at + heading * 1.2, 4)
+    + @worth(at + heading * 2.2, 2)
+    + @worth(at + heading * 3.4, 1)
+    + @worth(at + heading * 2 + side, 0.7)
+    + @worth(at + heading * 2 - side, 0.7)
+}
+
+fn Tunnels.worth(self, at: Vec2, if_whole: F32) -> F32 {
+  if @is_whole(at) { if_whole } else { 0 }
+}
