@@ -34,14 +34,15 @@ fn Tunnels.nibble(edit self, eater: Size, at: Vec2) {
 }
 
 // Eats a way from one place to the next, unless somebody else's tunnel is there. A diagonal bite
-// takes the corner between the two patches as well, so that no tunnel can slip across another.
+// takes a corner between the two patches as well, so that no tunnel can slip across another.
 pub fn Tunnels.chew(edit self, cut: Cut) -> Bool {
-  corner = vec2(cut.to.x, cut.from.y)
-  is_diagonal = floor(cut.to.x) != floor(cut.from.x) and floor(cut.to.y) != floor(cut.from.y)
   if not @is_open_to(cut.eater, cut.to) { return false }
-  if is_diagonal and not @is_open_to(cut.eater, corner) { return false }
+  if floor(cut.to.x) != floor(cut.from.x) and floor(cut.to.y) != floor(cut.from.y) {
+    corners = [vec2(cut.to.x, cut.from.y), vec2(cut.from.x, cut.to.y)]
+    corner = corners.first_where(at => @is_open_to(cut.eater, at)) else return false
+    @nibble(cut.eater, corner)
+  }
 
-  if is_diagonal { @nibble(cut.eater, corner) }
   side = (cut.to - cut.from).normalize_or_zero().perpendicular() * (cut.radius * 0.7)
   for at in [cut.to, cut.to + side, cut.to - side] { @nibble(cut.eater, at) }
   @cuts.push(cut)

@@ -1,0 +1,175 @@
+// The families that live under one trunk's bark. Each beetle that gets in chews a corridor from a
+// shared chamber, and lays eggs along it. Her larvae eat their way outward, pupate and fly.
+import math { tau }
+import shading { Vec2, direction, vec2 }
+import ./dice { Dice }
+import ./tunnels { Cut, Tunnels, sheet_size }
+
+// A larva has to eat this many patches to become a beetle.
+pub const patches_to_pupate = 26
+
+const corridor_bites = 36
+const chamber_spacing: F32 = 27
+
+// A mother is laying and then spent. Her young go through the other stages, in order, unless they
+// starve.
+pub table Stage | seconds: F32 {
+  laying        | 0.4
+  spent         | 0
+  egg           | 4
+  feeding       | 1.1
+  pupa          | 7
+  flown         | 0
+  starved       | 0
+}
+
+// `tag` is the number of the beetle that flew in, which her young share. `bearing` is the way that
+// it wants to go, `facing` is the way that it last went, and `wait` is the time to its next move.
+pub data Occupant {
+  tag: Int,
+  stage: Stage,
+  at: Vec2,
+  bearing: Vec2,
+  facing: Vec2,
+  wait: F32,
+  bites: Int = 0,
+}
+
+pub fn Occupant.is_mother(self) -> Bool { @stage is :laying | :spent }
+
+pub fn Occupant.is_active(self) -> Bool { @stage is :laying | :egg | :feeding | :pupa }
+
+// An entrance, and the directions of the corridors that nobody has begun yet.
+pub data Chamber { at: Vec2, free_arms: List<Vec2> }
+
+// An occupant's place in the list is its number in the bark's record.
+pub type Gallery {
+  pub readonly tunnels: Tunnels,
+  pub readonly occupants: List<Occupant> = [],
+  pub readonly chambers: List<Chamber> = [],
+  pub readonly mothers: Int = 0,
+  pub readonly flown: Int = 0,
+}
+
+pub fn Gallery.new() -> Gallery { Gallery { tunnels: Tunnels() } }
+
+pub fn Gallery.count(self, stage: Stage) -> Int { @occupants.count(one => one.stage == stage) }
+
+// Lets a beetle in, or returns false if there's nowhere left for her to begin a corridor.
+pub fn Gallery.enter(edit self, tag: Int, edit dice: Dice) -> Bool {
+  if @chambers.all(chamber => chamber.free_arms.is_empty()) {
+    @chambers.push(Chamber.new(@find_room(edit dice) else return false, edit dice))
+  }
+
+  edit chamber = @chambers[@chambers.size - 1]
+  arm = chamber.free_arms.pop() else panic("only the newest chamber has free arms")
+  at = chamber.at + arm * 1.5
+  _ = @add(Occupant { tag, stage: :laying, at, bearing: arm, facing: arm, wait: dice.roll() })
+  @mothers += 1
+  true
+}
+
+// Most chambers have two corridors along the grain, and some are stars of three or four.
+fn Chamber.new(at: Vec2, edit dice: Dice) -> Chamber {
+  arms = if dice.chance(0.6) { 2 } else { 3 + dice.below(2) }
+  turn = if arms == 2 { dice.between(-0.3, 0.3) } else { dice.between(0, tau) }
+  free_arms = List.filled_by(arms, k => direction(turn + tau * F32(k) / F32(arms)))
+  Chamber { at, free_arms }
+}
+
+// Of a few places, the one that's farthest from the other families, if that's far enough.
+fn Gallery.find_room(self, edit dice: Dice) -> Vec2? {
+  margin = vec2(26, 19)
+  var best: Vec2? = none, most_room = chamber_spacing
+  for _ in 0..12 {
+    at = dice.point_between(margin, sheet_size - margin)
+    room = @chambers.map(chamber => (chamber.at - at).length()).min() else 99
+    if room > most_room and @tunnels.is_whole(at) { (best, most_room) = (at, room) }
+  }
+
+  best
+}
+
+fn Gallery.add(edit self, occupant: Occupant) -> Size {
+  @occupants.push(occupant)
+  @tunnels.admit()
+}
+
+// Returns how many young beetles left. No more than `room` do, and the rest wait under the bark.
+pub fn Gallery.step(edit self, seconds: F32, room: Int, edit dice: Dice) -> Int {
+  flown_before = @flown
+  for number in 0..@occupants.size {
+    edit occupant = @occupants[number]
+    if not occupant.is_active() { continue }
+    occupant.wait -= seconds
+    if occupant.wait > 0 { continue }
+
+    match occupant.stage {
+      :laying => @lengthen_corridor(number, edit dice)
+      :egg | :feeding => @feed_larva(number, edit dice)
+      else => if @flown - flown_before < room {
+        occupant.stage = :flown
+        @flown += 1
+      }
+    }
+  }
+
+  @flown - flown_before
+}
+
+fn Occupant.begin(edit self, stage: Stage, edit dice: Dice) {
+  (@stage, @wait) = (stage, stage.seconds * dice.between(0.7, 1.3))
+}
+
+// Moves an occupant one bite onward, or returns false if it's boxed in.
+fn Gallery.bite(edit self, number: Size, radius: F32, wobble: F32) -> Bool {
+  edit occupant = @occupants[number]
+  occupant.bearing = occupant.bearing.rotate(direction(wobble))
+  wanted = (occupant.bearing + occupant.facing).normalize_or_zero()
+  heading = @tunnels.best_heading(occupant.at, wanted)
+  to = occupant.at + heading * 0.98
+  if not @tunnels.chew(Cut { from: occupant.at, to, radius, eater: number }) { return false }
+
+  (occupant.at, occupant.facing) = (to, heading)
+  occupant.bites += 1
+  true
+}
+
+fn Gallery.lengthen_corridor(edit self, number: Size, edit dice: Dice) {
+  goes_on =
+    @occupants[number].bites < corridor_bites and @bite(number, 1.0, dice.between(-0.04, 0.04))
+  @occupants[number].begin(if goes_on { :laying } else { :spent }, edit dice)
+  bites = @occupants[number].bites
+  if goes_on and bites > 2 and bites % 3 != 0 {
+    @lay_egg(number, if bites % 3 == 1 { 1 } else { -1 }, edit dice)
+  }
+}
+
+// She lays it in a niche in one wall, whose patch will be the larva's first meal. The farther along
+// the corridor that is, the more the larva will lean away from the chamber.
+fn Gallery.lay_egg(edit self, number: Size, side: F32, edit dice: Dice) {
+  mother = copy @occupants[number]
+  outward = mother.facing.perpendicular() * side
+  at = mother.at + outward * 1.9
+  if not @tunnels.is_whole(at) { return }
+
+  lean = (F32(mother.bites) / F32(corridor_bites)).powi(2) * 1.2
+  bearing = (outward + mother.facing * lean).normalize_or_zero()
+  egg = @add(Occupant { tag: mother.tag, stage: :egg, at, bearing, facing: outward, wait: 0 })
+  has_niche = @tunnels.chew(Cut { from: at - outward * 0.95, to: at, radius: 0.3, eater: egg })
+  @occupants[egg].begin(if has_niche { :egg } else { :starved }, edit dice)
+}
+
+// How far a larva has got toward pupating, from 0 to 1.
+pub fn Gallery.growth(self, number: Size) -> F32 {
+  min(F32(@tunnels.bark.portions[number]) / F32(patches_to_pupate), 1)
+}
+
+// A larva's tunnel widens as it grows, and ends in a cradle where it pupates.
+fn Gallery.feed_larva(edit self, number: Size, edit dice: Dice) {
+  is_grown = @tunnels.bark.portions[number] >= patches_to_pupate
+  radius = if is_grown { 1.05 } else { 0.24 + 0.42 * @growth(number) }
+  has_moved = @bite(number, radius, dice.between(-0.13, 0.13))
+  next = if is_grown { Stage.pupa } else if has_moved { :feeding } else { :starved }
+  @occupants[number].begin(next, edit dice)
+}
