@@ -1,0 +1,79 @@
+// All of the trees, standing and fallen, and what a person can do to them.
+import shading { Vec2, vec2 }
+import ./dice { Dice }
+import ./ground
+import ./tree { Tree }
+import ./weather { Weather }
+
+pub const watering_reach: F32 = 13
+
+// A person may plant more closely than the forest seeds itself.
+const planting_gap: F32 = 7
+const seeding_gap: F32 = 13.5
+const margin: F32 = 3
+
+pub type Planting = planted | too_close | outside
+
+pub type Stand { pub trees: Map<Int, Tree> = Map(), next_id: Int = 0 }
+
+pub fn Stand.empty() -> Stand { Stand {} }
+
+pub fn Stand.grown(edit dice: Dice) -> Stand {
+  var stand = Stand {}
+  for _ in 0..260 {
+    at = dice.point_between(Vec2.zero(), ground.size)
+    growth = min(dice.between(0.15, 2.2), 1)
+    if stand.check_spot(at, seeding_gap) == :planted { _ = stand.add(at, growth, edit dice) }
+  }
+
+  stand
+}
+
+// Returns the new tree's id.
+pub fn Stand.add(edit self, at: Vec2, growth: F32, edit dice: Dice) -> Int {
+  @next_id += 1
+  @trees[@next_id] = Tree(@next_id, at, growth, edit dice)
+  @next_id
+}
+
+fn Stand.check_spot(self, at: Vec2, gap: F32) -> Planting {
+  if not ground.contains(at, margin) { return :outside }
+  is_taken = @trees.any((_, tree) => {
+    (tree.at - at).length() < if tree.is_fallen() { gap / 2 } else { gap }
+  })
+
+  if is_taken { :too_close } else { :planted }
+}
+
+// A planted seedling is watered in.
+pub fn Stand.plant(edit self, at: Vec2, edit dice: Dice) -> Planting {
+  planting = @check_spot(at, planting_gap)
+  if planting == :planted {
+    id = @add(at, 0.12, edit dice)
+    @trees[id].water()
+  }
+
+  planting
+}
+
+pub fn Stand.water(edit self, at: Vec2) {
+  for _, edit tree in @trees {
+    if (tree.at - at).length() < watering_reach { tree.water() }
+  }
+}
+
+pub fn Stand.fell(edit self, id: Int) {
+  if edit @trees.get(id) is some(tree) { tree.fell() }
+}
+
+// `watched` is the id of the log that's been peeled open, if one has.
+pub fn Stand.step(edit self, seconds: F32, weather: Weather, watched: Int?, edit dice: Dice) {
+  for id, edit tree in @trees { tree.age(seconds, weather, watched == id) }
+  @trees.retain((_, tree) => not tree.has_rotted())
+
+  // Seeds fall everywhere, and come up in the gaps when the soil is moist.
+  if dice.chance(seconds * 3 * weather.wetness()) {
+    at = dice.point_between(Vec2.zero(), ground.size)
+    if @check_spot(at, seeding_gap) == :planted { _ = @add(at, 0, edit dice) }
+  }
+}

@@ -1,0 +1,113 @@
+// One spruce, from seedling to rotten log.
+import math { pi }
+import shading { Vec2, Vec3, cos, mix, saturate, sin, vec2 }
+import ../rules/resin { Resin, Units }
+import ./dice { Dice }
+import ./gallery { Gallery }
+import ./ground
+import ./weather { Weather }
+
+// These are all in seconds.
+pub const time_to_topple: F32 = 70
+pub const time_to_fall: F32 = 1.5
+pub const time_to_rot: F32 = 95
+const time_to_grow: F32 = 110
+
+// `growth` and `moisture` run from 0 to 1. `soil` scales the moisture that its roots find, and
+// `lean` is the angle from upright at which it will lie. `sap` is the part of a unit of resin that
+// it has made so far.
+pub type Tree {
+  pub readonly id: Int,
+  pub readonly at: Vec2,
+  pub readonly growth: F32,
+  pub readonly moisture: F32,
+  pub readonly resin: Resin,
+  pub readonly dead_for: F32? = none,
+  pub readonly fallen_for: F32? = none,
+  pub readonly gallery: Gallery? = none,
+  stature: F32,
+  soil: F32,
+  lean: F32,
+  sap: F32 = 0,
+}
+
+pub fn Tree.new(id: Int, at: Vec2, growth: F32, edit dice: Dice) -> Tree {
+  // Trees near the edge fall inward, so that their logs stay in sight.
+  side: F32 = if dice.between(30, ground.size.x - 30) > at.x { 1 } else { -1 }
+  soil = dice.between(0.7, 1.15)
+  Tree {
+    id,
+    at,
+    growth,
+    moisture: soil / 2,
+    resin: Resin(capacity(growth, soil / 2)),
+    stature: dice.between(21, 28),
+    soil,
+    lean: side * (pi / 2 + dice.between(-0.2, 0.25)),
+  }
+}
+
+// A large tree that has plenty of water holds the most resin.
+fn capacity(growth: F32, moisture: F32) -> Units {
+  (growth * mix(20, resin.most_units, moisture)).to_int_clamped(10, resin.most_units)
+}
+
+pub fn Tree.is_alive(self) -> Bool { @dead_for is none }
+
+pub fn Tree.is_fallen(self) -> Bool { @fallen_for is not none }
+
+pub fn Tree.has_rotted(self) -> Bool { (@fallen_for else 0) >= time_to_rot }
+
+// ## Its shape
+
+pub fn Tree.height(self) -> F32 { @stature * mix(0.13, 1, @growth) * ground.scale_at(@at) }
+
+pub fn Tree.radius(self) -> F32 { @height() * 0.036 }
+
+// Its angle from upright. It falls slowly at first, as a real tree does.
+pub fn Tree.tilt(self) -> F32 {
+  @lean * saturate((@fallen_for else 0) / time_to_fall).powi(3)
+}
+
+// A place on the trunk. x goes from -1 to 1 across it, and y from 0 at its foot to 1 at its tip.
+pub fn Tree.place_on_trunk(self, spot: Vec2) -> Vec3 {
+  (across, along, tilt) = (spot.x * @radius(), spot.y * @height(), @tilt())
+  Vec3.of(
+    @at + vec2(along * sin(tilt) + across * cos(tilt), 0),
+    along * cos(tilt) - across * sin(tilt),
+  )
+}
+
+// ## Its life
+
+pub fn Tree.water(edit self) { @moisture = 1 }
+
+pub fn Tree.fell(edit self) {
+  @dead_for = @dead_for else 0
+  @fallen_for = @fallen_for else 0
+}
+
+// A log that somebody is looking at doesn't rot.
+pub fn Tree.age(edit self, seconds: F32, weather: Weather, is_watched: Bool) {
+  @moisture += (min(weather.wetness() * @soil, 1) - @moisture) * seconds / 35
+  if @fallen_for is some(time) and (time < time_to_fall or not is_watched) {
+    @fallen_for = time + seconds
+  }
+
+  if @dead_for is some(time) {
+    @dead_for = time + seconds
+    if time > time_to_topple { @fell() }
+  } else {
+    @growth = min(@growth + (0.4 + 2.4 * @moisture.powi(2)) * seconds / time_to_grow, 1)
+    @make_resin(seconds)
+  }
+}
+
+// A thirsty tree makes a unit every few seconds, and one that's just been watered makes ten in one.
+fn Tree.make_resin(edit self, seconds: F32) {
+  @sap += (0.3 + 10 * @moisture.powi(3)) * seconds
+  while @sap >= 1 {
+    @sap -= 1
+    @resin.replenish(capacity(@growth, @moisture))
+  }
+}
