@@ -9,7 +9,7 @@ pub const watering_reach: F32 = 13
 
 // A person may plant more closely than the forest seeds itself.
 const planting_gap: F32 = 7
-const seeding_gap: F32 = 13.5
+const seeding_gap: F32 = 12
 const margin: F32 = 3
 
 pub type Planting = planted | too_close | outside
@@ -20,7 +20,7 @@ pub fn Stand.empty() -> Stand { Stand {} }
 
 pub fn Stand.grown(edit dice: Dice) -> Stand {
   var stand = Stand {}
-  for _ in 0..260 {
+  for _ in 0..700 {
     at = dice.point_between(Vec2.zero(), ground.size)
     growth = min(dice.between(0.15, 2.2), 1)
     if stand.check_spot(at, seeding_gap) == :planted { _ = stand.add(at, growth, edit dice) }

@@ -13,6 +13,9 @@ pub const time_to_fall: F32 = 1.5
 pub const time_to_rot: F32 = 95
 const time_to_grow: F32 = 110
 
+// The top of a tree breaks off as it lands, and this much of its height is left as the log.
+pub const log_length: F32 = 0.62
+
 // `growth` and `moisture` run from 0 to 1. `soil` scales the moisture that its roots find, and
 // `lean` is the angle from upright at which it will lie. `sap` is the part of a unit of resin that
 // it has made so far.
@@ -62,12 +65,14 @@ pub fn Tree.has_rotted(self) -> Bool { (@fallen_for else 0) >= time_to_rot }
 
 pub fn Tree.height(self) -> F32 { @stature * mix(0.13, 1, @growth) * ground.scale_at(@at) }
 
-pub fn Tree.radius(self) -> F32 { @height() * 0.036 }
+// A log is a little stouter than it stood, so that it's easier to touch.
+pub fn Tree.radius(self) -> F32 { @height() * mix(0.036, 0.052, @fall()) }
 
-// Its angle from upright. It falls slowly at first, as a real tree does.
-pub fn Tree.tilt(self) -> F32 {
-  @lean * saturate((@fallen_for else 0) / time_to_fall).powi(3)
-}
+// How far it has fallen, from 0 to 1. It goes slowly at first, as a real tree does.
+fn Tree.fall(self) -> F32 { saturate((@fallen_for else 0) / time_to_fall).powi(3) }
+
+// Its angle from upright.
+pub fn Tree.tilt(self) -> F32 { @lean * @fall() }
 
 // A place on the trunk. x goes from -1 to 1 across it, and y from 0 at its foot to 1 at its tip.
 pub fn Tree.place_on_trunk(self, spot: Vec2) -> Vec3 {

@@ -1,0 +1,139 @@
+// How a tree looks: green, then gold and red as it dies, then bare, and at last a mossy log.
+import shading { Quad, Rgb, Rgba, Vec2, abs, direction, exp, fract, mix, noise, rgb, saturate, sin }
+import shading { smoothstep, transparent, vec2 }
+import ../life/ground
+import ../life/tree { Tree, log_length, time_to_fall, time_to_rot, time_to_topple }
+import ./light { Light }
+
+const tier_count = 8
+
+// `wilt`, `down` and `rot` run from 0 to 1 as it dies, settles on the ground and decays.
+pub data Spruce {
+  foot: Vec2,
+  height: F32,
+  radius: F32,
+  tilt: F32,
+  growth: F32,
+  thirst: F32,
+  wilt: F32,
+  down: F32,
+  rot: F32,
+  seed: F32,
+}
+
+pub fn Spruce.of(tree: Tree) -> Spruce {
+  fallen_for = tree.fallen_for else 0
+  Spruce {
+    foot: ground.to_picture(tree.place_on_trunk(Vec2.zero())),
+    height: tree.height(),
+    radius: tree.radius(),
+    tilt: tree.tilt(),
+    growth: tree.growth,
+    thirst: smoothstep(0.45, 0.12, tree.moisture),
+    wilt: saturate((tree.dead_for else 0) / time_to_topple),
+    down: smoothstep(time_to_fall * 0.6, time_to_fall, fallen_for),
+    rot: fallen_for / time_to_rot,
+    seed: fract(F32(tree.id % 1000) * 0.618) * 50,
+  }
+}
+
+fn Spruce.up(self) -> Vec2 { direction(@tilt).perpendicular() * -1 }
+
+pub fn Spruce.quad(self) -> Quad {
+  Quad.rectangle(@foot + @up() * (@height * 0.49), vec2(0.52, 1.1) * @height, @tilt)
+}
+
+// The color is premultiplied.
+pub fn Spruce.color_at(self, at: Vec2, light: Light) -> Rgba {
+  // The tree is drawn one unit tall, with y running up its trunk.
+  y = (at - @foot).dot(@up()) / @height
+  gust = sin(light.time * 1.1 + @foot.x * 0.07 + @seed * 0.05) * 0.012 + light.weather.wind.x * 0.01
+  x = (at - @foot).dot(direction(@tilt)) / @height - gust * y * y * (1 - @down)
+
+  sun = 0.35 + 0.65 * light.sunshine(@foot)
+  var color = @trunk_at(vec2(x, y), sun, light)
+  if @down < 1 and y > 0.05 {
+    for tier in 0..tier_count {
+      bough = @tier_at(vec2(x, y), F32(tier) / F32(tier_count - 1), sun, light) * (1 - @down)
+      color = bough + color * (1 - bough.a)
+    }
+  }
+
+  color * smoothstep(1, 0.93, @rot)
+}
+
+fn Spruce.trunk_at(self, at: Vec2, sun: F32, light: Light) -> Rgba {
+  taper = mix(1 - at.y, 1 - at.y * 0.35, @down) + exp(-at.y * 28) * 0.55 * (1 - @down)
+  across = at.x * @height / (@radius * max(taper, 0.01))
+  ends = min(at.y + 0.012 * (1 - across * across), mix(1, log_length, @down) - at.y)
+  cover = light.coverage(min((1 - abs(across)) * @radius * taper, ends * @height))
+  if cover <= 0 { return transparent }
+
+  scales =
+    noise(vec2(across * 3.5 + @seed, at.y * 38)) * 0.6 + noise(vec2(across * 9, at.y * 90)) * 0.4
+  fresh = rgb(0.075, 0.038, 0.025).mix(rgb(0.3, 0.16, 0.09), scales)
+  bark = fresh.mix(rgb(0.3, 0.24, 0.19) * (0.35 + scales), @wilt * 0.6)
+
+  // The lit side is the left of a standing trunk, and the top of a log.
+  facing = across * mix(-1, -sin(@tilt), @down)
+  moss = smoothstep(
+    0,
+    0.2,
+    noise(vec2(across + @seed, at.y * 14)) * 0.6 + scales * 0.2 + facing * 0.2 + @rot - 1.05,
+  )
+  exposure =
+    smoothstep(-0.5, 1, facing) * mix(sun * smoothstep(0.45, 0.15, at.y * (1 - @wilt)), 0.8, @down)
+  light.shade(bark.mix(rgb(0.05, 0.12, 0.025), moss), exposure, @foot.y).opaque() * cover
+}
+
+// One whorl of boughs, as a skirt with a ragged hem. `level` runs from 0 at the lowest to 1.
+fn Spruce.tier_at(self, at: Vec2, level: F32, sun: F32, light: Light) -> Rgba {
+  hem = mix(mix(0.12, 0.36, @growth), 0.91, level * (1.12 - 0.12 * level))
+  drop = mix(0.21, 0.11, level)
+  down = 1 - (at.y - hem) / drop
+  if down < 0.01 or down > 1.2 { return transparent }
+
+  // `ray` runs from -1 to 1 across the skirt, along lines that spread from its top.
+  unevenness = sin(@seed * 7 + level * 23 + if at.x < 0 { 0 } else { 2 })
+  reach = mix(mix(0.23, 0.185, @growth), 0.032, level) * (1 + 0.13 * unevenness) * down.pow(1.3)
+  ray = at.x / reach
+  fringe = abs(fract(ray * mix(3.2, 1.4, level) + @seed + level * 3) * 2 - 1)
+  needles = noise(vec2(ray * mix(13, 5, level) + @seed, down * 3 + level * 40))
+  above_hem = (0.88 + fringe * 0.17 + needles * 0.12 - ray * ray * 0.1 - down) * drop
+  cover = light.coverage(min(above_hem, (0.9 + needles * 0.25 - abs(ray)) * reach) * @height)
+
+  // A dead tree sheds its needles, which leaves the boughs down the middle of each fringe.
+  kept =
+    smoothstep(0, 0.12, fringe * 0.75 + needles * 0.25 - smoothstep(0.55, 0.95, @wilt) * 0.85 + 0.1)
+  exposure = smoothstep(0.5, -1, ray) * smoothstep(0.35, 0.95, down) * (0.35 + needles) * sun
+  color =
+    @needle_color(level + needles * 0.3) * mix(0.3, 1.25, down * down) * (0.75 + needles * 0.5)
+  light.shade(color, exposure + 0.05, @foot.y).opaque() * (cover * kept)
+}
+
+// A crown fades from the top down.
+fn Spruce.needle_color(self, level: F32) -> Rgb {
+  grown = rgb(0.02, 0.105, 0.075).mix(rgb(0.05, 0.14, 0.055), fract(@seed))
+  green = rgb(0.1, 0.26, 0.07).mix(grown, @growth).mix(rgb(0.1, 0.13, 0.04), @thirst * 0.5)
+  fade = @wilt * (1 + level * 0.3)
+  green
+    .mix(rgb(0.42, 0.3, 0.04), smoothstep(0, 0.16, fade))
+    .mix(rgb(0.42, 0.075, 0.025), smoothstep(0.16, 0.45, fade))
+    .mix(rgb(0.2, 0.17, 0.17), smoothstep(0.7, 0.95, @wilt))
+}
+
+// The long shadow that it throws toward the viewer. A log has a short one along its length.
+pub fn Spruce.shadow_quad(self) -> Quad {
+  reach =
+    (vec2(0.62, 0.3) * (1 - abs(sin(@tilt))) + @up() * (abs(sin(@tilt)) * log_length)) * @height
+  width = vec2(0.17, -0.075).mix(vec2(0, 0.075), abs(sin(@tilt))) * @height
+  Quad { center: @foot + reach * 0.47 + vec2(0, @radius * @down), across: width, down: reach * 0.6 }
+}
+
+pub fn Spruce.shadow_at(self, uv: Vec2) -> F32 {
+  across = abs(uv.x * 2 - 1)
+  crown = smoothstep(0.2, 0.42, uv.y) * (1.04 - uv.y) * (1.35 + sin(uv.y * 50) * 0.15)
+  width = mix(max(crown * smoothstep(0.95, 0.6, @wilt), 0.22), 0.6, @down)
+  ends = smoothstep(0.04, 0.11, uv.y) * smoothstep(1, 0.85, uv.y)
+  smoothstep(0.15, -0.15, across - width) * ends * smoothstep(1, 0.93, @rot)
+}
