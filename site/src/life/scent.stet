@@ -1,0 +1,87 @@
+// The two scents in the air. The invitation carries a long way, and the crowding signal stays close
+// to its trunk. So a full tree still draws beetles from afar, and then turns them onto its
+// neighbors.
+import shading { Vec2, clamp, mix, vec2 }
+import ../rules/choice { Signals }
+import ./ground
+import ./weather { Weather }
+
+pub const columns = 80
+pub const rows = 48
+const cell_size: F32 = ground.size.x / F32(columns)
+
+pub data Odor { invitation: F32 = 0, crowding: F32 = 0 }
+pub Odor is vector
+
+// How fast each scent diffuses, in square ground units a second, and how much of it fades in one.
+const spreading = Odor { invitation: 14, crowding: 7 }
+const fading = Odor { invitation: 0.16, crowding: 0.3 }
+
+// Each step works out the new cells from the old, so the two lists take turns. The cells around the
+// edge stay empty, and whatever drifts into them is gone.
+pub type Air { pub readonly cells: List<Odor>, spare: List<Odor> }
+
+pub fn Air.new() -> Air {
+  clean = List.filled(columns * rows, Odor {})
+  Air { cells: clean, spare: clean }
+}
+
+// The cell whose center is above and to the left of a place, and how far past it the place is.
+fn locate(at: Vec2) -> (Int, Vec2) {
+  x = clamp(at.x / cell_size - 0.5, 1, F32(columns) - 2.01)
+  y = clamp(at.y / cell_size - 0.5, 1, F32(rows) - 2.01)
+  (column, row) = (x.to_int_clamped(0, columns), y.to_int_clamped(0, rows))
+  (row * columns + column, vec2(x - F32(column), y - F32(row)))
+}
+
+pub fn Air.smell(self, at: Vec2) -> Odor {
+  (cell, past) = locate(at)
+  (a, b) = (@cells[cell], @cells[cell + 1])
+  (c, d) = (@cells[cell + columns], @cells[cell + columns + 1])
+  Odor {
+    invitation: blend(a.invitation, b.invitation, c.invitation, d.invitation, past),
+    crowding: blend(a.crowding, b.crowding, c.crowding, d.crowding, past),
+  }
+}
+
+fn blend(a: F32, b: F32, c: F32, d: F32, past: Vec2) -> F32 {
+  mix(mix(a, b, past.x), mix(c, d, past.x), past.y)
+}
+
+// What a beetle has to weigh here.
+pub fn Air.signals(self, at: Vec2) -> Signals {
+  odor = @smell(at)
+  Signals {
+    invitation: odor.invitation.to_int_clamped(0, 99_999),
+    crowding: odor.crowding.to_int_clamped(0, 99_999),
+  }
+}
+
+pub fn Air.release(edit self, at: Vec2, odor: Odor) {
+  (cell, past) = locate(at)
+  @cells[cell] += odor * ((1 - past.x) * (1 - past.y))
+  @cells[cell + 1] += odor * (past.x * (1 - past.y))
+  @cells[cell + columns] += odor * ((1 - past.x) * past.y)
+  @cells[cell + columns + 1] += odor * (past.x * past.y)
+}
+
+// A step has to be shorter than a tenth of a second, or the sums overshoot.
+pub fn Air.step(edit self, seconds: F32, weather: Weather) {
+  gust = weather.wind * (seconds / cell_size / 2)
+  spread = spreading * (seconds / (cell_size * cell_size))
+  kept = Odor { invitation: 1, crowding: 1 } - fading * (seconds * (1 + weather.rain * 2))
+  for row in 1..rows - 1 {
+    for cell in row * columns + 1..(row + 1) * columns - 1 {
+      (here, left, right) = (@cells[cell], @cells[cell - 1], @cells[cell + 1])
+      (above, below) = (@cells[cell - columns], @cells[cell + columns])
+      excess = left + right + above + below - here * 4
+      blown = here + (left - right) * gust.x + (above - below) * gust.y
+      @spare[cell] = Odor {
+        invitation: (blown.invitation + excess.invitation * spread.invitation) * kept.invitation,
+        crowding: (blown.crowding + excess.crowding * spread.crowding) * kept.crowding,
+      }
+    }
+  }
+
+  swap(edit @cells, edit @spare)
+}
