@@ -1,10 +1,11 @@
 // One spruce, from seedling to rotten log.
 import math { pi }
-import shading { Vec2, Vec3, cos, mix, saturate, sin, vec2 }
-import ../rules/resin { Resin, Units }
+import shading { Vec2, Vec3, cos, mix, saturate, sin, smoothstep, vec2 }
+import ../rules/resin { Resin, Units, Vigor }
 import ./dice { Dice }
 import ./gallery { Gallery }
 import ./ground
+import ./scent { Odor }
 import ./weather { Weather }
 
 // These are all in seconds.
@@ -12,13 +13,24 @@ pub const time_to_topple: F32 = 70
 pub const time_to_fall: F32 = 1.5
 pub const time_to_rot: F32 = 95
 const time_to_grow: F32 = 110
+const time_to_dry: F32 = 40
 
 // The top of a tree breaks off as it lands, and this much of its height is left as the log.
 pub const log_length: F32 = 0.62
 
+// A younger tree's bark is too thin to live under.
+const growth_to_host: F32 = 0.65
+
+// Until there are more mothers than this inside, they only call for company.
+const roomy_crowd = 6
+const most_pitch_tubes = 40
+
+pub type Reception = pitched_out | settled | no_room
+
 // `growth` and `moisture` run from 0 to 1. `soil` scales the moisture that its roots find, and
 // `lean` is the angle from upright at which it will lie. `sap` is the part of a unit of resin that
-// it has made so far.
+// it has made so far, and `pitch_tubes` are the spots on its trunk where it has flushed a beetle
+// out.
 pub type Tree {
   pub readonly id: Int,
   pub readonly at: Vec2,
@@ -28,11 +40,15 @@ pub type Tree {
   pub readonly dead_for: F32? = none,
   pub readonly fallen_for: F32? = none,
   pub readonly gallery: Gallery? = none,
+  pub readonly pitch_tubes: List<Vec2> = [],
+  pub readonly repelled: Int = 0,
   stature: F32,
   soil: F32,
   lean: F32,
   sap: F32 = 0,
 }
+  // Nothing ever breeds in a living tree.
+  claim @gallery is none or @dead_for is not none
 
 pub fn Tree.new(id: Int, at: Vec2, growth: F32, edit dice: Dice) -> Tree {
   // Trees near the edge fall inward, so that their logs stay in sight.
@@ -114,5 +130,59 @@ fn Tree.make_resin(edit self, seconds: F32) {
   while @sap >= 1 {
     @sap -= 1
     @resin.replenish(capacity(@growth, @moisture))
+
+    // A tree with resin to spare heals its oldest wound.
+    if @resin.units >= capacity(@growth, @moisture) and not @pitch_tubes.is_empty() {
+      _ = @pitch_tubes.remove(0)
+    }
   }
+}
+
+// ## Its beetles
+
+// Whether a beetle would stop to consider it. The bark of a dead tree soon dries out.
+pub fn Tree.is_host(self) -> Bool {
+  @growth >= growth_to_host and (@dead_for else 0) < time_to_dry
+}
+
+// The spot on the floor that its scent comes from.
+pub fn Tree.heart(self) -> Vec2 { @place_on_trunk(vec2(0, log_length / 2)).xy() }
+
+pub fn Tree.mothers(self) -> Int { @gallery?.mothers else 0 }
+
+// The scent that it gives off in a second. Freshly dead wood is inviting by itself. The mothers
+// inside call for a while too, but the more of them there are, the more they signal that it's full.
+pub fn Tree.odor(self) -> Odor {
+  dead_for = @dead_for else return Odor {}
+  if not @is_host() { return Odor {} }
+  mothers = F32(@mothers())
+  Odor {
+    invitation: (400 + 90 * mothers) * smoothstep(time_to_dry, 5, dead_for),
+    crowding: 170 * max(mothers - F32(roomy_crowd), 0) * smoothstep(time_to_dry + 10, 10, dead_for),
+  }
+}
+
+// A beetle has bored down to the inner bark at this spot. The first to get through kills the tree.
+pub fn Tree.receive(edit self, tag: Int, vigor: Vigor, spot: Vec2, edit dice: Dice) -> Reception {
+  claim (result == :pitched_out) == ((old self).is_alive() and old @resin.units >= vigor)
+  claim @is_alive() == (result == :pitched_out)
+  claim if result == :pitched_out { @resin.units == old @resin.units - vigor }
+
+  if @is_alive() and @resin.resist(vigor) == :pitched_out {
+    if @pitch_tubes.size >= most_pitch_tubes { _ = @pitch_tubes.remove(0) }
+    @pitch_tubes.push(spot)
+    @repelled += 1
+    return :pitched_out
+  }
+
+  @dead_for = @dead_for else 0
+  var gallery = @gallery.take() else Gallery()
+  has_room = gallery.enter(tag, edit dice)
+  @gallery = gallery
+  if has_room { :settled } else { :no_room }
+}
+
+// Returns how many young beetles came out, which is no more than `room`.
+pub fn Tree.raise_brood(edit self, seconds: F32, room: Int, edit dice: Dice) -> Int {
+  if edit @gallery is some(gallery) { gallery.step(seconds, room, edit dice) } else { 0 }
 }

@@ -1,0 +1,43 @@
+fn grown_tree(edit dice: Dice) -> Tree { Tree(1, vec2(100, 60), 1, edit dice) }
+
+fn attack(edit tree: Tree, edit dice: Dice) -> Reception {
+  tree.receive(0, 2, vec2(0, 0.2), edit dice)
+}
+
+test "a crowd drains a tree, gets in and kills it" {
+  var dice = Dice(1), tree = grown_tree(edit dice)
+  failures = tree.resin.units / 2
+  expect failures > 30
+  for _ in 0..failures { expect attack(edit tree, edit dice) == :pitched_out }
+  expect tree.is_alive() and tree.repelled == failures and tree.odor() == Odor {}
+
+  expect attack(edit tree, edit dice) == :settled
+  expect not tree.is_alive() and tree.resin.units == 0 and tree.mothers() == 1
+}
+
+test "a felled tree has no defense, and invites beetles until they fill it" {
+  var dice = Dice(1), tree = grown_tree(edit dice)
+  tree.fell()
+  expect tree.odor().invitation > 0
+  for _ in 0..5 { expect attack(edit tree, edit dice) == :settled }
+  expect tree.odor().crowding == 0
+
+  for _ in 0..100 { _ = attack(edit tree, edit dice) }
+  expect tree.odor().crowding > tree.odor().invitation
+  expect attack(edit tree, edit dice) == :no_room
+}
+
+test "a killed tree dries out, and topples by itself" {
+  var dice = Dice(1), tree = grown_tree(edit dice)
+  while tree.is_alive() { _ = attack(edit tree, edit dice) }
+  for _ in 0..45 { tree.age(1, Weather {}, false) }
+  expect not tree.is_host() and not tree.is_fallen() and tree.odor() == Odor {}
+
+  for _ in 0..30 { tree.age(1, Weather {}, false) }
+  expect tree.is_fallen()
+}
+
+test "a sapling is of no interest to beetles" {
+  var dice = Dice(1)
+  expect not Tree(1, vec2(100, 60), 0.3, edit dice).is_host()
+}
