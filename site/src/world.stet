@@ -3,7 +3,8 @@ import browser
 import graphics { Frame }
 import shading { Vec2, black, transparent }
 import ./camera { Camera }
-import ./life/forest { Forest, tick }
+import ./life/forest { Forest }
+import ./life/pace { tick }
 import ./paint/film
 import ./paint/light { Light }
 import ./paint/scene

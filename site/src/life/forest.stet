@@ -1,24 +1,47 @@
 // The whole living forest, which knows nothing of how it's drawn.
 import ./dice { Dice }
+import ./pace { tick }
+import ./scent { Air }
 import ./stand { Stand }
+import ./swarm { Swarm, spot_on }
 import ./weather { Weather }
 
-// The forest moves on in ticks of this many seconds.
-pub const tick: F32 = 0.05
-
-pub type Forest { pub readonly stand: Stand, pub readonly ticks: Int = 0, dice: Dice }
+pub type Forest {
+  pub readonly stand: Stand,
+  pub readonly swarm: Swarm,
+  pub readonly air: Air,
+  pub readonly ticks: Int = 0,
+  dice: Dice,
+}
 
 pub fn Forest.new(seed: u32) -> Forest {
   var dice = Dice(seed)
   stand = Stand.grown(edit dice)
-  Forest { stand, dice }
+  swarm = Swarm.scattered(edit dice)
+  Forest { stand, swarm, air: Air(), dice }
 }
 
 pub fn Forest.time(self) -> F32 { F32(@ticks) * tick }
 
 pub fn Forest.weather(self) -> Weather { Weather.at(@time()) }
 
+// `watched` is the id of the log that's been peeled open, if one has.
 pub fn Forest.step(edit self, watched: Int? = none) {
   @ticks += 1
-  @stand.step(tick, @weather(), watched, edit @dice)
+  weather = @weather()
+  @stand.step(tick, weather, watched, edit @dice)
+  @raise_broods()
+  @air.step(tick, weather)
+  @swarm.welcome_migrants(weather.wind, edit @dice)
+  @swarm.step(edit @stand, edit @air, weather.wind, edit @dice)
+}
+
+fn Forest.raise_broods(edit self) {
+  for _, edit tree in @stand.trees {
+    if tree.is_alive() { continue }
+    @air.release(tree.heart(), tree.odor() * tick)
+    for _ in 0..tree.raise_brood(tick, @swarm.room(), edit @dice) {
+      @swarm.add(tree.place_on_trunk(spot_on(tree, edit @dice)), edit @dice)
+    }
+  }
 }

@@ -11,6 +11,7 @@ pub const watering_reach: F32 = 13
 const planting_gap: F32 = 7
 const seeding_gap: F32 = 12
 const margin: F32 = 3
+const root_reach: F32 = 22
 
 pub type Planting = planted | too_close | outside
 
@@ -68,12 +69,33 @@ pub fn Stand.fell(edit self, id: Int) {
 
 // `watched` is the id of the log that's been peeled open, if one has.
 pub fn Stand.step(edit self, seconds: F32, weather: Weather, watched: Int?, edit dice: Dice) {
-  for id, edit tree in @trees { tree.age(seconds, weather, watched == id) }
+  drinkers = @drinkers()
+  for id, edit tree in @trees {
+    tree.age(seconds, weather.wetness() * water_share(tree.at, drinkers), watched == id)
+  }
+
   @trees.retain((_, tree) => not tree.has_rotted())
 
   // Seeds fall everywhere, and come up in the gaps when the soil is moist.
-  if dice.chance(seconds * 3 * weather.wetness()) {
+  if dice.chance(seconds * 5 * weather.wetness()) {
     at = dice.point_between(Vec2.zero(), ground.size)
     if @check_spot(at, seeding_gap) == :planted { _ = @add(at, 0, edit dice) }
   }
+}
+
+// Where the trees stand that are large enough to take much water.
+fn Stand.drinkers(self) -> List<Vec2> {
+  var places = List<Vec2>()
+  for _, tree in @trees {
+    if tree.is_alive() and tree.growth > 0.5 { places.push(tree.at) }
+  }
+
+  places
+}
+
+// Neighbors compete for water. So the survivors of an outbreak grow stronger, which is what ends
+// it.
+fn water_share(at: Vec2, drinkers: [Vec2]) -> F32 {
+  rivals = drinkers.count(other => (other - at).length_squared() < root_reach * root_reach)
+  max(1.85 - 0.15 * F32(rivals), 0.6)
 }

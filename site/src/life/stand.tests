@@ -38,7 +38,7 @@ test "a felled tree lies down and rots away, but not while it's being watched" {
   pass(edit stand, 200, watched: id)
   expect stand.trees[id].tilt().abs() > 1.3 and not stand.trees[id].is_alive()
 
-  pass(edit stand, 100)
+  pass(edit stand, 120)
   expect not stand.trees.has(id)
 }
 

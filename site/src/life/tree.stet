@@ -6,12 +6,11 @@ import ./dice { Dice }
 import ./gallery { Gallery }
 import ./ground
 import ./scent { Odor }
-import ./weather { Weather }
 
 // These are all in seconds.
 pub const time_to_topple: F32 = 70
 pub const time_to_fall: F32 = 1.5
-pub const time_to_rot: F32 = 95
+pub const time_to_rot: F32 = 115
 const time_to_grow: F32 = 110
 const time_to_dry: F32 = 40
 
@@ -75,6 +74,8 @@ pub fn Tree.is_alive(self) -> Bool { @dead_for is none }
 
 pub fn Tree.is_fallen(self) -> Bool { @fallen_for is not none }
 
+pub fn Tree.thirst(self) -> F32 { smoothstep(0.45, 0.12, @moisture) }
+
 pub fn Tree.has_rotted(self) -> Bool { (@fallen_for else 0) >= time_to_rot }
 
 // ## Its shape
@@ -108,9 +109,9 @@ pub fn Tree.fell(edit self) {
   @fallen_for = @fallen_for else 0
 }
 
-// A log that somebody is looking at doesn't rot.
-pub fn Tree.age(edit self, seconds: F32, weather: Weather, is_watched: Bool) {
-  @moisture += (min(weather.wetness() * @soil, 1) - @moisture) * seconds / 35
+// `wetness` is its share of the water. A log that somebody is looking at doesn't rot.
+pub fn Tree.age(edit self, seconds: F32, wetness: F32, is_watched: Bool) {
+  @moisture += (min(wetness * @soil, 1) - @moisture) * seconds / 35
   if @fallen_for is some(time) and (time < time_to_fall or not is_watched) {
     @fallen_for = time + seconds
   }
@@ -124,9 +125,9 @@ pub fn Tree.age(edit self, seconds: F32, weather: Weather, is_watched: Bool) {
   }
 }
 
-// A thirsty tree makes a unit every few seconds, and one that's just been watered makes ten in one.
+// A thirsty tree makes a unit every few seconds, and a freshly watered one makes a dozen a second.
 fn Tree.make_resin(edit self, seconds: F32) {
-  @sap += (0.3 + 10 * @moisture.powi(3)) * seconds
+  @sap += (0.3 + 12 * @moisture.powi(3)) * seconds
   while @sap >= 1 {
     @sap -= 1
     @resin.replenish(capacity(@growth, @moisture))

@@ -30,10 +30,10 @@ test "a felled tree has no defense, and invites beetles until they fill it" {
 test "a killed tree dries out, and topples by itself" {
   var dice = Dice(1), tree = grown_tree(edit dice)
   while tree.is_alive() { _ = attack(edit tree, edit dice) }
-  for _ in 0..45 { tree.age(1, Weather {}, false) }
+  for _ in 0..45 { tree.age(1, 0.5, false) }
   expect not tree.is_host() and not tree.is_fallen() and tree.odor() == Odor {}
 
-  for _ in 0..30 { tree.age(1, Weather {}, false) }
+  for _ in 0..30 { tree.age(1, 0.5, false) }
   expect tree.is_fallen()
 }
 

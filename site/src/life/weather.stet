@@ -15,8 +15,8 @@ pub data Weather { drought: F32 = 0, rain: F32 = 0, wind: Vec2 = Vec2.zero() }
 pub fn Weather.at(time: F32) -> Weather {
   phase = modulo(time, cycle_seconds)
   Weather {
-    drought: smoothstep(50, 75, phase) * smoothstep(150, 138, phase),
-    rain: smoothstep(146, 154, phase) * smoothstep(184, 174, phase),
+    drought: smoothstep(80, 100, phase) * smoothstep(170, 158, phase),
+    rain: smoothstep(166, 174, phase) * smoothstep(202, 192, phase),
     wind: direction(time * 0.019 + sin(time * 0.05) * 0.6) * (1.1 + sin(time * 0.13) * 0.4),
   }
 }

@@ -29,7 +29,7 @@ pub fn Spruce.of(tree: Tree) -> Spruce {
     radius: tree.radius(),
     tilt: tree.tilt(),
     growth: tree.growth,
-    thirst: smoothstep(0.45, 0.12, tree.moisture),
+    thirst: tree.thirst(),
     wilt: saturate((tree.dead_for else 0) / time_to_topple),
     down: smoothstep(time_to_fall * 0.6, time_to_fall, fallen_for),
     rot: fallen_for / time_to_rot,

@@ -1,7 +1,7 @@
 // How a beetle makes up its mind about a trunk.
 
-// With this much energy or less, a beetle is too tired to fly on. Energy is in seconds of flight.
-pub const tired_energy = 8
+// With this much energy or less, a beetle is too tired to fly on. A tick of flight uses one unit.
+pub const tired_energy = 120
 
 // The two signals as a beetle smells them at a trunk, on the same scale.
 pub data Signals { invitation: Size, crowding: Size }

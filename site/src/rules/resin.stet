@@ -1,7 +1,7 @@
 // A tree's store of resin. Other modules can only change it through these methods, so the rules
 // here hold whatever they do.
 
-pub const most_units = 200
+pub const most_units = 300
 pub const most_vigor = 3
 
 // Resin comes in whole units, and there are never fewer than none.

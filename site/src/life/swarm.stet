@@ -1,0 +1,127 @@
+// All of the beetles that are out in the open, and their dealings with the trees.
+import shading { Vec2, Vec3, vec2 }
+import ./beetle { Beetle, Hole }
+import ./dice { Dice }
+import ./ground
+import ./pace { tick }
+import ./scent { Air, Odor }
+import ./stand { Stand }
+import ./tree { Tree, log_length }
+
+// Young beetles wait under the bark while there are this many outside.
+pub const most_beetles = 5000
+
+// While there are fewer than this, others blow in from beyond the forest.
+const usual_beetles = 2600
+
+// How near a beetle has to pass to notice a trunk, and how many ticks go by between its glances.
+const reach: F32 = 4.5
+const glance_ticks = 8
+
+// What a beetle gives off in a second, while it bores into a living tree.
+const call = Odor { invitation: 90 }
+
+// `issued` is how many beetles there have ever been, and `settled` and `died` say where the rest
+// went.
+pub type Swarm {
+  pub readonly beetles: List<Beetle> = [],
+  pub readonly issued: Int = 0,
+  pub readonly settled: Int = 0,
+  pub readonly died: Int = 0,
+}
+
+type Fate = carries_on | settles | dies
+
+data Trunk { tree: Int, at: Vec2 }
+
+pub fn Swarm.empty() -> Swarm { Swarm {} }
+
+// Beetles of all ages, all over the forest.
+pub fn Swarm.scattered(edit dice: Dice) -> Swarm {
+  var swarm = Swarm {}
+  for number in 0..usual_beetles {
+    swarm.add(Vec3.of(dice.point_between(Vec2.zero(), ground.size), 8), edit dice)
+    edit beetle = swarm.beetles[number]
+    beetle.tire(dice.below(beetle.energy / 2))
+  }
+
+  swarm
+}
+
+pub fn Swarm.room(self) -> Int { most_beetles - @beetles.size }
+
+pub fn Swarm.add(edit self, at: Vec3, edit dice: Dice) {
+  @issued += 1
+  @beetles.push(Beetle(@issued, at, edit dice))
+}
+
+// A spot on the part of a trunk that no boughs hide.
+pub fn spot_on(tree: Tree, edit dice: Dice) -> Vec2 {
+  dice.point_between(vec2(-0.7, 0.03), vec2(0.7, if tree.is_fallen() { log_length } else { 0.32 }))
+}
+
+// Newcomers arrive on the wind, and the emptier the forest is, the more of them there are.
+pub fn Swarm.welcome_migrants(edit self, wind: Vec2, edit dice: Dice) {
+  if not dice.chance(F32(usual_beetles - @beetles.size) / 300) { return }
+  x = if dice.chance(0.5 + wind.x / 4) { -8 } else { ground.size.x + 8 }
+  @add(Vec3.of(vec2(x, dice.between(0, ground.size.y)), 14), edit dice)
+}
+
+pub fn Swarm.step(edit self, edit stand: Stand, edit air: Air, wind: Vec2, edit dice: Dice) {
+  var trunks = List<Trunk>()
+  for id, tree in stand.trees {
+    if tree.is_host() { trunks.push(Trunk { tree: id, at: tree.heart() }) }
+  }
+
+  for number in reverse 0..@beetles.size {
+    edit beetle = @beetles[number]
+    fate = if copy beetle.hole is some(hole) {
+      bore(edit beetle, hole, edit stand, edit air, edit dice)
+    } else {
+      beetle.fly(air, wind, edit dice)
+      look_around(edit beetle, trunks, stand, air, edit dice)
+      if beetle.is_dead() { Fate.dies } else { :carries_on }
+    }
+
+    match fate {
+      :carries_on => continue
+      :settles => @settled += 1
+      :dies => @died += 1
+    }
+
+    _ = @beetles.swap_remove(number)
+  }
+}
+
+fn look_around(edit beetle: Beetle, trunks: [Trunk], stand: Stand, air: Air, edit dice: Dice) {
+  if beetle.energy % glance_ticks != 0 or not beetle.is_searching() { return }
+  at = beetle.at.xy()
+  trunk = trunks.first_where(one => (one.at - at).length_squared() < reach * reach) else return
+  if beetle.spurned > 0 and beetle.last_tree == trunk.tree and not beetle.is_tired() { return }
+
+  (signals, tree) = (air.signals(trunk.at), stand.trees[trunk.tree])
+  if dice.chance(beetle.interest(signals, tree.thirst())) {
+    beetle.consider(trunk.tree, signals, spot_on(tree, edit dice))
+  }
+}
+
+// A tree stays for far longer after it stops being a host than a beetle takes to bore into it.
+fn bore(
+  edit beetle: Beetle,
+  hole: Hole,
+  edit stand: Stand,
+  edit air: Air,
+  edit dice: Dice,
+) -> Fate {
+  edit tree = stand.trees[hole.tree]
+  if tree.is_alive() { air.release(tree.at, call * tick) }
+  if not beetle.bore(tree.place_on_trunk(hole.spot)) { return :carries_on }
+
+  match tree.receive(beetle.tag, beetle.vigor, hole.spot, edit dice) {
+    :settled => return :settles
+    :pitched_out => beetle.escape()
+    :no_room => beetle.turn_away(hole.tree)
+  }
+
+  if beetle.is_tired() { :dies } else { :carries_on }
+}

@@ -1,0 +1,75 @@
+import ./weather { Weather }
+
+const middle: Vec2 = vec2(100, 60)
+
+// A few trees and beetles, in still air and with no migrants.
+data Plot { stand: Stand, swarm: Swarm, air: Air, dice: Dice }
+
+fn Plot.new(trees: [Vec2]) -> Plot {
+  var plot = Plot { stand: Stand.empty(), swarm: Swarm.empty(), air: Air(), dice: Dice(1) }
+  for at in trees { _ = plot.stand.add(at, 1, edit plot.dice) }
+  plot
+}
+
+fn Plot.release(edit self, count: Int) {
+  for _ in 0..count {
+    @swarm.add(Vec3.of(middle + @dice.heading() * 8, 5), edit @dice)
+  }
+}
+
+// Puts one more beetle on the first tree.
+fn Plot.land(edit self) {
+  @release(1)
+  @swarm.beetles[@swarm.beetles.size - 1].consider(
+    1,
+    @air.signals(vec2(0, 0)),
+    spot_on(@stand.trees[1], edit @dice),
+  )
+}
+
+fn Plot.pass(edit self, seconds: Int) {
+  for _ in 0..seconds * 20 {
+    for _, edit tree in @stand.trees {
+      tree.age(tick, 0.5, false)
+      @air.release(tree.heart(), tree.odor() * tick)
+    }
+
+    @air.step(tick, Weather {})
+    @swarm.step(edit @stand, edit @air, Vec2.zero(), edit @dice)
+  }
+}
+
+test "a hundred and fifty beetles fail one at a time, and succeed together" {
+  set_time_limit(120s)
+  var trickle = Plot([middle]), crowd = Plot([middle])
+  for _ in 0..150 {
+    trickle.land()
+    trickle.pass(2)
+    crowd.land()
+  }
+
+  crowd.pass(5)
+  expect trickle.stand.trees[1].is_alive() and trickle.stand.trees[1].repelled >= 148
+  expect not crowd.stand.trees[1].is_alive() and crowd.swarm.settled > 10
+}
+
+test "beetles that are boring call others to their tree" {
+  var plot = Plot([middle])
+  for _ in 0..10 { plot.land() }
+  plot.pass(3)
+  signals = plot.air.signals(middle)
+  expect signals.invitation > 60 and signals.crowding == 0
+}
+
+test "a full tree sends latecomers to its neighbor, and not to a tree that's far away" {
+  set_time_limit(120s)
+  var plot = Plot([middle, middle + vec2(13, 0), middle - vec2(60, 0)])
+  for _ in 0..150 { plot.land() }
+  plot.pass(7)
+  plot.release(1000)
+  for edit beetle in plot.swarm.beetles { beetle.tire(500) }
+  plot.pass(20)
+
+  (neighbor, stranger) = (plot.stand.trees[2], plot.stand.trees[3])
+  expect neighbor.repelled > 20 and neighbor.repelled > stranger.repelled * 5
+}
