@@ -1,7 +1,9 @@
-import shading { Vec2 }
+import shading { Vec2, Vec3 }
 import test_tabs { BrowserTab, TestColor, css, open_blank_tab, open_tab, wait }
 import ./life/ground
+import ./life/scent { Odor }
 import ./life/tree { Tree }
+import ./picking { point_on, tree_at }
 
 with test_tabs
 
@@ -30,7 +32,7 @@ fn color_at(tab: BrowserTab, pixel: Vec2) -> TestColor {
 
 // Where the window shows a tree's trunk, this far from its foot to its tip.
 fn pixel_of(world: World, tree: Tree, along: F32) -> Vec2 {
-  world.camera.to_window(ground.to_picture(tree.place_on_trunk(vec2(0, along))))
+  world.camera.to_window(point_on(tree, along))
 }
 
 fn nearest_grown_tree(world: World) -> Tree {
@@ -41,7 +43,7 @@ fn nearest_grown_tree(world: World) -> Tree {
 test "the forest has a warm sky, and trees with brown trunks and green crowns" {
   set_time_limit(120s)
   (tab, world) = (open_forest(), twin())
-  sky = color_at(tab, vec2(60, 70))
+  sky = color_at(tab, vec2(60, 45))
   expect sky.r > 180 and sky.r > sky.b
 
   tree = nearest_grown_tree(world)
@@ -55,4 +57,22 @@ test "a browser with no GPU is told what the page needs" {
   tab = open_tab("/")
   wait(50ms)
   expect tab.is_visible("This page needs WebGPU.")
+}
+
+// The pixel of bare floor, with no tree in front of it, where the air scores highest.
+fn floor_where(world: World, score: fn(Odor) -> F32) -> Vec2 {
+  spots = List.filled_by(100 * 60, k => vec2(F32(k % 100), F32(k / 100)) * 2)
+  ranked = spots.sorted_by(at => -score(world.forest.air.smell(at)))
+  points = ranked.map(at => ground.to_picture(Vec3.of(at, 0)))
+  bare = points.first_where(point => tree_at(world.forest.stand, point) is none)
+  world.camera.to_window(bare else panic("some of the floor is in sight"))
+}
+
+test "the floor glows amber by a tree that's under attack, and blue by one that's full" {
+  set_time_limit(120s)
+  (tab, world) = (open_forest(), twin())
+  amber = color_at(tab, floor_where(world, odor => odor.invitation - odor.crowding * 3))
+  blue = color_at(tab, floor_where(world, odor => odor.crowding - odor.invitation))
+  expect amber.r > 120 and amber.r > amber.g and amber.g > amber.b
+  expect blue.b > 130 and blue.b > blue.r
 }

@@ -2,8 +2,8 @@
 import shading { Camera2d, Vec2, vec2 }
 
 // The whole picture, with the sky above the forest floor.
-const top_left: Vec2 = vec2(-4, -46)
-const whole_size: Vec2 = vec2(208, 124)
+const top_left: Vec2 = vec2(-4, -38)
+const whole_size: Vec2 = vec2(208, 130)
 
 pub const most_zoom: F32 = 6
 
@@ -11,7 +11,7 @@ pub const most_zoom: F32 = 6
 pub type Camera {
   pub readonly window: Vec2 = vec2(1600, 900),
   pub readonly zoom: F32 = 1,
-  center: Vec2 = vec2(100, 20),
+  center: Vec2 = vec2(100, 30),
 }
 
 pub fn Camera.new() -> Camera { Camera {} }

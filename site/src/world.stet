@@ -7,7 +7,8 @@ import ./life/forest { Forest }
 import ./life/pace { tick }
 import ./paint/film
 import ./paint/light { Light }
-import ./paint/scene
+import ./paint/plumes
+import ./paint/scene { Scene }
 
 // `unspent` is the time that has passed since the forest's last tick.
 pub type World { pub readonly forest: Forest, pub camera: Camera, unspent: F32 = 0 }
@@ -26,9 +27,11 @@ pub fn World.draw(self, canvas: HTMLCanvasElement) {
   var frame = Frame.new(canvas)
   view = @camera.view()
   light = Light(@forest.weather(), @forest.time() + @unspent, view.size.y / F32(frame.height))
+  scene = Scene.of(@forest, @unspent / tick)
+  air = plumes.map(edit frame, @forest.air)
   sharp = frame.render_to_texture(frame.width, frame.height, transparent, (edit pass) => {
     pass.camera = view
-    scene.draw(edit pass, @forest, light)
+    scene.draw(edit pass, air, light)
   })
 
   soft = film.blur(edit frame, sharp)

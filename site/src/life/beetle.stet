@@ -98,7 +98,7 @@ fn Beetle.wanted_height(self) -> F32 {
   if @energy <= 0 { return 0 }
   swoop = sin(F32(@energy) * 0.03 + F32(@tag % 100))
   cruising = if @is_tired() { 3 + swoop } else { 5 + F32(@tag % 17) + swoop * 3 }
-  mix(cruising, 5 + swoop * 3, @excitement) * ground.scale_at(@at.xy())
+  mix(cruising, 5.5 + swoop * 4, @excitement) * ground.scale_at(@at.xy())
 }
 
 // ## At a trunk

@@ -1,10 +1,15 @@
 // The whole living forest, which knows nothing of how it's drawn.
+import shading { Vec2, vec2 }
 import ./dice { Dice }
-import ./pace { tick }
+import ./pace { tick, ticks_a_second }
 import ./scent { Air }
 import ./stand { Stand }
 import ./swarm { Swarm, spot_on }
 import ./weather { Weather }
+
+// The storm threw down the trees nearest to these places.
+const windthrow: [Vec2; _] = [vec2(92, 120), vec2(45, 55), vec2(160, 60)]
+const ticks_since_storm = 42 * ticks_a_second
 
 pub type Forest {
   pub readonly stand: Stand,
@@ -14,11 +19,19 @@ pub type Forest {
   dice: Dice,
 }
 
+// The forest is first seen some while after a storm, so that it already has a story to show. Even
+// the first logs' galleries were chewed by beetles that found their own way there.
 pub fn Forest.new(seed: u32) -> Forest {
-  var dice = Dice(seed)
-  stand = Stand.grown(edit dice)
+  var dice = Dice(seed), stand = Stand.grown(edit dice)
+  for at in windthrow {
+    grown = stand.trees.values().filter(tree => tree.growth == 1)
+    if grown.min_by(tree => (tree.at - at).length()) is some(tree) { stand.fell(tree.id) }
+  }
+
   swarm = Swarm.scattered(edit dice)
-  Forest { stand, swarm, air: Air(), dice }
+  var forest = Forest { stand, swarm, air: Air(), dice }
+  for _ in 0..ticks_since_storm { forest.step() }
+  forest
 }
 
 pub fn Forest.time(self) -> F32 { F32(@ticks) * tick }

@@ -5,7 +5,7 @@ import shading { Vec2, Vec3, mix, vec2 }
 pub const size: Vec2 = vec2(200, 120)
 
 // The floor is seen at a slant, so in the picture it's this much shallower than it is.
-pub const slant: F32 = 0.56
+pub const slant: F32 = 0.67
 
 pub fn contains(at: Vec2, margin: F32 = 0) -> Bool {
   margin <= at.x <= size.x - margin and margin <= at.y <= size.y - margin

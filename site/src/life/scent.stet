@@ -6,9 +6,11 @@ import ../rules/choice { Signals }
 import ./ground
 import ./weather { Weather }
 
-pub const columns = 80
-pub const rows = 48
-const cell_size: F32 = ground.size.x / F32(columns)
+// The air reaches some way past the forest on every side.
+pub const columns = 92
+pub const rows = 60
+const cell_size: F32 = 2.5
+const extent: Vec2 = vec2(F32(columns), F32(rows)) * cell_size
 
 pub data Odor { invitation: F32 = 0, crowding: F32 = 0 }
 pub Odor is vector
@@ -26,10 +28,14 @@ pub fn Air.new() -> Air {
   Air { cells: clean, spare: clean }
 }
 
+// Where a place on the floor is in the air, from (0, 0) at one corner to (1, 1) at the other.
+pub fn to_uv(at: Vec2) -> Vec2 { (at - ground.size / 2) / extent + 0.5 }
+
 // The cell whose center is above and to the left of a place, and how far past it the place is.
 fn locate(at: Vec2) -> (Int, Vec2) {
-  x = clamp(at.x / cell_size - 0.5, 1, F32(columns) - 2.01)
-  y = clamp(at.y / cell_size - 0.5, 1, F32(rows) - 2.01)
+  uv = to_uv(at)
+  x = clamp(uv.x * F32(columns) - 0.5, 1, F32(columns) - 2.01)
+  y = clamp(uv.y * F32(rows) - 0.5, 1, F32(rows) - 2.01)
   (column, row) = (x.to_int_clamped(0, columns), y.to_int_clamped(0, rows))
   (row * columns + column, vec2(x - F32(column), y - F32(row)))
 }

@@ -2,7 +2,7 @@
 import shading { Rgb, Vec2, abs, exp, floor, fract, mix, noise, random, rgb, smoothstep, vec2 }
 import ./light { Light, in_weather }
 
-const sun_at: Vec2 = vec2(62, -27)
+const sun_at: Vec2 = vec2(68, -23.5)
 const ridge_count = 4
 
 pub fn color_at(at: Vec2, light: Light) -> Rgb {
@@ -18,7 +18,7 @@ fn sky_at(at: Vec2, light: Light) -> Rgb {
     in_weather(light.weather, rgb(0.05, 0.13, 0.26), rgb(0.2, 0.13, 0.2), rgb(0.04, 0.07, 0.12))
   low = in_weather(light.weather, rgb(0.85, 0.5, 0.32), rgb(1.1, 0.46, 0.16), rgb(0.2, 0.27, 0.34))
   disc = light.coverage(3 - (at - sun_at).length()) * (1 - light.weather.rain)
-  clear = high.mix(low, smoothstep(-50, -16, at.y)) + light.sun * (glare(at) * 0.45 + disc * 2)
+  clear = high.mix(low, smoothstep(-46, -16, at.y)) + light.sun * (glare(at) * 0.45 + disc * 2)
 
   drift = vec2(at.x * 0.022 - light.time * 0.012, at.y * 0.3)
   billows = noise(drift) * 0.6 + noise(drift * 2.7) * 0.28 + noise(drift * vec2(9, 5)) * 0.12
@@ -44,11 +44,11 @@ fn distance_at(at: Vec2, light: Light) -> Rgb {
 
 // The nearer ridges are toothed with treetops.
 fn skyline(x: F32, nearness: F32) -> F32 {
-  hills = noise(vec2(x * 0.021 + nearness * 31, nearness * 9)) * mix(15, 5, nearness)
+  hills = noise(vec2(x * 0.021 + nearness * 31, nearness * 9)) * mix(13, 4, nearness)
   crags = noise(vec2(x * 0.09, nearness * 5)) * mix(3.5, 1, nearness)
   tooth = x / mix(0.3, 1.5, nearness)
   treetop = (1 - abs(fract(tooth) * 2 - 1)) * (0.4 + random(floor(tooth).to_int_clamped(-99, 999)))
-  mix(-16, -3, nearness) - hills - crags - treetop * nearness * 2.6
+  mix(-13, -3, nearness) - hills - crags - treetop * nearness * 2.6
 }
 
 fn floor_at(at: Vec2, light: Light) -> Rgb {
@@ -62,5 +62,5 @@ fn floor_at(at: Vec2, light: Light) -> Rgb {
   moss = green.mix(rgb(0.095, 0.085, 0.035), light.weather.drought * clumps)
   litter = rgb(0.05, 0.04, 0.032) * (0.65 + fine * 0.7)
   color = moss.mix(litter, smoothstep(0.56, 0.66, patches) * 0.85)
-  light.shade(color, light.sunshine(at) * (0.25 + clumps * 0.5), at.y)
+  light.shade(color, (0.15 + light.sunshine(at)) * (0.25 + clumps * 0.4), at.y)
 }

@@ -1,6 +1,7 @@
 // The evening light, which everything is colored by. The sun is low, behind and to the left.
-import shading { Rgb, Vec2, exp, noise, rgb, saturate, smoothstep, vec2 }
+import shading { Rgb, Vec2, exp, noise, rgb, smoothstep, vec2 }
 import ../life/weather { Weather }
+import ./shapes
 
 // `pixel` is the size of one pixel, in the picture's units.
 pub data Light { sun: Rgb, sky: Rgb, haze: Rgb, weather: Weather, time: F32, pixel: F32 }
@@ -32,4 +33,4 @@ pub fn Light.sunshine(self, at: Vec2) -> F32 {
 }
 
 // How much of a pixel a shape covers, given how far inside the shape's edge the pixel is.
-pub fn Light.coverage(self, inside: F32) -> F32 { saturate(inside / @pixel + 0.5) }
+pub fn Light.coverage(self, inside: F32) -> F32 { shapes.coverage(inside, @pixel) }

@@ -1,29 +1,105 @@
 // Draws the forest, from far to near.
 import gpu
-import graphics { RenderPass }
-import shading { rgb, smoothstep, white }
+import graphics { RenderPass, Texture }
+import shading { Quad, Rgba, Vec2, rgb, smoothstep, white }
 import ../life/forest { Forest }
+import ../life/tree { Tree }
+import ./insect { Insect }
 import ./landscape
 import ./light { Light }
+import ./plumes
+import ./sap { Bead, Gauge }
 import ./spruce { Spruce }
 
-pub fn draw(edit pass: RenderPass, forest: Forest, light: Light) {
-  spruces =
-    gpu.Buffer.of(forest.stand.trees.map((_, tree) => Spruce.of(tree)).sorted_by(one => one.foot.y))
+// Anything that stands on the floor or clings to a trunk. These hide one another, so they're sorted
+// and drawn together.
+type Figure = spruce(Spruce) | bead(Bead) | borer(Insect)
+
+fn Figure.quad(self, light: Light) -> Quad {
+  match self {
+    :spruce(spruce) => spruce.quad()
+    :bead(bead) => bead.quad()
+    :borer(insect) => insect.quad(light)
+  }
+}
+
+fn Figure.color_at(self, at: Vec2, light: Light) -> Rgba {
+  match self {
+    :spruce(spruce) => spruce.color_at(at, light)
+    :bead(bead) => bead.color_at(at, light)
+    :borer(insect) => insect.perched_at(at, light)
+  }
+}
+
+// Each figure comes with how near it is to the viewer.
+pub type Scene {
+  figures: List<(F32, Figure)> = [],
+  spruces: List<Spruce> = [],
+  fliers: List<Insect> = [],
+  gauges: List<Gauge> = [],
+}
+
+// `progress` is how far the clock has got from the forest's last tick toward its next.
+pub fn Scene.of(forest: Forest, progress: F32) -> Scene {
+  var scene = Scene {}, borers = Map<Int, List<Insect>>()
+  for beetle in forest.swarm.beetles {
+    match beetle.hole {
+      some(hole) => borers.get_or_insert(hole.tree, []).push(Insect.of(beetle, progress))
+      none => scene.fliers.push(Insect.of(beetle, progress))
+    }
+  }
+
+  for id, tree in forest.stand.trees { scene.add_tree(tree, borers.get(id) else []) }
+  scene.figures.sort_by(figure => figure.0)
+  scene
+}
+
+fn Scene.add_tree(edit self, tree: Tree, borers: [Insect]) {
+  spruce = Spruce.of(tree)
+  @spruces.push(spruce)
+  @figures.push((tree.at.y, :spruce(spruce)))
+  for insect in borers { @figures.push((tree.at.y, :borer(insect))) }
+  if not tree.is_host() { return }
+
+  for spot in tree.pitch_tubes { @figures.push((tree.at.y, :bead(Bead.of(tree, spot)))) }
+  if tree.is_alive() and borers.size > 2 {
+    @gauges.push(Gauge.of(tree, smoothstep(2, 7, F32(borers.size))))
+  }
+}
+
+pub fn Scene.draw(self, edit pass: RenderPass, air: Texture, light: Light) {
   pass.fill(pixel => landscape.color_at(pixel.position_2d(), light))
+  @draw_shadows(edit pass, light)
+  pass.fill_with_alpha(:add, pixel => plumes.pool_at(air, pixel.position_2d(), light).opaque())
   pass.draw_quads(
-    spruces,
+    gpu.Buffer.of(@figures.map(figure => figure.1)),
+    :premultiplied,
+    figure => figure.quad(light),
+    (pixel, figure) => figure.color_at(pixel.position_2d(), light),
+  )
+  pass.fill_with_alpha(:add, pixel => plumes.wisps_at(air, pixel.position_2d(), light).opaque())
+  pass.draw_quads(
+    gpu.Buffer.of(@fliers),
+    :premultiplied,
+    insect => insect.quad(light),
+    (pixel, insect) => insect.flying_at(pixel.position_2d(), light),
+  )
+  pass.draw_quads(
+    gpu.Buffer.of(@gauges),
+    :premultiplied,
+    gauge => gauge.quad(),
+    (pixel, gauge) => gauge.color_at(pixel.position_2d(), light),
+  )
+}
+
+fn Scene.draw_shadows(self, edit pass: RenderPass, light: Light) {
+  pass.draw_quads(
+    gpu.Buffer.of(@spruces),
     :multiply,
     spruce => spruce.shadow_quad(),
     (pixel, spruce) => {
       strength = smoothstep(-8, 22, spruce.foot.y) * (1 - light.weather.rain * 0.6)
       white.mix(rgb(0.36, 0.48, 0.62), spruce.shadow_at(pixel.uv) * strength).opaque()
     },
-  )
-  pass.draw_quads(
-    spruces,
-    :premultiplied,
-    spruce => spruce.quad(),
-    (pixel, spruce) => spruce.color_at(pixel.position_2d(), light),
   )
 }

@@ -4,6 +4,7 @@ import shading { smoothstep, transparent, vec2 }
 import ../life/ground
 import ../life/tree { Tree, log_length, time_to_fall, time_to_rot, time_to_topple }
 import ./light { Light }
+import ./shapes { over }
 
 const tier_count = 8
 
@@ -55,7 +56,7 @@ pub fn Spruce.color_at(self, at: Vec2, light: Light) -> Rgba {
   if @down < 1 and y > 0.05 {
     for tier in 0..tier_count {
       bough = @tier_at(vec2(x, y), F32(tier) / F32(tier_count - 1), sun, light) * (1 - @down)
-      color = bough + color * (1 - bough.a)
+      color = over(bough, color)
     }
   }
 

@@ -1,0 +1,37 @@
+// Which tree is at a point of the picture.
+import shading { Vec2, mix, vec2 }
+import ./life/ground
+import ./life/stand { Stand }
+import ./life/tree { Tree, log_length }
+import ./paint/shapes { inside_stroke }
+
+// A finger may miss a shape by this much.
+const slack: F32 = 1
+
+// A log comes before any crown that's in front of it, or it might be out of reach.
+pub fn tree_at(stand: Stand, point: Vec2) -> Int? {
+  var best: (Bool, F32, Int)? = none
+  for id, tree in stand.trees {
+    if not covers(tree, point) { continue }
+    rank = (tree.is_fallen(), tree.at.y, id)
+    if rank >= (best else rank) { best = rank }
+  }
+
+  best?.2
+}
+
+// Where a tree's trunk is drawn, this far from its foot to its tip.
+pub fn point_on(tree: Tree, along: F32) -> Vec2 {
+  ground.to_picture(tree.place_on_trunk(vec2(0, along)))
+}
+
+fn covers(tree: Tree, point: Vec2) -> Bool {
+  (foot, top) = (point_on(tree, 0), point_on(tree, if tree.is_fallen() { log_length } else { 1 }))
+  if inside_stroke(point, foot, top, tree.radius() + slack) > 0 { return true }
+  if tree.is_fallen() { return false }
+
+  // The crown is a cone.
+  up = (foot.y - point.y) / tree.height()
+  mix(0.1, 0.32, tree.growth) < up < 1
+    and (point.x - foot.x).abs() < (1.05 - up) * 0.3 * tree.height()
+}
