@@ -76,3 +76,14 @@ test "the floor glows amber by a tree that's under attack, and blue by one that'
   expect amber.r > 120 and amber.r > amber.g and amber.g > amber.b
   expect blue.b > 130 and blue.b > blue.r
 }
+
+test "stones lie gray among the green of the floor" {
+  set_time_limit(120s)
+  (tab, world) = (open_forest(), twin())
+  stones = world.plants.filter(plant => plant.kind == :stone and 82 < plant.foot.y < 88)
+  expect not stones.is_empty()
+  for stone in stones {
+    color = color_at(tab, world.camera.to_window(stone.foot - vec2(0.2, 0.3) * stone.size))
+    expect color.b > 55 and (Int(color.r) - color.g).abs() < 20
+  }
+}

@@ -9,11 +9,19 @@ import ./paint/film
 import ./paint/light { Light }
 import ./paint/plumes
 import ./paint/scene { Scene }
+import ./paint/undergrowth { Plant }
 
 // `unspent` is the time that has passed since the forest's last tick.
-pub type World { pub readonly forest: Forest, pub camera: Camera, unspent: F32 = 0 }
+pub type World {
+  pub readonly forest: Forest,
+  pub camera: Camera,
+  plants: List<Plant>,
+  unspent: F32 = 0,
+}
 
-pub fn World.new(seed: u32) -> World { World { forest: Forest(seed), camera: Camera() } }
+pub fn World.new(seed: u32) -> World {
+  World { forest: Forest(seed), camera: Camera(), plants: undergrowth.scatter() }
+}
 
 pub fn World.advance(edit self, seconds: F32) {
   @unspent += seconds
@@ -27,7 +35,7 @@ pub fn World.draw(self, canvas: HTMLCanvasElement) {
   var frame = Frame.new(canvas)
   view = @camera.view()
   light = Light(@forest.weather(), @forest.time() + @unspent, view.size.y / F32(frame.height))
-  scene = Scene.of(@forest, @unspent / tick)
+  scene = Scene.of(@forest, @plants, @unspent / tick)
   air = plumes.map(edit frame, @forest.air)
   sharp = frame.render_to_texture(frame.width, frame.height, transparent, (edit pass) => {
     pass.camera = view

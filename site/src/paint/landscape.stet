@@ -53,9 +53,9 @@ fn skyline(x: F32, nearness: F32) -> F32 {
 
 fn floor_at(at: Vec2, light: Light) -> Rgb {
   // Details are finer toward the horizon.
-  spot = vec2(at.x - 100, at.y * 2.6) * (90 / (at.y + 75))
-  fine = noise(spot * vec2(2.6, 0.9))
-  clumps = noise(spot * 0.33) * 0.6 + noise(spot * 0.9) * 0.25 + fine * 0.15
+  spot = vec2((at.x - 100) * 190, at.y * 560) / (at.y + 150)
+  fine = noise(spot * vec2(3.4, 1.7))
+  clumps = noise(spot * 0.3) * 0.45 + noise(spot * 0.9) * 0.3 + fine * 0.25
   patches = noise(spot * 0.055 + 7) * 0.7 + clumps * 0.3
 
   green = rgb(0.016, 0.055, 0.04).mix(rgb(0.05, 0.105, 0.04), smoothstep(0.3, 0.75, clumps))

@@ -24,7 +24,7 @@ pub fn Bead.color_at(self, at: Vec2, light: Light) -> Rgba {
   spot = (at - @at) / @radius
   drip = max(1 - spot.length(), inside_stroke(spot, Vec2.zero(), vec2(0, 2.6), 0.4))
   gleam = exp((spot + 0.35).length_squared() * -6)
-  color = rgb(1.1, 0.6, 0.1) + rgb(2, 1.8, 1.2) * gleam
+  color = rgb(0.5, 0.3, 0.09) + rgb(0.9, 0.85, 0.6) * gleam
   color.opaque() * (light.coverage(drip * @radius) * @freshness)
 }
 

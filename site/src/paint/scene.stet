@@ -8,16 +8,19 @@ import ./insect { Insect }
 import ./landscape
 import ./light { Light }
 import ./plumes
+import ./rain
 import ./sap { Bead, Gauge }
 import ./spruce { Spruce }
+import ./undergrowth { Plant, fireweed_by }
 
 // Anything that stands on the floor or clings to a trunk. These hide one another, so they're sorted
 // and drawn together.
-type Figure = spruce(Spruce) | bead(Bead) | borer(Insect)
+type Figure = spruce(Spruce) | plant(Plant) | bead(Bead) | borer(Insect)
 
 fn Figure.quad(self, light: Light) -> Quad {
   match self {
     :spruce(spruce) => spruce.quad()
+    :plant(plant) => plant.quad()
     :bead(bead) => bead.quad()
     :borer(insect) => insect.quad(light)
   }
@@ -26,6 +29,7 @@ fn Figure.quad(self, light: Light) -> Quad {
 fn Figure.color_at(self, at: Vec2, light: Light) -> Rgba {
   match self {
     :spruce(spruce) => spruce.color_at(at, light)
+    :plant(plant) => plant.color_at(at, light)
     :bead(bead) => bead.color_at(at, light)
     :borer(insect) => insect.perched_at(at, light)
   }
@@ -40,7 +44,7 @@ pub type Scene {
 }
 
 // `progress` is how far the clock has got from the forest's last tick toward its next.
-pub fn Scene.of(forest: Forest, progress: F32) -> Scene {
+pub fn Scene.of(forest: Forest, plants: [Plant], progress: F32) -> Scene {
   var scene = Scene {}, borers = Map<Int, List<Insect>>()
   for beetle in forest.swarm.beetles {
     match beetle.hole {
@@ -50,18 +54,24 @@ pub fn Scene.of(forest: Forest, progress: F32) -> Scene {
   }
 
   for id, tree in forest.stand.trees { scene.add_tree(tree, borers.get(id) else []) }
+  scene.add_plants(plants)
   scene.figures.sort_by(figure => figure.0)
   scene
+}
+
+fn Scene.add_plants(edit self, plants: [Plant]) {
+  for plant in plants { @figures.push((plant.foot.y, :plant(plant))) }
 }
 
 fn Scene.add_tree(edit self, tree: Tree, borers: [Insect]) {
   spruce = Spruce.of(tree)
   @spruces.push(spruce)
-  @figures.push((tree.at.y, :spruce(spruce)))
-  for insect in borers { @figures.push((tree.at.y, :borer(insect))) }
+  @figures.push((spruce.foot.y, :spruce(spruce)))
+  for insect in borers { @figures.push((spruce.foot.y, :borer(insect))) }
+  @add_plants(fireweed_by(tree))
   if not tree.is_host() { return }
 
-  for spot in tree.pitch_tubes { @figures.push((tree.at.y, :bead(Bead.of(tree, spot)))) }
+  for spot in tree.pitch_tubes { @figures.push((spruce.foot.y, :bead(Bead.of(tree, spot)))) }
   if tree.is_alive() and borers.size > 2 {
     @gauges.push(Gauge.of(tree, smoothstep(2, 7, F32(borers.size))))
   }
@@ -77,7 +87,11 @@ pub fn Scene.draw(self, edit pass: RenderPass, air: Texture, light: Light) {
     figure => figure.quad(light),
     (pixel, figure) => figure.color_at(pixel.position_2d(), light),
   )
-  pass.fill_with_alpha(:add, pixel => plumes.wisps_at(air, pixel.position_2d(), light).opaque())
+  pass.fill_with_alpha(:add, pixel => {
+    streaks = rain.streaks_at(pixel.position_2d(), light.weather.rain, light)
+    (plumes.wisps_at(air, pixel.position_2d(), light) + rain.drop_color * (streaks * 0.5)).opaque()
+  })
+
   pass.draw_quads(
     gpu.Buffer.of(@fliers),
     :premultiplied,

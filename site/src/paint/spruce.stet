@@ -1,10 +1,10 @@
 // How a tree looks: green, then gold and red as it dies, then bare, and at last a mossy log.
 import shading { Quad, Rgb, Rgba, Vec2, abs, direction, exp, fract, mix, noise, rgb, saturate, sin }
-import shading { smoothstep, transparent, vec2 }
+import shading { clamp, smoothstep, sqrt, transparent, vec2 }
 import ../life/ground
 import ../life/tree { Tree, log_length, time_to_fall, time_to_rot, time_to_topple }
 import ./light { Light }
-import ./shapes { over }
+import ./shapes { inside_stroke, over }
 
 const tier_count = 8
 
@@ -64,27 +64,46 @@ pub fn Spruce.color_at(self, at: Vec2, light: Light) -> Rgba {
 }
 
 fn Spruce.trunk_at(self, at: Vec2, sun: F32, light: Light) -> Rgba {
-  taper = mix(1 - at.y, 1 - at.y * 0.35, @down) + exp(-at.y * 28) * 0.55 * (1 - @down)
+  taper = mix(1 - at.y + exp(-at.y * 28) * 0.55, 1 - at.y * 0.5, @down)
   across = at.x * @height / (@radius * max(taper, 0.01))
-  ends = min(at.y + 0.012 * (1 - across * across), mix(1, log_length, @down) - at.y)
-  cover = light.coverage(min((1 - abs(across)) * @radius * taper, ends * @height))
-  if cover <= 0 { return transparent }
-
-  scales =
-    noise(vec2(across * 3.5 + @seed, at.y * 38)) * 0.6 + noise(vec2(across * 9, at.y * 90)) * 0.4
-  fresh = rgb(0.075, 0.038, 0.025).mix(rgb(0.3, 0.16, 0.09), scales)
-  bark = fresh.mix(rgb(0.3, 0.24, 0.19) * (0.35 + scales), @wilt * 0.6)
+  bulge = sqrt(max(1 - across * across, 0))
+  splinters = noise(vec2(across * 4, @seed)) * 0.05
+  ends = min(at.y + 0.022 * bulge, mix(1, log_length - splinters, @down) - at.y)
+  inside = max(min((1 - abs(across)) * @radius * taper, ends * @height), @inside_stubs(at))
+  if light.coverage(inside) <= 0 { return transparent }
 
   // The lit side is the left of a standing trunk, and the top of a log.
-  facing = across * mix(-1, -sin(@tilt), @down)
-  moss = smoothstep(
-    0,
-    0.2,
-    noise(vec2(across + @seed, at.y * 14)) * 0.6 + scales * 0.2 + facing * 0.2 + @rot - 1.05,
-  )
-  exposure =
-    smoothstep(-0.5, 1, facing) * mix(sun * smoothstep(0.45, 0.15, at.y * (1 - @wilt)), 0.8, @down)
-  light.shade(bark.mix(rgb(0.05, 0.12, 0.025), moss), exposure, @foot.y).opaque() * cover
+  facing = clamp(across * mix(-1, -sin(@tilt), @down), -1, 1)
+  under_boughs = smoothstep(0.45, 0.15, at.y * (1 - @wilt))
+  exposure = smoothstep(-0.5, 1, facing) * mix(sun * under_boughs, 0.9, @down)
+  bark = @bark_at(vec2(across, at.y), facing) * (0.55 + 0.45 * bulge + 0.2 * facing)
+
+  // A log shows its rings at the butt.
+  ring = vec2(across, at.y / 0.022).length()
+  wood = rgb(0.62, 0.42, 0.2) * ((0.85 + sin(ring * 17) * 0.15) * (1 - @rot * 0.8))
+  color = bark.mix(wood, smoothstep(0.9, 0.8, ring) * @down)
+  light.shade(color, exposure, @foot.y).opaque() * light.coverage(inside)
+}
+
+fn Spruce.bark_at(self, spot: Vec2, facing: F32) -> Rgb {
+  scales = noise(spot * vec2(4.5, 26) + @seed) * 0.6 + noise(spot * vec2(10, 80)) * 0.4
+  fresh = rgb(0.05, 0.024, 0.016).mix(rgb(0.33, 0.17, 0.09), scales)
+  weathered = fresh.mix(rgb(0.4, 0.29, 0.2) * scales, @wilt * 0.6)
+  moss = noise(spot * vec2(1, 14) + @seed) * 0.6 + scales * 0.25 + facing * 0.2 + @rot - 1.1
+  weathered.mix(rgb(0.06, 0.15, 0.025) * (0.5 + scales), smoothstep(0, 0.15, moss))
+}
+
+// The broken branches that stick out of a log.
+fn Spruce.inside_stubs(self, at: Vec2) -> F32 {
+  if @down < 1 { return -1 }
+  var inside: F32 = -1
+  for stub in 0..4 {
+    side: F32 = if stub % 2 == 0 { 1 } else { -1 }
+    root = vec2(0, 0.24 + F32(stub) * 0.085 + sin(@seed + F32(stub) * 2) * 0.03)
+    inside = max(inside, inside_stroke(at, root, root + vec2(side * 0.085, 0.04), 0.006) * @height)
+  }
+
+  inside
 }
 
 // One whorl of boughs, as a skirt with a ragged hem. `level` runs from 0 at the lowest to 1.
