@@ -3,6 +3,10 @@ import browser
 import gpu
 import graphics
 import shading { vec2 }
+import widgets/toasts
+import widgets/tooltips
+import ./controls
+import ./toolbar { Toolbar }
 import ./world { World }
 
 var screen: HTMLCanvasElement? = none
@@ -36,14 +40,33 @@ task play {
 
     graphics.resize_to_display(canvas, most_pixels: 3_000_000)
     world.camera.resize(vec2(F32(canvas.client_width), F32(canvas.client_height)))
-    world.advance(seconds)
+    for request in controls.take_requests() {
+      if world.handle(request) is some(refusal) { toasts.show(refusal.text, duration: 2.5s) }
+    }
+
+    world.advance(seconds * controls.speed.factor)
     world.draw(canvas)
   }
 }
 
 view Page() {
-  <main>
-    <canvas role="img" aria-label="A spruce forest at dusk." on.mount={@screen = element}></canvas>
-    if @has_gpu == false { <p role="alert">"This page needs WebGPU."</p> }
+  <main class="dark">
+    <canvas
+      role="img"
+      aria-label="A spruce forest at dusk, where swarms of bark beetles follow amber and blue scents."
+      on.mount={@screen = element}
+      on.pointerdown={controls.press(event)}
+      on.pointermove={controls.move(event)}
+      on.pointerup={controls.lift(event)}
+      on.pointercancel={controls.cancel(event)}
+      on.wheel={controls.turn_wheel(event)}
+    ></canvas>
+    if @has_gpu == false {
+      <p class="panel no-gpu" role="alert">"This page needs WebGPU."</p>
+    } else {
+      <Toolbar/>
+    }
+    <toasts.ToastList/>
+    <tooltips.Tooltips/>
   </main>
 }

@@ -10,14 +10,47 @@ with test_tabs
 const width = 800
 const height = 480
 
+// A viewer who asks for reduced motion gets a paused forest, which holds still to be looked at.
+// Drawing is slow in a test, so it's off except in `look`.
 fn open_forest() -> BrowserTab {
   tab = open_blank_tab()
   tab.add_gpu()
   tab.resize(width, height)
+  tab.set_reduced_motion(true)
+  tab.set_frame_rate(10)
   tab.visit("/")
-  wait(50ms)
+  tab.set_gpu_drawing(false)
+  wait(300ms)
   tab
 }
+
+// Draws a frame, and reads these pixels of it.
+fn look(tab: BrowserTab, pixels: [Vec2]) -> List<TestColor> {
+  tab.set_gpu_drawing(true)
+  wait(100ms)
+  colors = pixels.map(pixel => tab.color_at(css("canvas"), F64(pixel.x), F64(pixel.y)))
+  tab.set_gpu_drawing(false)
+  colors
+}
+
+fn touch(tab: BrowserTab, pixel: Vec2) {
+  tab.point_at(css("canvas"), F64(pixel.x), F64(pixel.y))
+  tab.pointer_down()
+  tab.pointer_up()
+  wait(100ms)
+}
+
+fn play_for(tab: BrowserTab, time: Duration) {
+  tab.click("Play")
+  wait(time)
+  tab.click("Pause")
+}
+
+fn is_green(color: TestColor) -> Bool { color.g > color.r and color.g > color.b }
+
+fn is_warm(color: TestColor) -> Bool { color.r > color.g and color.g > color.b }
+
+fn is_blue(color: TestColor) -> Bool { color.b > 130 and color.b > color.r }
 
 // The same world that the page opens with, which says where to look for things.
 fn twin() -> World {
@@ -26,37 +59,15 @@ fn twin() -> World {
   world
 }
 
-fn color_at(tab: BrowserTab, pixel: Vec2) -> TestColor {
-  tab.color_at(css("canvas"), F64(pixel.x), F64(pixel.y))
-}
-
 // Where the window shows a tree's trunk, this far from its foot to its tip.
 fn pixel_of(world: World, tree: Tree, along: F32) -> Vec2 {
   world.camera.to_window(point_on(tree, along))
 }
 
-fn nearest_grown_tree(world: World) -> Tree {
-  grown = world.forest.stand.trees.values().filter(tree => tree.is_alive() and tree.growth == 1)
-  grown.max_by(tree => tree.at.y) else panic("the forest opens with grown trees")
-}
-
-test "the forest has a warm sky, and trees with brown trunks and green crowns" {
-  set_time_limit(120s)
-  (tab, world) = (open_forest(), twin())
-  sky = color_at(tab, vec2(60, 45))
-  expect sky.r > 180 and sky.r > sky.b
-
-  tree = nearest_grown_tree(world)
-  trunk = color_at(tab, pixel_of(world, tree, 0.15))
-  crown = color_at(tab, pixel_of(world, tree, 0.6))
-  expect trunk.r > trunk.g and trunk.g > trunk.b
-  expect crown.g > crown.r and crown.g > crown.b
-}
-
-test "a browser with no GPU is told what the page needs" {
-  tab = open_tab("/")
-  wait(50ms)
-  expect tab.is_visible("This page needs WebGPU.")
+// The nearest grown tree at the left of the forest, where the beetles haven't been yet.
+fn quiet_tree(world: World) -> Tree {
+  trees = world.forest.stand.trees.values().filter(tree => tree.growth == 1 and tree.at.x < 50)
+  trees.max_by(tree => tree.at.y) else panic("the forest opens with grown trees")
 }
 
 // The pixel of bare floor, with no tree in front of it, where the air scores highest.
@@ -68,22 +79,111 @@ fn floor_where(world: World, score: fn(Odor) -> F32) -> Vec2 {
   world.camera.to_window(bare else panic("some of the floor is in sight"))
 }
 
+test "the first screen has a warm sky, brown trunks, green and dying crowns, and gray stones" {
+  set_time_limit(120s)
+  (tab, world) = (open_forest(), twin())
+  tree = quiet_tree(world)
+  dying = world.forest.stand.trees.values()
+      .filter(one => not one.is_fallen())
+      .max_by(one => one.dead_for else 0)
+    else panic("there are trees")
+  stone = world.plants
+      .filter(plant => plant.kind == :stone and plant.foot.y > 84)
+      .min_by(plant => (plant.foot.x - 100).abs())
+    else panic("there are stones")
+
+  colors = look(tab, [
+    vec2(60, 35),
+    pixel_of(world, tree, 0.15),
+    pixel_of(world, tree, 0.6),
+    pixel_of(world, dying, 0.8),
+    world.camera.to_window(stone.foot - vec2(0.2, 0.3) * stone.size),
+  ])
+  expect is_warm(colors[0]) and colors[0].r > 180
+  expect is_warm(colors[1])
+  expect is_green(colors[2])
+  expect is_warm(colors[3])
+  expect colors[4].b > 55 and (Int(colors[4].r) - colors[4].g).abs() < 20
+}
+
 test "the floor glows amber by a tree that's under attack, and blue by one that's full" {
   set_time_limit(120s)
   (tab, world) = (open_forest(), twin())
-  amber = color_at(tab, floor_where(world, odor => odor.invitation - odor.crowding * 3))
-  blue = color_at(tab, floor_where(world, odor => odor.crowding - odor.invitation))
-  expect amber.r > 120 and amber.r > amber.g and amber.g > amber.b
-  expect blue.b > 130 and blue.b > blue.r
+  colors = look(tab, [
+    floor_where(world, odor => odor.invitation - odor.crowding * 3),
+    floor_where(world, odor => odor.crowding - odor.invitation),
+  ])
+  expect is_warm(colors[0]) and colors[0].r > 120
+  expect is_blue(colors[1])
 }
 
-test "stones lie gray among the green of the floor" {
+test "each flying beetle is a spark, amber if it's keen and blue if it's been turned away" {
   set_time_limit(120s)
   (tab, world) = (open_forest(), twin())
-  stones = world.plants.filter(plant => plant.kind == :stone and 82 < plant.foot.y < 88)
-  expect not stones.is_empty()
-  for stone in stones {
-    color = color_at(tab, world.camera.to_window(stone.foot - vec2(0.2, 0.3) * stone.size))
-    expect color.b > 55 and (Int(color.r) - color.g).abs() < 20
-  }
+  fliers = world.forest.swarm.beetles.filter(one => one.hole is none and not one.is_tired())
+  keen = fliers.filter(one => one.excitement > 0.9 and one.spurned == 0)[..20]
+  spurned = fliers.filter(one => one.spurned > 30)[..20]
+  colors =
+    look(tab, (keen + spurned).map(one => world.camera.to_window(ground.to_picture(one.was))))
+
+  // A few overlap a beetle of the other color.
+  expect colors[..20].count(color => color.r > 160 and color.r > color.b) >= 17
+  expect colors[20..].count(color => color.b > 160) >= 17
+}
+
+test "a felled tree comes down, and lies there as a log" {
+  set_time_limit(120s)
+  (tab, world) = (open_forest(), twin())
+  var tree = copy quiet_tree(world)
+  trunk = pixel_of(world, tree, 0.15)
+  tree.fell()
+  tree.age(3, 0.5, false)
+  places = [trunk, pixel_of(world, tree, 0.5)]
+  before = look(tab, places)
+
+  tab.click("Fell")
+  touch(tab, trunk)
+  play_for(tab, 3s)
+  after = look(tab, places)
+  expect after[0].r < before[0].r - 30
+  expect is_warm(after[1]) and after[1].r > before[1].r + 30
+}
+
+test "a seedling comes up where it's planted, a second is refused, and water falls where it's poured" {
+  set_time_limit(120s)
+  tab = open_forest()
+  var world = twin()
+  spots = List.filled_by(100, k => vec2(F32(k) + 10, 108))
+  pixels = spots.map(at => world.camera.to_window(ground.to_picture(Vec3.of(at, 0))))
+  expect pixels.any(pixel => world.handle(:touch(pixel, :plant)) is none)
+  seedling = world.forest.stand.trees.values().last() else panic("it was planted")
+  (foot, crown) = (pixel_of(world, seedling, 0), pixel_of(world, seedling, 0.4))
+  places = [crown, foot + vec2(20, 6)]
+  before = look(tab, places)
+
+  tab.click("Plant")
+  touch(tab, foot)
+  expect not tab.is_visible("That's too close to another tree.")
+  planted = look(tab, places)
+  expect is_green(planted[0]) and planted[0].g > before[0].g + 15
+  touch(tab, foot)
+  expect tab.is_visible("That's too close to another tree.")
+
+  tab.click("Water")
+  touch(tab, foot)
+  expect look(tab, places)[1].b > planted[1].b + 30
+}
+
+test "the forest comes back after the browser takes its GPU away" {
+  set_time_limit(120s)
+  (tab, world) = (open_forest(), twin())
+  tab.lose_gpu(missing_for: 1s)
+  wait(3s)
+  expect is_green(look(tab, [pixel_of(world, quiet_tree(world), 0.6)])[0])
+}
+
+test "a browser with no GPU is told what the page needs" {
+  tab = open_tab("/")
+  wait(50ms)
+  expect tab.is_visible("This page needs WebGPU.")
 }

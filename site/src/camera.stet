@@ -1,9 +1,9 @@
 // Which part of the picture the window shows.
-import shading { Camera2d, Vec2, vec2 }
+import shading { Camera2d, Vec2, clamp, vec2 }
 
 // The whole picture, with the sky above the forest floor.
-const top_left: Vec2 = vec2(-4, -38)
-const whole_size: Vec2 = vec2(208, 130)
+const top_left: Vec2 = vec2(-20, -36)
+const whole_size: Vec2 = vec2(240, 130)
 
 pub const most_zoom: F32 = 6
 
@@ -11,7 +11,7 @@ pub const most_zoom: F32 = 6
 pub type Camera {
   pub readonly window: Vec2 = vec2(1600, 900),
   pub readonly zoom: F32 = 1,
-  center: Vec2 = vec2(100, 30),
+  center: Vec2 = vec2(100, 33),
 }
 
 pub fn Camera.new() -> Camera { Camera {} }
@@ -31,4 +31,11 @@ pub fn Camera.to_picture(self, pixel: Vec2) -> Vec2 {
 
 pub fn Camera.to_window(self, point: Vec2) -> Vec2 {
   (point - @view().top_left) / @view().size * @window
+}
+
+// What was at the pixel `at - by` moves to `at`, and everything grows around it by `scale`.
+pub fn Camera.shift(edit self, at: Vec2, by: Vec2, scale: F32) {
+  held = @to_picture(at - by)
+  @zoom = clamp(@zoom * scale, 1, most_zoom)
+  @center = held + (@window / 2 - at) / @window * @view().size
 }

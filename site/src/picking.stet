@@ -20,6 +20,19 @@ pub fn tree_at(stand: Stand, point: Vec2) -> Int? {
   best?.2
 }
 
+// Where to pour water that's aimed at a point. A crowd gathers at a trunk, so a trunk that's close
+// comes before a crown that hides it.
+pub fn spot_to_water(stand: Stand, point: Vec2) -> Vec2 {
+  var spot = tree_at(stand, point).map(id => stand.trees[id].at) else ground.from_picture(point)
+  var nearest: F32 = 4.5
+  for _, tree in stand.trees {
+    distance = (point_on(tree, 0.17) - point).length()
+    if tree.is_alive() and distance < nearest { (spot, nearest) = (tree.at, distance) }
+  }
+
+  spot
+}
+
 // Where a tree's trunk is drawn, this far from its foot to its tip.
 pub fn point_on(tree: Tree, along: F32) -> Vec2 {
   ground.to_picture(tree.place_on_trunk(vec2(0, along)))

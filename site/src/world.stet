@@ -4,12 +4,23 @@ import graphics { Frame }
 import shading { Vec2, black, transparent }
 import ./camera { Camera }
 import ./life/forest { Forest }
+import ./life/ground
 import ./life/pace { tick }
 import ./paint/film
 import ./paint/light { Light }
 import ./paint/plumes
 import ./paint/scene { Scene }
 import ./paint/undergrowth { Plant }
+import ./picking { spot_to_water, tree_at }
+import ./tools { Tool }
+
+// Places are pixels of the window. A shift is a step of a drag, a pinch or the wheel.
+pub type Request = touch(Vec2, Tool) | shift(at: Vec2, by: Vec2, scale: F32)
+
+pub table Refusal | text: Str {
+  too_close       | "That's too close to another tree."
+  outside         | "A spruce won't take root there."
+}
 
 // `unspent` is the time that has passed since the forest's last tick.
 pub type World {
@@ -21,6 +32,31 @@ pub type World {
 
 pub fn World.new(seed: u32) -> World {
   World { forest: Forest(seed), camera: Camera(), plants: undergrowth.scatter() }
+}
+
+pub fn World.handle(edit self, request: Request) -> Refusal? {
+  match request {
+    :touch(pixel, tool) => return @touch(@camera.to_picture(pixel), tool)
+    :shift(at, by, scale) => @camera.shift(at, by, scale)
+  }
+
+  none
+}
+
+fn World.touch(edit self, point: Vec2, tool: Tool) -> Refusal? {
+  touched = tree_at(@forest.stand, point)
+  match tool {
+    :look => {}
+    :plant => return match @forest.plant(ground.from_picture(point)) {
+      :planted => none
+      :too_close => Refusal.too_close
+      :outside => Refusal.outside
+    }
+    :water => @forest.water(spot_to_water(@forest.stand, point))
+    :fell => if touched is some(id) { @forest.fell(id) }
+  }
+
+  none
 }
 
 pub fn World.advance(edit self, seconds: F32) {

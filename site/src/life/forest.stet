@@ -3,7 +3,8 @@ import shading { Vec2, vec2 }
 import ./dice { Dice }
 import ./pace { tick, ticks_a_second }
 import ./scent { Air }
-import ./stand { Stand }
+import ./shower { Shower }
+import ./stand { Planting, Stand }
 import ./swarm { Swarm, spot_on }
 import ./weather { Weather }
 
@@ -15,6 +16,7 @@ pub type Forest {
   pub readonly stand: Stand,
   pub readonly swarm: Swarm,
   pub readonly air: Air,
+  pub readonly showers: List<Shower> = [],
   pub readonly ticks: Int = 0,
   dice: Dice,
 }
@@ -38,6 +40,15 @@ pub fn Forest.time(self) -> F32 { F32(@ticks) * tick }
 
 pub fn Forest.weather(self) -> Weather { Weather.at(@time()) }
 
+pub fn Forest.plant(edit self, at: Vec2) -> Planting { @stand.plant(at, edit @dice) }
+
+pub fn Forest.water(edit self, at: Vec2) {
+  @stand.water(at)
+  @showers.push(Shower { at })
+}
+
+pub fn Forest.fell(edit self, id: Int) { @stand.fell(id) }
+
 // `watched` is the id of the log that's been peeled open, if one has.
 pub fn Forest.step(edit self, watched: Int? = none) {
   @ticks += 1
@@ -45,6 +56,7 @@ pub fn Forest.step(edit self, watched: Int? = none) {
   @stand.step(tick, weather, watched, edit @dice)
   @raise_broods()
   @air.step(tick, weather)
+  @pour_showers()
   @swarm.welcome_migrants(weather.wind, edit @dice)
   @swarm.step(edit @stand, edit @air, weather.wind, edit @dice)
 }
@@ -57,4 +69,13 @@ fn Forest.raise_broods(edit self) {
       @swarm.add(tree.place_on_trunk(spot_on(tree, edit @dice)), edit @dice)
     }
   }
+}
+
+fn Forest.pour_showers(edit self) {
+  for edit falling in @showers {
+    falling.age += tick
+    @air.rinse(falling.at, shower.reach, 0.3)
+  }
+
+  @showers.retain(falling => falling.age < shower.duration)
 }

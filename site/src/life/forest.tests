@@ -12,3 +12,19 @@ test "left alone through a drought, trees fall, broods fly and every beetle is a
   expect trees.count(tree => tree.is_alive()) > 50
   expect trees.count(tree => tree.is_fallen() and (tree.gallery?.flown else 0) > 50) > 3
 }
+
+test "watering saves a tree that a crowd would have overcome" {
+  set_time_limit(120s)
+  var neglected = Forest(1)
+  var tended = copy neglected
+  living = neglected.stand.trees.values().filter(tree => tree.is_alive() and tree.resin.units > 90)
+  tree = living.max_by(one => neglected.air.smell(one.at).invitation) else panic("there are trees")
+  for ticks in 0..25 * 20 {
+    if ticks % 100 == 0 { tended.water(tree.at) }
+    tended.step()
+    neglected.step()
+  }
+
+  expect tended.stand.trees[tree.id].is_alive()
+  expect not neglected.stand.trees[tree.id].is_alive()
+}

@@ -71,6 +71,15 @@ pub fn Air.release(edit self, at: Vec2, odor: Odor) {
   @cells[cell + columns + 1] += odor * (past.x * past.y)
 }
 
+// Takes this share of the scent out of the air within reach of a place.
+pub fn Air.rinse(edit self, at: Vec2, reach: F32, share: F32) {
+  center = to_uv(at) * extent
+  for cell in 0..@cells.size {
+    place = vec2(F32(cell % columns) + 0.5, F32(cell / columns) + 0.5) * cell_size
+    if (place - center).length_squared() < reach * reach { @cells[cell] *= 1 - share }
+  }
+}
+
 // A step has to be shorter than a tenth of a second, or the sums overshoot.
 pub fn Air.step(edit self, seconds: F32, weather: Weather) {
   gust = weather.wind * (seconds / cell_size / 2)

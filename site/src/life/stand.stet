@@ -2,10 +2,9 @@
 import shading { Vec2, vec2 }
 import ./dice { Dice }
 import ./ground
+import ./shower
 import ./tree { Tree }
 import ./weather { Weather }
-
-pub const watering_reach: F32 = 13
 
 // A person may plant more closely than the forest seeds itself.
 const planting_gap: F32 = 7
@@ -59,7 +58,7 @@ pub fn Stand.plant(edit self, at: Vec2, edit dice: Dice) -> Planting {
 
 pub fn Stand.water(edit self, at: Vec2) {
   for _, edit tree in @trees {
-    if (tree.at - at).length() < watering_reach { tree.water() }
+    if (tree.at - at).length() < shower.reach { tree.water() }
   }
 }
 

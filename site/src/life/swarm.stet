@@ -63,7 +63,7 @@ pub fn spot_on(tree: Tree, edit dice: Dice) -> Vec2 {
 // Newcomers arrive on the wind, and the emptier the forest is, the more of them there are.
 pub fn Swarm.welcome_migrants(edit self, wind: Vec2, edit dice: Dice) {
   if not dice.chance(F32(usual_beetles - @beetles.size) / 300) { return }
-  x = if dice.chance(0.5 + wind.x / 4) { -8 } else { ground.size.x + 8 }
+  x = if dice.chance(0.5 + wind.x / 4) { -21 } else { ground.size.x + 21 }
   @add(Vec3.of(vec2(x, dice.between(0, ground.size.y)), 14), edit dice)
 }
 

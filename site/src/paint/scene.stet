@@ -8,7 +8,7 @@ import ./insect { Insect }
 import ./landscape
 import ./light { Light }
 import ./plumes
-import ./rain
+import ./rain { Pour }
 import ./sap { Bead, Gauge }
 import ./spruce { Spruce }
 import ./undergrowth { Plant, fireweed_by }
@@ -41,11 +41,12 @@ pub type Scene {
   spruces: List<Spruce> = [],
   fliers: List<Insect> = [],
   gauges: List<Gauge> = [],
+  pours: List<Pour> = [],
 }
 
 // `progress` is how far the clock has got from the forest's last tick toward its next.
 pub fn Scene.of(forest: Forest, plants: [Plant], progress: F32) -> Scene {
-  var scene = Scene {}, borers = Map<Int, List<Insect>>()
+  var scene = Scene { pours: forest.showers.map(Pour.of) }, borers = Map<Int, List<Insect>>()
   for beetle in forest.swarm.beetles {
     match beetle.hole {
       some(hole) => borers.get_or_insert(hole.tree, []).push(Insect.of(beetle, progress))
@@ -97,6 +98,12 @@ pub fn Scene.draw(self, edit pass: RenderPass, air: Texture, light: Light) {
     :premultiplied,
     insect => insect.quad(light),
     (pixel, insect) => insect.flying_at(pixel.position_2d(), light),
+  )
+  pass.draw_quads(
+    gpu.Buffer.of(@pours),
+    :add,
+    pour => pour.quad(),
+    (pixel, pour) => pour.color_at(pixel.position_2d(), light).opaque(),
   )
   pass.draw_quads(
     gpu.Buffer.of(@gauges),

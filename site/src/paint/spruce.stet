@@ -32,7 +32,7 @@ pub fn Spruce.of(tree: Tree) -> Spruce {
     growth: tree.growth,
     thirst: tree.thirst(),
     wilt: saturate((tree.dead_for else 0) / time_to_topple),
-    down: smoothstep(time_to_fall * 0.6, time_to_fall, fallen_for),
+    down: smoothstep(time_to_fall * 0.95, time_to_fall * 1.4, fallen_for),
     rot: fallen_for / time_to_rot,
     seed: fract(F32(tree.id % 1000) * 0.618) * 50,
   }
@@ -69,7 +69,7 @@ fn Spruce.trunk_at(self, at: Vec2, sun: F32, light: Light) -> Rgba {
   bulge = sqrt(max(1 - across * across, 0))
   splinters = noise(vec2(across * 4, @seed)) * 0.05
   ends = min(at.y + 0.022 * bulge, mix(1, log_length - splinters, @down) - at.y)
-  inside = max(min((1 - abs(across)) * @radius * taper, ends * @height), @inside_stubs(at))
+  inside = max(min(@radius * taper - abs(at.x) * @height, ends * @height), @inside_stubs(at))
   if light.coverage(inside) <= 0 { return transparent }
 
   // The lit side is the left of a standing trunk, and the top of a log.

@@ -18,8 +18,8 @@ fn Plant.new(kind: Kind, at: Vec2, size: F32, seed: F32) -> Plant {
 // Ferns and grass each keep to their own parts of the floor, and go on past its near edge.
 pub fn scatter() -> List<Plant> {
   var dice = Dice(7), plants = List<Plant>()
-  for _ in 0..900 {
-    at = dice.point_between(vec2(-5, 4), ground.size + vec2(5, 22))
+  for _ in 0..1050 {
+    at = dice.point_between(vec2(-20, 4), ground.size + vec2(20, 24))
     habitat = noise(at * 0.05) + dice.between(-0.12, 0.12)
     kind = if dice.chance(0.05) { Kind.stone } else if habitat > 0.6 { :fern } else { :grass }
     size = dice.between(1.5, 2.7) * if kind == :fern { 1.35 } else { 0.85 }
