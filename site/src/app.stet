@@ -6,6 +6,7 @@ import shading { vec2 }
 import widgets/toasts
 import widgets/tooltips
 import ./controls
+import ./paint/picture
 import ./toolbar { Toolbar }
 import ./world { World }
 
@@ -44,8 +45,8 @@ task play {
       if world.handle(request) is some(refusal) { toasts.show(refusal.text, duration: 2.5s) }
     }
 
-    world.advance(seconds * controls.speed.factor)
-    world.draw(canvas)
+    world.advance(seconds, controls.speed.factor)
+    picture.draw(world, canvas)
   }
 }
 

@@ -1,8 +1,10 @@
 import shading { Vec2, Vec3 }
 import test_tabs { BrowserTab, TestColor, css, open_blank_tab, open_tab, wait }
+import ./life/gallery { Gallery }
 import ./life/ground
 import ./life/scent { Odor }
 import ./life/tree { Tree }
+import ./peel { Plate }
 import ./picking { point_on, tree_at }
 
 with test_tabs
@@ -172,6 +174,48 @@ test "a seedling comes up where it's planted, a second is refused, and water fal
   tab.click("Water")
   touch(tab, foot)
   expect look(tab, places)[1].b > planted[1].b + 30
+}
+
+fn front_log(world: World) -> Tree {
+  logs = world.forest.stand.trees.values().filter(tree => tree.is_log())
+  logs.max_by(tree => tree.at.y) else panic("the forest opens with logs")
+}
+
+// Touches the nearest log in both the page and its twin, and waits for it to open.
+fn peel_front_log(tab: BrowserTab, edit world: World) -> (Gallery, Plate) {
+  log = front_log(world)
+  pixel = pixel_of(world, log, 0.2)
+  touch(tab, pixel)
+  wait(2s)
+  _ = world.handle(:touch(pixel, :look))
+  world.advance(2, 0)
+  (log.gallery else panic("beetles found it"), world.plate() else panic("it's open"))
+}
+
+test "a touched log shows the tunnels that its own occupants chewed, and closes again" {
+  set_time_limit(120s)
+  tab = open_forest()
+  var world = twin()
+  tab.click("Water")
+  (gallery, plate) = peel_front_log(tab, edit world)
+
+  grid = List.filled_by(200, k => vec2(F32(k % 20) * 9 + 15, F32(k / 20) * 8 + 12))
+  whole = grid.filter(at => gallery.tunnels.cuts.all(cut => (cut.to - at).length() > 4))[..8]
+  in_view = gallery.tunnels.cuts.filter(cut => cut.radius > 0.5 and 8 < cut.to.y < 88)
+  bare = in_view.filter(cut => gallery.occupants.all(one => (one.at - cut.to).length() > 3.5))
+  chewed = List.filled_by(12, k => bare[k * bare.size / 12].to)
+  larvae =
+    gallery.occupants.filter(one => one.stage == :feeding and one.bites > 10 and 20 < one.at.y < 76)
+  grubs = larvae[..6].map(one => one.at - one.facing * 0.6)
+
+  colors = look(tab, (whole + chewed + grubs).map(at => plate.to_window(at)))
+  expect colors[..8].all(color => is_warm(color) and color.r > 150 and color.b < 150)
+  expect colors[8..20].all(color => color.r < 135)
+  expect colors[20..].all(color => color.b > 150)
+
+  touch(tab, vec2(5, 200))
+  wait(1s)
+  expect is_green(look(tab, [pixel_of(world, quiet_tree(world), 0.6)])[0])
 }
 
 test "the forest comes back after the browser takes its GPU away" {

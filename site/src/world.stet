@@ -1,21 +1,17 @@
 // The forest and the viewer's window onto it. app.stet calls these methods.
-import browser
-import graphics { Frame }
-import shading { Vec2, black, transparent }
+import shading { Vec2 }
 import ./camera { Camera }
 import ./life/forest { Forest }
 import ./life/ground
 import ./life/pace { tick }
-import ./paint/film
-import ./paint/light { Light }
-import ./paint/plumes
-import ./paint/scene { Scene }
+import ./life/tree { log_length }
 import ./paint/undergrowth { Plant }
-import ./picking { spot_to_water, tree_at }
+import ./peel { Peel, Plate }
+import ./picking { point_on, spot_to_water, tree_at }
 import ./tools { Tool }
 
 // Places are pixels of the window. A shift is a step of a drag, a pinch or the wheel.
-pub type Request = touch(Vec2, Tool) | shift(at: Vec2, by: Vec2, scale: F32)
+pub type Request = touch(Vec2, Tool) | shift(at: Vec2, by: Vec2, scale: F32) | close_log
 
 pub table Refusal | text: Str {
   too_close       | "That's too close to another tree."
@@ -26,8 +22,9 @@ pub table Refusal | text: Str {
 pub type World {
   pub readonly forest: Forest,
   pub camera: Camera,
-  plants: List<Plant>,
-  unspent: F32 = 0,
+  pub readonly plants: List<Plant>,
+  pub readonly peel: Peel? = none,
+  pub readonly unspent: F32 = 0,
 }
 
 pub fn World.new(seed: u32) -> World {
@@ -36,15 +33,29 @@ pub fn World.new(seed: u32) -> World {
 
 pub fn World.handle(edit self, request: Request) -> Refusal? {
   match request {
-    :touch(pixel, tool) => return @touch(@camera.to_picture(pixel), tool)
-    :shift(at, by, scale) => @camera.shift(at, by, scale)
+    :touch(pixel, tool) => match @plate() {
+      some(plate) => if not plate.holds(pixel) { @close_log() }
+      none => return @touch(@camera.to_picture(pixel), tool)
+    }
+    :shift(at, by, scale) => if edit @peel is some(peel) {
+      peel.shift(@camera.window, at, by, scale)
+    } else {
+      @camera.shift(at, by, scale)
+    }
+    :close_log => @close_log()
   }
 
   none
 }
 
+// A log is peeled open whatever the tool is.
 fn World.touch(edit self, point: Vec2, tool: Tool) -> Refusal? {
   touched = tree_at(@forest.stand, point)
+  if touched is some(id) and @forest.stand.trees[id].is_log() {
+    @peel = Peel(id)
+    return none
+  }
+
   match tool {
     :look => {}
     :plant => return match @forest.plant(ground.from_picture(point)) {
@@ -59,27 +70,28 @@ fn World.touch(edit self, point: Vec2, tool: Tool) -> Refusal? {
   none
 }
 
-pub fn World.advance(edit self, seconds: F32) {
-  @unspent += seconds
-  while @unspent >= tick {
-    @forest.step()
-    @unspent -= tick
-  }
+fn World.close_log(edit self) {
+  if edit @peel is some(peel) { peel.close() }
 }
 
-pub fn World.draw(self, canvas: HTMLCanvasElement) {
-  var frame = Frame.new(canvas)
-  view = @camera.view()
-  light = Light(@forest.weather(), @forest.time() + @unspent, view.size.y / F32(frame.height))
-  scene = Scene.of(@forest, @plants, @unspent / tick)
-  air = plumes.map(edit frame, @forest.air)
-  sharp = frame.render_to_texture(frame.width, frame.height, transparent, (edit pass) => {
-    pass.camera = view
-    scene.draw(edit pass, air, light)
-  })
+// Where the window shows the log that's being peeled.
+pub fn World.plate(self) -> Plate? {
+  peel = try @peel
+  log = @forest.stand.trees[peel.tree]
+  ends = (@camera.to_window(point_on(log, 0)), @camera.to_window(point_on(log, log_length)))
+  peel.plate(@camera.window, ends, log.radius() * @camera.window.x / @camera.view().size.x)
+}
 
-  soft = film.blur(edit frame, sharp)
-  frame.render_to_screen(black, (edit pass) => pass.fill(pixel => {
-    film.develop(sharp.sample(pixel.uv).rgb(), soft.sample(pixel.uv).rgb(), pixel.uv)
-  }))
+pub fn World.time(self) -> F32 { @forest.time() + @unspent }
+
+// The forest goes at `speed` times the clock, but a log is always peeled at the same pace.
+pub fn World.advance(edit self, seconds: F32, speed: F32) {
+  if edit @peel is some(peel) { peel.advance(seconds) }
+  if @peel?.is_put_back() == true { @peel = none }
+
+  @unspent += seconds * speed
+  while @unspent >= tick {
+    @forest.step(watched: @peel?.tree)
+    @unspent -= tick
+  }
 }

@@ -137,6 +137,8 @@ pub fn Beetle.bore(edit self, place: Vec3) -> Bool {
   hole.left <= 0
 }
 
+pub fn Beetle.let_go(edit self) { @hole = none }
+
 // Struggling out of the resin is so tiring that it may be the end of the beetle.
 pub fn Beetle.escape(edit self) {
   @hole = none

@@ -75,6 +75,7 @@ fn Forest.pour_showers(edit self) {
   for edit falling in @showers {
     falling.age += tick
     @air.rinse(falling.at, shower.reach, 0.3)
+    @swarm.wash_off(falling.at, shower.reach, 0.04, edit @dice)
   }
 
   @showers.retain(falling => falling.age < shower.duration)

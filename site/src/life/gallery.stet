@@ -1,7 +1,7 @@
 // The families that live under one trunk's bark. Each beetle that gets in chews a corridor from a
 // shared chamber, and lays eggs along it. Her larvae eat their way outward, pupate and fly.
 import math { tau }
-import shading { Vec2, direction, vec2 }
+import shading { Vec2, direction, sin, vec2 }
 import ./dice { Dice }
 import ./tunnels { Cut, Tunnels, sheet_size }
 
@@ -63,8 +63,9 @@ pub fn Gallery.enter(edit self, tag: Int, edit dice: Dice) -> Bool {
 
   edit chamber = @chambers[@chambers.size - 1]
   arm = chamber.free_arms.pop() else panic("only the newest chamber has free arms")
-  at = chamber.at + arm * 1.5
-  _ = @add(Occupant { tag, stage: :laying, at, bearing: arm, facing: arm, wait: dice.roll() })
+  (from, at) = (chamber.at, chamber.at + arm * 1.5)
+  eater = @add(Occupant { tag, stage: :laying, at, bearing: arm, facing: arm, wait: dice.roll() })
+  _ = @tunnels.chew(Cut { from, to: at, radius: 1.5, eater })
   @mothers += 1
   true
 }
@@ -136,8 +137,11 @@ fn Gallery.bite(edit self, number: Size, radius: F32, wobble: F32) -> Bool {
 }
 
 fn Gallery.lengthen_corridor(edit self, number: Size, edit dice: Dice) {
-  goes_on =
-    @occupants[number].bites < corridor_bites and @bite(number, 1.0, dice.between(-0.04, 0.04))
+  // She stops rather than turn a sharp corner.
+  is_on_course = @occupants[number].facing.dot(@occupants[number].bearing) > 0.8
+  goes_on = @occupants[number].bites < corridor_bites
+    and is_on_course
+    and @bite(number, 1.0, dice.between(-0.07, 0.07))
   @occupants[number].begin(if goes_on { :laying } else { :spent }, edit dice)
   bites = @occupants[number].bites
   if goes_on and bites > 2 and bites % 3 != 0 {
@@ -169,7 +173,8 @@ pub fn Gallery.growth(self, number: Size) -> F32 {
 fn Gallery.feed_larva(edit self, number: Size, edit dice: Dice) {
   is_grown = @tunnels.bark.portions[number] >= patches_to_pupate
   radius = if is_grown { 1.05 } else { 0.24 + 0.42 * @growth(number) }
-  has_moved = @bite(number, radius, dice.between(-0.13, 0.13))
+  meander = sin(F32(@occupants[number].bites) * 0.8 + F32(number) * 0.15) * 0.2 * @growth(number)
+  has_moved = @bite(number, radius, meander + dice.between(-0.12, 0.12))
   next = if is_grown { Stage.pupa } else if has_moved { :feeding } else { :starved }
   @occupants[number].begin(next, edit dice)
 }

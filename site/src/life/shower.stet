@@ -1,5 +1,5 @@
-// A few seconds of water from the viewer's can. It soaks the roots under it, and rinses the scent
-// out of the air, so that a crowd loses track of its tree.
+// A few seconds of water from the viewer's can. It soaks the roots under it, knocks beetles off the
+// trunks, and rinses the scent out of the air, so that a crowd loses track of its tree.
 import shading { Vec2 }
 
 pub const reach: F32 = 13

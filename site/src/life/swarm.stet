@@ -67,6 +67,14 @@ pub fn Swarm.welcome_migrants(edit self, wind: Vec2, edit dice: Dice) {
   @add(Vec3.of(vec2(x, dice.between(0, ground.size.y)), 14), edit dice)
 }
 
+// Each beetle that's boring within reach of a place has this chance of being knocked off its trunk.
+pub fn Swarm.wash_off(edit self, at: Vec2, within: F32, chance: F32, edit dice: Dice) {
+  for edit beetle in @beetles {
+    is_under = beetle.hole is not none and (beetle.at.xy() - at).length() < within
+    if is_under and dice.chance(chance) { beetle.let_go() }
+  }
+}
+
 pub fn Swarm.step(edit self, edit stand: Stand, edit air: Air, wind: Vec2, edit dice: Dice) {
   var trunks = List<Trunk>()
   for id, tree in stand.trees {

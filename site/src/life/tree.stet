@@ -74,6 +74,8 @@ pub fn Tree.is_alive(self) -> Bool { @dead_for is none }
 
 pub fn Tree.is_fallen(self) -> Bool { @fallen_for is not none }
 
+pub fn Tree.is_log(self) -> Bool { (@fallen_for else 0) >= time_to_fall }
+
 pub fn Tree.thirst(self) -> F32 { smoothstep(0.45, 0.12, @moisture) }
 
 pub fn Tree.has_rotted(self) -> Bool { (@fallen_for else 0) >= time_to_rot }

@@ -1,0 +1,33 @@
+const log: (Vec2, Vec2) = (vec2(300, 500), vec2(200, 510))
+
+test "an open log fits the window, and stands on end in a tall one" {
+  var peel = Peel(1)
+  peel.advance(2)
+  for window in [vec2(1400, 800), vec2(390, 800)] {
+    plate = peel.plate(window, log, 5)
+    expect (plate.along.y.abs() > plate.along.x.abs()) == (window.y > window.x)
+    for corner in [Vec2.zero(), sheet_size] {
+      pixel = plate.to_window(corner)
+      expect 0 < pixel.x < window.x and top_margin < pixel.y < window.y - bottom_margin
+      expect (plate.to_sheet(pixel) - corner).length() < 0.01
+    }
+  }
+}
+
+test "a log is lifted from where it lies, and put back there" {
+  var peel = Peel(1)
+  peel.advance(2)
+  peel.close()
+  expect not peel.is_put_back()
+  peel.advance(1)
+  expect peel.is_put_back() and peel.plate(vec2(1400, 800), log, 5).center == vec2(250, 505)
+}
+
+test "zooming keeps the same patch under the pointer" {
+  var peel = Peel(1)
+  (window, pointer) = (vec2(1400, 800), vec2(900, 300))
+  peel.advance(2)
+  before = peel.plate(window, log, 5).to_sheet(pointer)
+  peel.shift(window, pointer, Vec2.zero(), 3)
+  expect (peel.plate(window, log, 5).to_sheet(pointer) - before).length() < 0.01
+}
