@@ -30,9 +30,49 @@ canvas { position: fixed; inset: 0; width: 100%; height: 100%; max-width: none; 
 .dock .row { gap: 0.15rem; flex-wrap: nowrap; }
 .dock .row + .row { margin-left: 0.25rem; padding-left: 0.4rem; border-left: 1px solid #ffffff24; }
 .dock button[aria-pressed="true"] { color: #24160a; background: #f0b356; }
-.hint { margin: 0; text-align: center; color: #f3ead9; text-shadow: 0 0 0.5rem #000, 0 1px 2px #000; }
+.hint { margin: 0; text-align: center; color: #f3ead9; padding: 0.15rem 0.75rem; border-radius: 0.8rem; background: #0b1412b0; }
 
 @media (max-width: 640px) {
   .dock button { flex-direction: column; gap: 0; height: 2.9rem; min-width: 0; padding: 0 0.5rem; font-size: 0.7rem; }
   .dock button.icon { width: 2.2rem; padding: 0; }
+}
+
+/* The panels only tell, so touches pass through them too. */
+.masthead, .tree-card, .caption { position: fixed; top: 0.75rem; pointer-events: none; font-variant-numeric: tabular-nums; }
+:is(.masthead, .tree-card, .caption) :is(h1, h2, p, dl, dd) { margin: 0; }
+h1, h2 { font-family: var(--font-heading); font-weight: 500; letter-spacing: 0; }
+h1 { font-size: 1.35rem; }
+.masthead { left: 0.75rem; }
+.tally span + span::before { content: "·"; margin: 0 0.5em; opacity: 0.5; }
+.resin { --tone: #ffe28a; }
+.invitation { --tone: #ffa63d; }
+.crowding { --tone: #8f9bff; }
+.legend { display: flex; gap: 1rem; }
+.legend span { color: var(--tone); }
+.legend span::before {
+  content: "";
+  display: inline-block;
+  width: 0.55em;
+  height: 0.55em;
+  margin-right: 0.45em;
+  border-radius: 50%;
+  background: var(--tone);
+  box-shadow: 0 0 0.5em var(--tone);
+}
+
+.tree-card { right: 0.75rem; width: 17rem; }
+.tree-card h2 { font-size: 1.05rem; padding-bottom: 0.25rem; }
+.tree-card dl { display: block; }
+.tree-card dl > div, .tree-card dd { display: flex; justify-content: space-between; align-items: center; }
+.tree-card dd:has(.bar) { width: 8.5rem; }
+.tree-card p { padding-top: 0.25rem; color: #f0b356; }
+.bar { width: 5.5rem; height: 0.35rem; border-radius: 1rem; overflow: hidden; background: #ffffff1c; }
+.bar span { display: block; height: 100%; background: var(--tone); }
+
+.caption { inset-inline: 0; width: fit-content; margin-inline: auto; padding-block: 0.4rem; text-align: center; }
+canvas.over-log { cursor: pointer; }
+
+@media (max-width: 640px) {
+  .masthead { right: 0.75rem; padding-block: 0.5rem; }
+  .tree-card { top: 7rem; width: 15.5rem; font-size: 0.8rem; }
 }

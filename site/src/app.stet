@@ -7,11 +7,14 @@ import widgets/toasts
 import widgets/tooltips
 import ./controls
 import ./paint/picture
+import ./panels { LogCaption, Masthead, TreeCard }
+import ./report { Report }
 import ./toolbar { Toolbar }
 import ./world { World }
 
 var screen: HTMLCanvasElement? = none
 var has_gpu: Bool? = none
+var report: Report? = none
 
 // A browser may take its GPU away, as after a long sleep, and then have none for a while.
 task find_gpu {
@@ -47,6 +50,7 @@ task play {
 
     world.advance(seconds, controls.speed.factor)
     picture.draw(world, canvas)
+    @report = Report.of(world)
   }
 }
 
@@ -55,6 +59,7 @@ view Page() {
     <canvas
       role="img"
       aria-label="A spruce forest at dusk, where swarms of bark beetles follow amber and blue scents."
+      class.over-log={@report?.tree?.condition == :log}
       on.mount={@screen = element}
       on.pointerdown={controls.press(event)}
       on.pointermove={controls.move(event)}
@@ -64,8 +69,13 @@ view Page() {
     ></canvas>
     if @has_gpu == false {
       <p class="panel no-gpu" role="alert">"This page needs WebGPU."</p>
-    } else {
-      <Toolbar/>
+    } else if @report is some(report) {
+      match report.log {
+        some(log) => <LogCaption log={log}/>
+        none => <Masthead report={report}/>
+      }
+      if report.tree is some(tree) { <TreeCard tree={tree}/> }
+      <Toolbar log={report.log}/>
     }
     <toasts.ToastList/>
     <tooltips.Tooltips/>

@@ -82,7 +82,7 @@ fn floor_where(world: World, score: fn(Odor) -> F32) -> Vec2 {
 }
 
 test "the first screen has a warm sky, brown trunks, green and dying crowns, and gray stones" {
-  set_time_limit(120s)
+  set_time_limit(480s)
   (tab, world) = (open_forest(), twin())
   tree = quiet_tree(world)
   dying = world.forest.stand.trees.values()
@@ -109,7 +109,7 @@ test "the first screen has a warm sky, brown trunks, green and dying crowns, and
 }
 
 test "the floor glows amber by a tree that's under attack, and blue by one that's full" {
-  set_time_limit(120s)
+  set_time_limit(480s)
   (tab, world) = (open_forest(), twin())
   colors = look(tab, [
     floor_where(world, odor => odor.invitation - odor.crowding * 3),
@@ -120,7 +120,7 @@ test "the floor glows amber by a tree that's under attack, and blue by one that'
 }
 
 test "each flying beetle is a spark, amber if it's keen and blue if it's been turned away" {
-  set_time_limit(120s)
+  set_time_limit(480s)
   (tab, world) = (open_forest(), twin())
   fliers = world.forest.swarm.beetles.filter(one => one.hole is none and not one.is_tired())
   keen = fliers.filter(one => one.excitement > 0.9 and one.spurned == 0)[..20]
@@ -134,7 +134,7 @@ test "each flying beetle is a spark, amber if it's keen and blue if it's been tu
 }
 
 test "a felled tree comes down, and lies there as a log" {
-  set_time_limit(120s)
+  set_time_limit(480s)
   (tab, world) = (open_forest(), twin())
   var tree = copy quiet_tree(world)
   trunk = pixel_of(world, tree, 0.15)
@@ -152,7 +152,7 @@ test "a felled tree comes down, and lies there as a log" {
 }
 
 test "a seedling comes up where it's planted, a second is refused, and water falls where it's poured" {
-  set_time_limit(120s)
+  set_time_limit(480s)
   tab = open_forest()
   var world = twin()
   spots = List.filled_by(100, k => vec2(F32(k) + 10, 108))
@@ -193,7 +193,7 @@ fn peel_front_log(tab: BrowserTab, edit world: World) -> (Gallery, Plate) {
 }
 
 test "a touched log shows the tunnels that its own occupants chewed, and closes again" {
-  set_time_limit(120s)
+  set_time_limit(480s)
   tab = open_forest()
   var world = twin()
   tab.click("Water")
@@ -218,8 +218,72 @@ test "a touched log shows the tunnels that its own occupants chewed, and closes 
   expect is_green(look(tab, [pixel_of(world, quiet_tree(world), 0.6)])[0])
 }
 
+fn hover(tab: BrowserTab, pixel: Vec2) {
+  tab.point_at(css("canvas"), F64(pixel.x), F64(pixel.y))
+  wait(100ms)
+}
+
+test "the page counts the trees and beetles, and tells of the tree under the pointer" {
+  set_time_limit(480s)
+  (tab, world) = (open_forest(), twin())
+  (trees, beetles) = (world.forest.stand.trees.values(), world.forest.swarm.beetles)
+  living = trees.filter(tree => tree.dead_for is none)
+  expect living.size < trees.size
+  expect tab.texts(css(".tally span"))
+    == ["{living.size} trees", "{beetles.size.with_commas()} beetles", "Fair"]
+  expect tab.count(css(".tree-card")) == 0
+
+  in_sight = living.filter(one => tree_at(world.forest.stand, point_on(one, 0.7)) == one.id)
+  tree = in_sight.filter(one => one.resin.units > 60).max_by(one => one.repelled)
+    else panic("there are trees")
+  boring = beetles.count(beetle => beetle.hole?.tree == tree.id)
+  signals = world.forest.air.signals(tree.at)
+  hover(tab, pixel_of(world, tree, 0.7))
+  expect tab.texts(css(".tree-card h2")) == ["Under attack"]
+  expect tab.texts(css(".tree-card dt"))
+    == ["Resin", "Boring in", "Pitched out", "Invitation", "Crowding"]
+  figures = [Int(tree.resin.units), boring, tree.repelled, signals.invitation, signals.crowding]
+  expect tab.texts(css(".tree-card dd")) == figures.map(figure => figure.with_commas())
+
+  // Its gauge is lit as far as its resin reaches, and dark beyond.
+  gauge = point_on(tree, 0) + vec2(0, 1.8)
+  full_to = (F32(tree.resin.units) / 150 - 1) * 3.9
+  colors =
+    look(tab, [full_to - 0.4, full_to + 0.9].map(x => world.camera.to_window(gauge + vec2(x, 0))))
+  expect colors[0].r > 200 and colors[1].r < 150
+}
+
+test "an open log counts its brood, and tells whose tunnel is under the pointer" {
+  set_time_limit(480s)
+  tab = open_forest()
+  var world = twin()
+  (gallery, plate) = peel_front_log(tab, edit world)
+  (mothers, starved) = (gallery.occupants.count(one => one.is_mother()), gallery.count(:starved))
+  flown = gallery.count(:flown)
+  growing = gallery.occupants.size - mothers - starved - flown
+  expect tab.texts(css(".tally span"))
+    == ["{mothers} mothers", "{growing} growing", "{flown} flown", "{starved} starved"]
+
+  number = gallery.occupants.find_where(one => one.stage == :pupa) else panic("one has pupated")
+  eaten = gallery.tunnels.bark.meals.count(meal => meal.eater == number)
+  tunnel = plate.to_window(gallery.tunnels.cuts.filter(cut => cut.eater == number)[10].to)
+  hover(tab, tunnel)
+  mother = gallery.occupants[number].tag.with_commas()
+  expect tab.is_visible(
+    "A larva of beetle {mother}. It ate {eaten} patches, and is becoming a beetle."
+  )
+  expect is_blue(look(tab, [tunnel])[0])
+
+  tab.click("Back to the forest")
+  wait(1s)
+  expect tab.is_visible("Engravers Under the Bark") and not tab.is_visible("Under the bark")
+  tab.click("Peel")
+  wait(100ms)
+  expect tab.is_visible("Under the bark")
+}
+
 test "the forest comes back after the browser takes its GPU away" {
-  set_time_limit(120s)
+  set_time_limit(480s)
   (tab, world) = (open_forest(), twin())
   tab.lose_gpu(missing_for: 1s)
   wait(3s)

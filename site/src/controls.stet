@@ -26,10 +26,12 @@ pub fn take_requests() -> List<Request> { replace(edit @requests, []) }
 fn pixel_of(event: PointerEvent) -> Vec2 { vec2(F32(event.x), F32(event.y)) }
 
 pub fn press(event: PointerEvent) {
+  ask(:point(pixel_of(event)))
   if event.button == 0 { @pointers.press(event) }
 }
 
 pub fn move(event: PointerEvent) {
+  ask(:point(pixel_of(event)))
   if @pointers.move(event) is some(motion) { follow(motion) }
 }
 

@@ -1,30 +1,38 @@
 // The forest and the viewer's window onto it. app.stet calls these methods.
-import shading { Vec2 }
+import shading { Vec2, vec2 }
 import ./camera { Camera }
 import ./life/forest { Forest }
 import ./life/ground
 import ./life/pace { tick }
 import ./life/tree { log_length }
+import ./life/tunnels { patch_under }
 import ./paint/undergrowth { Plant }
 import ./peel { Peel, Plate }
 import ./picking { point_on, spot_to_water, tree_at }
 import ./tools { Tool }
 
 // Places are pixels of the window. A shift is a step of a drag, a pinch or the wheel.
-pub type Request = touch(Vec2, Tool) | shift(at: Vec2, by: Vec2, scale: F32) | close_log
+pub type Request =
+  | point(Vec2)
+  | touch(Vec2, Tool)
+  | shift(at: Vec2, by: Vec2, scale: F32)
+  | next_log
+  | close_log
 
 pub table Refusal | text: Str {
   too_close       | "That's too close to another tree."
   outside         | "A spruce won't take root there."
+  no_logs         | "There are no logs just now. Fell a tree, or wait for one to fall."
 }
 
-// `unspent` is the time that has passed since the forest's last tick.
+// `unspent` is the time that has passed since the forest's last tick, and `pointer` is a pixel.
 pub type World {
   pub readonly forest: Forest,
   pub camera: Camera,
   pub readonly plants: List<Plant>,
   pub readonly peel: Peel? = none,
   pub readonly unspent: F32 = 0,
+  pointer: Vec2? = none,
 }
 
 pub fn World.new(seed: u32) -> World {
@@ -33,6 +41,7 @@ pub fn World.new(seed: u32) -> World {
 
 pub fn World.handle(edit self, request: Request) -> Refusal? {
   match request {
+    :point(pixel) => @pointer = pixel
     :touch(pixel, tool) => match @plate() {
       some(plate) => if not plate.holds(pixel) { @close_log() }
       none => return @touch(@camera.to_picture(pixel), tool)
@@ -42,6 +51,7 @@ pub fn World.handle(edit self, request: Request) -> Refusal? {
     } else {
       @camera.shift(at, by, scale)
     }
+    :next_log => return @open_next_log()
     :close_log => @close_log()
   }
 
@@ -70,6 +80,14 @@ fn World.touch(edit self, point: Vec2, tool: Tool) -> Refusal? {
   none
 }
 
+// Goes round the logs in the order that their trees came up.
+fn World.open_next_log(edit self) -> Refusal? {
+  logs = @forest.stand.trees.keys().filter(id => @forest.stand.trees[id].is_log())
+  next = logs.first_where(id => id > (@peel?.tree else 0)) else logs.first() else return :no_logs
+  @peel = Peel(next)
+  none
+}
+
 fn World.close_log(edit self) {
   if edit @peel is some(peel) { peel.close() }
 }
@@ -80,6 +98,23 @@ pub fn World.plate(self) -> Plate? {
   log = @forest.stand.trees[peel.tree]
   ends = (@camera.to_window(point_on(log, 0)), @camera.to_window(point_on(log, log_length)))
   peel.plate(@camera.window, ends, log.radius() * @camera.window.x / @camera.view().size.x)
+}
+
+pub fn World.tree_under_pointer(self) -> Int? {
+  if @peel is not none { return none }
+  tree_at(@forest.stand, @camera.to_picture(try @pointer))
+}
+
+// Whose tunnel is under the pointer, or failing that just beside it.
+pub fn World.occupant_under_pointer(self) -> Size? {
+  some(gallery) = @forest.stand.trees[(try @peel).tree].gallery else return none
+  spot = (try @plate()).to_sheet(try @pointer)
+  for nudge in [vec2(0, 0), vec2(1, 0), vec2(-1, 0), vec2(0, 1), vec2(0, -1)] {
+    patch = patch_under(spot + nudge) else continue
+    if gallery.tunnels.bark.eater_of(patch) is some(eater) { return eater }
+  }
+
+  none
 }
 
 pub fn World.time(self) -> F32 { @forest.time() + @unspent }

@@ -27,7 +27,7 @@ pub fn draw(world: World, canvas: HTMLCanvasElement) {
       }
 
       gallery = world.forest.stand.trees[peel.tree].gallery else Gallery()
-      tunnels = engraving.map(edit frame, gallery, none)
+      tunnels = engraving.map(edit frame, gallery, world.occupant_under_pointer())
       frame.render_to_screen(black, (edit pass) => {
         fill_backdrop(edit pass, sharp, soft, peel.lift())
         pass.camera = Camera2d { top_left: Vec2.zero(), size: world.camera.window }
@@ -41,7 +41,7 @@ pub fn draw(world: World, canvas: HTMLCanvasElement) {
 fn draw_forest(edit frame: Frame, world: World) -> Texture {
   view = world.camera.view()
   light = Light(world.forest.weather(), world.time(), view.size.y / F32(frame.height))
-  scene = Scene.of(world.forest, world.plants, world.unspent / tick)
+  scene = Scene.of(world.forest, world.plants, world.unspent / tick, world.tree_under_pointer())
   air = plumes.map(edit frame, world.forest.air)
   frame.render_to_texture(frame.width, frame.height, transparent, (edit pass) => {
     pass.camera = view

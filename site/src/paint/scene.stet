@@ -44,8 +44,9 @@ pub type Scene {
   pours: List<Pour> = [],
 }
 
-// `progress` is how far the clock has got from the forest's last tick toward its next.
-pub fn Scene.of(forest: Forest, plants: [Plant], progress: F32) -> Scene {
+// `progress` is how far the clock has got from the forest's last tick toward its next. The
+// `picked` tree is lit up.
+pub fn Scene.of(forest: Forest, plants: [Plant], progress: F32, picked: Int?) -> Scene {
   var scene = Scene { pours: forest.showers.map(Pour.of) }, borers = Map<Int, List<Insect>>()
   for beetle in forest.swarm.beetles {
     match beetle.hole {
@@ -54,7 +55,7 @@ pub fn Scene.of(forest: Forest, plants: [Plant], progress: F32) -> Scene {
     }
   }
 
-  for id, tree in forest.stand.trees { scene.add_tree(tree, borers.get(id) else []) }
+  for id, tree in forest.stand.trees { scene.add_tree(tree, borers.get(id) else [], picked == id) }
   scene.add_plants(plants)
   scene.figures.sort_by(figure => figure.0)
   scene
@@ -64,8 +65,8 @@ fn Scene.add_plants(edit self, plants: [Plant]) {
   for plant in plants { @figures.push((plant.foot.y, :plant(plant))) }
 }
 
-fn Scene.add_tree(edit self, tree: Tree, borers: [Insect]) {
-  spruce = Spruce.of(tree)
+fn Scene.add_tree(edit self, tree: Tree, borers: [Insect], is_picked: Bool) {
+  spruce = Spruce.of(tree, is_picked)
   @spruces.push(spruce)
   @figures.push((spruce.foot.y, :spruce(spruce)))
   for insect in borers { @figures.push((spruce.foot.y, :borer(insect))) }
@@ -73,9 +74,8 @@ fn Scene.add_tree(edit self, tree: Tree, borers: [Insect]) {
   if not tree.is_host() { return }
 
   for spot in tree.pitch_tubes { @figures.push((spruce.foot.y, :bead(Bead.of(tree, spot)))) }
-  if tree.is_alive() and borers.size > 2 {
-    @gauges.push(Gauge.of(tree, smoothstep(2, 7, F32(borers.size))))
-  }
+  opacity = if is_picked { 1 } else { smoothstep(2, 7, F32(borers.size)) }
+  if tree.is_alive() and opacity > 0 { @gauges.push(Gauge.of(tree, opacity)) }
 }
 
 pub fn Scene.draw(self, edit pass: RenderPass, air: Texture, light: Light) {

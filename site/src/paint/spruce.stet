@@ -20,9 +20,10 @@ pub data Spruce {
   down: F32,
   rot: F32,
   seed: F32,
+  brightness: F32,
 }
 
-pub fn Spruce.of(tree: Tree) -> Spruce {
+pub fn Spruce.of(tree: Tree, is_picked: Bool) -> Spruce {
   fallen_for = tree.fallen_for else 0
   Spruce {
     foot: ground.to_picture(tree.place_on_trunk(Vec2.zero())),
@@ -35,6 +36,7 @@ pub fn Spruce.of(tree: Tree) -> Spruce {
     down: smoothstep(time_to_fall * 0.95, time_to_fall * 1.4, fallen_for),
     rot: fallen_for / time_to_rot,
     seed: fract(F32(tree.id % 1000) * 0.618) * 50,
+    brightness: if is_picked { 1.7 } else { 1 },
   }
 }
 
@@ -60,7 +62,7 @@ pub fn Spruce.color_at(self, at: Vec2, light: Light) -> Rgba {
     }
   }
 
-  color * smoothstep(1, 0.93, @rot)
+  (color.rgb() * @brightness).with_alpha(color.a) * smoothstep(1, 0.93, @rot)
 }
 
 fn Spruce.trunk_at(self, at: Vec2, sun: F32, light: Light) -> Rgba {

@@ -1,0 +1,78 @@
+// The words and figures that lie over the picture.
+import ./report { LogReport, Report, TreeReport }
+import ./rules/resin { most_units }
+
+pub view Masthead(report: Report) {
+  <header class="panel masthead">
+    <h1>"Engravers Under the Bark"</h1>
+    <p class="tally">
+      <span>{report.living.with_noun("tree", "trees")}</span>
+      <span>{report.beetles.with_noun("beetle", "beetles")}</span>
+      <span>{report.spell.label}</span>
+    </p>
+    <p class="legend">
+      <span class="invitation">"Come and help"</span>
+      <span class="crowding">"No room"</span>
+    </p>
+  </header>
+}
+
+pub view TreeCard(tree: TreeReport) {
+  live signal_scale = max(max(tree.signals.invitation, tree.signals.crowding), 300)
+
+  <aside class="panel tree-card" aria-label="This tree">
+    <h2>{tree.condition.label}</h2>
+    <dl>
+      if tree.condition is :overcome | :log {
+        <Figure label="Mothers inside" amount={tree.mothers}/>
+        <Figure label="Young flown" amount={tree.flown}/>
+      } else {
+        <Figure label="Resin" amount={tree.resin} out_of={most_units} class="resin"/>
+        <Figure label="Boring in" amount={tree.boring}/>
+        <Figure label="Pitched out" amount={tree.repelled}/>
+      }
+      <Figure
+        label="Invitation"
+        amount={tree.signals.invitation}
+        out_of={@signal_scale}
+        class="invitation"
+      />
+      <Figure
+        label="Crowding"
+        amount={tree.signals.crowding}
+        out_of={@signal_scale}
+        class="crowding"
+      />
+    </dl>
+    if tree.condition == :log { <p>"Touch it to peel it open."</p> }
+  </aside>
+}
+
+// A number, with a bar beside it if it's `out_of` something.
+view Figure(label: Str, amount: Int, out_of: Int? = none, ...div) {
+  <div ...>
+    <dt>{label}</dt>
+    <dd>
+      if out_of is some(whole) {
+        <span class="bar"><span style.width="{amount * 100 / whole}%"></span></span>
+      }
+      {amount.with_commas()}
+    </dd>
+  </div>
+}
+
+pub view LogCaption(log: LogReport) {
+  <header class="panel caption">
+    <h1>"Under the bark"</h1>
+    if log.mothers == 0 {
+      <p>"No beetle has got into this log."</p>
+    } else {
+      <p class="tally">
+        <span>{log.mothers.with_noun("mother", "mothers")}</span>
+        <span>"{log.growing} growing"</span>
+        <span>"{log.flown} flown"</span>
+        <span>"{log.starved} starved"</span>
+      </p>
+    }
+  </header>
+}

@@ -1,0 +1,91 @@
+// What the page says in words about the world.
+import ./life/gallery { Gallery, patches_to_pupate }
+import ./life/tree { Tree }
+import ./life/weather { Spell }
+import ./rules/choice { Signals }
+import ./world { World }
+
+// `tree` is the one under the pointer, and `log` is the one that's been peeled open.
+pub data Report { living: Int, beetles: Int, spell: Spell, tree: TreeReport?, log: LogReport? }
+
+pub table Condition | label: Str {
+  sapling           | "A sapling, too thin for beetles"
+  healthy           | "A healthy spruce"
+  thirsty           | "A thirsty spruce"
+  attacked          | "Under attack"
+  overcome          | "Overcome by beetles"
+  log               | "A fallen log"
+}
+
+pub data TreeReport {
+  condition: Condition,
+  resin: Int,
+  boring: Int,
+  repelled: Int,
+  mothers: Int,
+  flown: Int,
+  signals: Signals,
+}
+
+// `growing` counts eggs, larvae and pupae, and `story` is about the tunnel under the pointer.
+pub data LogReport { mothers: Int, growing: Int, flown: Int, starved: Int, story: Text? }
+
+pub fn Report.of(world: World) -> Report {
+  trees = world.forest.stand.trees
+  Report {
+    living: trees.count((_, tree) => tree.is_alive()),
+    beetles: world.forest.swarm.beetles.size,
+    spell: world.forest.weather().spell(),
+    tree: world.tree_under_pointer().map(id => TreeReport.of(trees[id], world)),
+    log: world.peel.map(peel => LogReport.of(trees[peel.tree], world.occupant_under_pointer())),
+  }
+}
+
+fn TreeReport.of(tree: Tree, world: World) -> TreeReport {
+  boring = world.forest.swarm.beetles.count(beetle => beetle.hole?.tree == tree.id)
+  TreeReport {
+    condition: condition_of(tree, boring),
+    resin: tree.resin.units,
+    boring,
+    repelled: tree.repelled,
+    mothers: tree.mothers(),
+    flown: tree.gallery?.flown else 0,
+    signals: world.forest.air.signals(tree.heart()),
+  }
+}
+
+fn condition_of(tree: Tree, boring: Int) -> Condition {
+  if tree.is_fallen() { return :log }
+  if not tree.is_alive() { return :overcome }
+  if not tree.is_host() { return :sapling }
+  if boring > 2 { :attacked } else if tree.thirst() > 0.4 { :thirsty } else { :healthy }
+}
+
+fn LogReport.of(log: Tree, picked: Size?) -> LogReport {
+  some(gallery) = log.gallery
+    else return LogReport { mothers: 0, growing: 0, flown: 0, starved: 0, story: none }
+
+  LogReport {
+    mothers: gallery.mothers,
+    growing: gallery.count(:egg) + gallery.count(:feeding) + gallery.count(:pupa),
+    flown: gallery.flown,
+    starved: gallery.count(:starved),
+    story: picked.map(number => story_of(gallery, number)),
+  }
+}
+
+fn story_of(gallery: Gallery, number: Size) -> Text {
+  occupant = gallery.occupants[number]
+  mother = "beetle {occupant.tag.with_commas()}"
+  eggs = gallery.occupants.count(one => one.tag == occupant.tag and not one.is_mother())
+  eaten = gallery.tunnels.bark.portions[number].with_noun("patch", "patches")
+  match occupant.stage {
+    :laying => "The corridor of {mother}, who has laid {eggs.with_noun("egg", "eggs")} so far."
+    :spent => "The corridor of {mother}, who laid {eggs.with_noun("egg", "eggs")}."
+    :egg => "An egg of {mother}."
+    :feeding => "A larva of {mother}. It has eaten {eaten}, and needs {patches_to_pupate}."
+    :pupa => "A larva of {mother}. It ate {eaten}, and is becoming a beetle."
+    :flown => "A larva of {mother}. It ate {eaten}, grew wings and flew."
+    :starved => "A larva of {mother}. It was boxed in after {eaten}, and starved."
+  }
+}
