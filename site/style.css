@@ -33,8 +33,8 @@ canvas { position: fixed; inset: 0; width: 100%; height: 100%; max-width: none; 
 .hint { margin: 0; text-align: center; color: #f3ead9; padding: 0.15rem 0.75rem; border-radius: 0.8rem; background: #0b1412b0; }
 
 @media (max-width: 640px) {
-  .dock button { flex-direction: column; gap: 0; height: 2.9rem; min-width: 0; padding: 0 0.5rem; font-size: 0.7rem; }
-  .dock button.icon { width: 2.2rem; padding: 0; }
+  .dock button { flex-direction: column; gap: 0; height: 2.9rem; min-width: 0; padding: 0 0.35rem; font-size: 0.7rem; }
+  .dock button.icon { width: 2rem; padding: 0; }
 }
 
 /* The panels only tell, so touches pass through them too. */
@@ -42,7 +42,8 @@ canvas { position: fixed; inset: 0; width: 100%; height: 100%; max-width: none; 
 :is(.masthead, .tree-card, .caption) :is(h1, h2, p, dl, dd) { margin: 0; }
 h1, h2 { font-family: var(--font-heading); font-weight: 500; letter-spacing: 0; }
 h1 { font-size: 1.35rem; }
-.masthead { left: 0.75rem; }
+.masthead { left: 0.75rem; padding-right: 3.4rem; }
+.masthead button { position: absolute; top: 0.55rem; right: 0.55rem; pointer-events: auto; }
 .tally span + span::before { content: "·"; margin: 0 0.5em; opacity: 0.5; }
 .resin { --tone: #ffe28a; }
 .invitation { --tone: #ffa63d; }
@@ -76,3 +77,9 @@ canvas.over-log { cursor: pointer; }
   .masthead { right: 0.75rem; padding-block: 0.5rem; }
   .tree-card { top: 7rem; width: 15.5rem; font-size: 0.8rem; }
 }
+
+.guide { width: min(38rem, 100vw - 1rem); max-width: none; }
+.guide h2 { outline: none; }
+.guide p { color: inherit; }
+.guide dl { display: grid; grid-template-columns: repeat(auto-fill, minmax(10.5rem, 1fr)); column-gap: 1.25rem; }
+.guide b { color: var(--tone); font-weight: 600; }

@@ -6,6 +6,7 @@ import shading { vec2 }
 import widgets/toasts
 import widgets/tooltips
 import ./controls
+import ./guide { Guide }
 import ./paint/picture
 import ./panels { LogCaption, Masthead, TreeCard }
 import ./report { Report }
@@ -55,7 +56,7 @@ task play {
 }
 
 view Page() {
-  <main class="dark">
+  <main class="dark" on.keydown={controls.press_key(event)}>
     <canvas
       role="img"
       aria-label="A spruce forest at dusk, where swarms of bark beetles follow amber and blue scents."
@@ -77,6 +78,7 @@ view Page() {
       if report.tree is some(tree) { <TreeCard tree={tree}/> }
       <Toolbar log={report.log}/>
     }
+    if controls.shows_guide { <Guide/> }
     <toasts.ToastList/>
     <tooltips.Tooltips/>
   </main>

@@ -282,6 +282,39 @@ test "an open log counts its brood, and tells whose tunnel is under the pointer"
   expect tab.is_visible("Under the bark")
 }
 
+test "the keys choose tools and speeds, and the guide can start a new forest" {
+  set_time_limit(480s)
+  tab = open_forest()
+  tab.press("3")
+  expect tab.attribute("Water", "aria-pressed") == "true"
+  tab.press("l")
+  wait(100ms)
+  expect tab.is_visible("Under the bark")
+  tab.press("escape")
+  wait(1s)
+
+  tab.press("?")
+  expect tab.has_text(css("dialog"), "one beetle alone is pitched out")
+  tab.click("Start a new forest")
+  wait(100ms)
+  expect tab.count(css("dialog")) == 0
+  expect tab.is_visible("{World(2).forest.swarm.beetles.size.with_commas()} beetles")
+
+  tab.press("f")
+  expect tab.attribute("Fast forward", "aria-pressed") == "true"
+  wait(15s)
+  expect tab.is_visible("Drought")
+}
+
+test "the panels fit a phone" {
+  set_time_limit(480s)
+  tab = open_forest()
+  tab.resize(360, 740)
+  wait(100ms)
+  for box in tab.bounding_boxes(css(".panel")) { expect box.x >= 0 and box.x + box.width <= 360 }
+  expect not tab.overflows_horizontally(css(".dock .panel"))
+}
+
 test "the forest comes back after the browser takes its GPU away" {
   set_time_limit(480s)
   (tab, world) = (open_forest(), twin())

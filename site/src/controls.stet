@@ -1,6 +1,7 @@
 // What the viewer has chosen, and what they've asked of the world since its last frame.
 import shading { Vec2, vec2 }
 import extra/gestures { Motion }
+import widgets/shortcuts { Command }
 import ./tools { Speed, Tool }
 import ./world { Request }
 
@@ -12,12 +13,51 @@ pub var speed = if Window.matches_media("(prefers-reduced-motion: reduce)") {
   :normal
 }
 
+pub var shows_guide = false
+
+var listener = shortcuts.Listener()
 var requests: List<Request> = []
 var pointers = gestures.Pointers.new()
 
 pub fn choose_tool(chosen: Tool) { @tool = chosen }
 
 pub fn choose_speed(chosen: Speed) { @speed = chosen }
+
+pub type Shortcut = tool(Tool) | pause | hurry | next_log | close_log | guide
+
+pub live commands = Tool.all.map(one => Command {
+  id: Shortcut.tool(one),
+  label: one.label,
+  keys: one.key,
+})
+  + [
+    Command { id: Shortcut.pause, label: "Pause or play", keys: "p" },
+    Command { id: Shortcut.hurry, label: "Fast forward", keys: "f" },
+    Command { id: Shortcut.next_log, label: "Peel the next log", keys: "l" },
+    Command { id: Shortcut.close_log, label: "Put the log back", keys: "escape" },
+    Command { id: Shortcut.guide, label: "Field guide", keys: "?" },
+  ]
+
+pub fn run(shortcut: Shortcut) {
+  match shortcut {
+    :tool(chosen) => @tool = chosen
+    :pause => @speed = if @speed == :paused { :normal } else { :paused }
+    :hurry => @speed = if @speed == :fast { :normal } else { :fast }
+    :next_log => ask(:next_log)
+    :close_log => ask(:close_log)
+    :guide => @shows_guide = not @shows_guide
+  }
+}
+
+// The arrows pan, and plus and minus zoom.
+pub fn press_key(event: KeyEvent) {
+  (width, height) = Window.size()
+  if @listener.press(event, @commands) is some(shortcut) {
+    run(shortcut)
+  } else if gestures.key(event, F64(width), F64(height)) is some(motion) {
+    follow(motion)
+  }
+}
 
 pub fn ask(request: Request) { @requests.push(request) }
 
@@ -46,7 +86,7 @@ pub fn turn_wheel(event: PointerEvent) {
   follow(gestures.wheel(event, always_zooms: true))
 }
 
-pub fn follow(motion: Motion) {
+fn follow(motion: Motion) {
   (at, by) = (vec2(F32(motion.x), F32(motion.y)), vec2(F32(motion.dx), F32(motion.dy)))
   ask(:shift(at, by, F32(motion.scale)))
 }

@@ -1,10 +1,20 @@
 // The words and figures that lie over the picture.
+import icons { Icon }
+import ./controls
 import ./report { LogReport, Report, TreeReport }
 import ./rules/resin { most_units }
 
 pub view Masthead(report: Report) {
   <header class="panel masthead">
     <h1>"Engravers Under the Bark"</h1>
+    <button
+      class="ghost icon"
+      aria-label="Field guide"
+      data-tip="Field guide"
+      on.click={controls.run(:guide)}
+    >
+      <Icon name={icons.book_open}/>
+    </button>
     <p class="tally">
       <span>{report.living.with_noun("tree", "trees")}</span>
       <span>{report.beetles.with_noun("beetle", "beetles")}</span>

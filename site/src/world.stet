@@ -18,6 +18,7 @@ pub type Request =
   | shift(at: Vec2, by: Vec2, scale: F32)
   | next_log
   | close_log
+  | new_forest
 
 pub table Refusal | text: Str {
   too_close       | "That's too close to another tree."
@@ -33,10 +34,11 @@ pub type World {
   pub readonly peel: Peel? = none,
   pub readonly unspent: F32 = 0,
   pointer: Vec2? = none,
+  seed: u32,
 }
 
 pub fn World.new(seed: u32) -> World {
-  World { forest: Forest(seed), camera: Camera(), plants: undergrowth.scatter() }
+  World { forest: Forest(seed), camera: Camera(), plants: undergrowth.scatter(), seed }
 }
 
 pub fn World.handle(edit self, request: Request) -> Refusal? {
@@ -53,6 +55,7 @@ pub fn World.handle(edit self, request: Request) -> Refusal? {
     }
     :next_log => return @open_next_log()
     :close_log => @close_log()
+    :new_forest => (@forest, @seed, @peel) = (Forest(@seed +% 1), @seed +% 1, none)
   }
 
   none

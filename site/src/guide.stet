@@ -1,0 +1,41 @@
+// A page of a field guide, which says what's going on and lists the keys.
+import widgets/dialog { Dialog }
+import widgets/shortcuts
+import ./controls
+
+pub view Guide() {
+  <Dialog class="guide" aria-label="Field guide" on.close={controls.run(:guide)}>
+    <h2 tabindex="-1" autofocus>"Field guide"</h2>
+    <p>
+      "A healthy spruce floods each beetle's hole with resin, so one beetle alone is pitched out. But "
+      "while it bores it gives off an "
+      <b class="invitation">"invitation"</b>
+      ". Every failed attempt costs the tree some "
+      <b class="resin">"resin"</b>
+      ", and a crowd can drain it faster than it refills."
+    </p>
+    <p>
+      "Once they're in, the mothers add a second scent that means "
+      <b class="crowding">"no room"</b>
+      ". Where that's the stronger, latecomers turn blue and try the trees next door. Only a beetle "
+      "that's too tired to fly on lands anyway."
+    </p>
+    <p>
+      "The tree turns gold, then red, and falls. Under its bark each mother has cut a corridor, and "
+      "each of her larvae a tunnel of its own. Those that find enough to eat become the next swarm."
+    </p>
+    <p>"Drag to look around, and scroll or pinch to come closer."</p>
+    <shortcuts.Sheet commands={controls.commands}/>
+    <footer>
+      <button
+        on.click={
+          controls.ask(:new_forest)
+          controls.run(:guide)
+        }
+      >
+        "Start a new forest"
+      </button>
+      <button class="primary" on.click={controls.run(:guide)}>"Close"</button>
+    </footer>
+  </Dialog>
+}
