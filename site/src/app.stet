@@ -41,11 +41,12 @@ task play {
     // A hidden tab gets no frames, so the gap is limited.
     seconds = F32(min(now - last_frame, 100.0) / 1000.0)
     last_frame = now
+    requests = controls.take_requests()
     if @has_gpu != true { continue }
 
     graphics.resize_to_display(canvas, most_pixels: 3_000_000)
     world.camera.resize(vec2(F32(canvas.client_width), F32(canvas.client_height)))
-    for request in controls.take_requests() {
+    for request in requests {
       if world.handle(request) is some(refusal) { toasts.show(refusal.text, duration: 2.5s) }
     }
 

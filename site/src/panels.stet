@@ -33,7 +33,7 @@ pub view TreeCard(tree: TreeReport) {
   <aside class="panel tree-card" aria-label="This tree">
     <h2>{tree.condition.label}</h2>
     <dl>
-      if tree.condition is :overcome | :log {
+      if tree.condition is :overcome | :falling | :log {
         <Figure label="Mothers inside" amount={tree.mothers}/>
         <Figure label="Young flown" amount={tree.flown}/>
       } else {

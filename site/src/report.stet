@@ -12,8 +12,10 @@ pub table Condition | label: Str {
   sapling           | "A sapling, too thin for beetles"
   healthy           | "A healthy spruce"
   thirsty           | "A thirsty spruce"
+  drained           | "A spruce that's short of resin"
   attacked          | "Under attack"
   overcome          | "Overcome by beetles"
+  falling           | "Falling"
   log               | "A fallen log"
 }
 
@@ -55,10 +57,12 @@ fn TreeReport.of(tree: Tree, world: World) -> TreeReport {
 }
 
 fn condition_of(tree: Tree, boring: Int) -> Condition {
-  if tree.is_fallen() { return :log }
+  if tree.is_log() { return :log }
+  if tree.is_fallen() { return :falling }
   if not tree.is_alive() { return :overcome }
   if not tree.is_host() { return :sapling }
-  if boring > 2 { :attacked } else if tree.thirst() > 0.4 { :thirsty } else { :healthy }
+  if boring > 2 { return :attacked }
+  if tree.resin.units < 40 { :drained } else if tree.thirst() > 0.4 { :thirsty } else { :healthy }
 }
 
 fn LogReport.of(log: Tree, picked: Size?) -> LogReport {

@@ -22,7 +22,7 @@ pub type Request =
 
 pub table Refusal | text: Str {
   too_close       | "That's too close to another tree."
-  outside         | "A spruce won't take root there."
+  outside         | "That's beyond the edge of this forest."
   no_logs         | "There are no logs just now. Fell a tree, or wait for one to fall."
 }
 
@@ -76,7 +76,11 @@ fn World.touch(edit self, point: Vec2, tool: Tool) -> Refusal? {
       :too_close => Refusal.too_close
       :outside => Refusal.outside
     }
-    :water => @forest.water(spot_to_water(@forest.stand, point))
+    :water => {
+      spot = spot_to_water(@forest.stand, point)
+      if not ground.contains(spot, margin: -5) { return :outside }
+      @forest.water(spot)
+    }
     :fell => if touched is some(id) { @forest.fell(id) }
   }
 

@@ -18,3 +18,10 @@ test "a touch on an open log doesn't reach the forest behind it" {
   _ = world.handle(:touch(vec2(800, 450), :water))
   expect world.forest.showers.is_empty() and world.peel?.is_closing == false
 }
+
+test "nothing can be planted or watered in the sky" {
+  var world = World(1)
+  expect world.handle(:touch(vec2(800, 5), :plant)) == :outside
+  expect world.handle(:touch(vec2(800, 5), :water)) == :outside
+  expect world.forest.showers.is_empty()
+}

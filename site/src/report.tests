@@ -1,0 +1,20 @@
+import shading { vec2 }
+import ./life/dice { Dice }
+
+test "a tree is described truly at each stage from sapling to log" {
+  var dice = Dice(1), tree = Tree(1, vec2(100, 60), 1, edit dice)
+  expect condition_of(Tree(2, vec2(100, 60), 0.3, edit dice), 0) == :sapling
+  expect (condition_of(tree, 1), condition_of(tree, 9)) == (:healthy, :attacked)
+
+  for _ in 0..100 { tree.age(1, 0.1, false) }
+  expect condition_of(tree, 0) == :thirsty
+  while tree.resin.units > 5 { _ = tree.receive(1, 3, vec2(0, 0.1), edit dice) }
+  expect condition_of(tree, 0) == :drained
+  while tree.is_alive() { _ = tree.receive(1, 3, vec2(0, 0.1), edit dice) }
+  expect condition_of(tree, 9) == :overcome
+
+  tree.fell()
+  expect condition_of(tree, 0) == :falling
+  tree.age(2, 0.1, false)
+  expect condition_of(tree, 0) == :log
+}
