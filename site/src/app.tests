@@ -133,6 +133,41 @@ test "each flying beetle is a spark, amber if it's keen and blue if it's been tu
   expect colors[20..].count(color => color.b > 160) >= 17
 }
 
+// Zooms all the way in, and drags a point to the middle, in both the page and its twin.
+fn zoom_in_on(tab: BrowserTab, edit world: World, point: Vec2) {
+  middle = world.camera.window / 2
+  for _ in 0..12 { tab.scroll_by(css("canvas"), 0.0, -300.0) }
+  _ = world.handle(:shift(middle, Vec2.zero(), 100))
+
+  by = ((middle - world.camera.to_window(point)) / 5).map(F32.round)
+  for _ in 0..5 {
+    hover(tab, middle)
+    tab.pointer_down()
+    hover(tab, middle + by)
+    tab.pointer_up()
+    _ = world.handle(:shift(middle + by, by, 1))
+  }
+}
+
+test "from close up, an attacked trunk shows dark beetles and pale beads of resin" {
+  set_time_limit(480s)
+  tab = open_forest()
+  var world = twin()
+  living = world.forest.stand.trees.values().filter(one => one.is_alive())
+  tree = living.max_by(one => one.repelled) else panic("there are trees")
+  zoom_in_on(tab, edit world, point_on(tree, 0.17))
+
+  borers = world.forest.swarm.beetles
+    .filter(one => one.hole?.tree == tree.id)
+    .map(one => ground.to_picture(one.was))
+  beads = tree.pitch_tubes.map(spot => ground.to_picture(tree.place_on_trunk(spot)))
+  colors = look(tab, (borers[..12] + beads[..12]).map(point => world.camera.to_window(point)))
+
+  // The swarm in front of the trunk hides some of each.
+  expect colors[..12].count(color => color.g < 115) >= 5
+  expect colors[12..].count(color => color.g > 165) >= 7
+}
+
 test "a felled tree comes down, and lies there as a log" {
   set_time_limit(480s)
   (tab, world) = (open_forest(), twin())
@@ -304,6 +339,9 @@ test "the keys choose tools and speeds, and the guide can start a new forest" {
   expect tab.attribute("Fast forward", "aria-pressed") == "true"
   wait(15s)
   expect tab.is_visible("Drought")
+  wait(20s)
+  sky = look(tab, [vec2(700, 12)])[0]
+  expect tab.is_visible("Rain") and sky.b > sky.r
 }
 
 test "the panels fit a phone" {

@@ -113,6 +113,9 @@ pub fn Tree.fell(edit self) {
 
 // `wetness` is its share of the water. A log that somebody is looking at doesn't rot.
 pub fn Tree.age(edit self, seconds: F32, wetness: F32, is_watched: Bool) {
+  // Neither age nor drought ever kills a tree, or costs it any resin.
+  claim @is_alive() == (old self).is_alive() and @resin.units >= old @resin.units
+
   @moisture += (min(wetness * @soil, 1) - @moisture) * seconds / 35
   if @fallen_for is some(time) and (time < time_to_fall or not is_watched) {
     @fallen_for = time + seconds

@@ -7,6 +7,9 @@ import ../rules/resin { most_units }
 import ./light { Light }
 import ./shapes { inside_stroke, over }
 
+// Beads last this long after their tree has died.
+pub const bead_seconds: F32 = 35
+
 // A bead dulls once its tree has died, as `freshness` goes from 1 to 0.
 pub data Bead { at: Vec2, radius: F32, freshness: F32 }
 
@@ -14,7 +17,7 @@ pub fn Bead.of(tree: Tree, spot: Vec2) -> Bead {
   Bead {
     at: ground.to_picture(tree.place_on_trunk(spot)),
     radius: tree.height() * 0.0075,
-    freshness: smoothstep(35, 0, tree.dead_for else 0),
+    freshness: smoothstep(bead_seconds, 0, tree.dead_for else 0),
   }
 }
 

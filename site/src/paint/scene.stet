@@ -9,7 +9,7 @@ import ./landscape
 import ./light { Light }
 import ./plumes
 import ./rain { Pour }
-import ./sap { Bead, Gauge }
+import ./sap { Bead, Gauge, bead_seconds }
 import ./spruce { Spruce }
 import ./undergrowth { Plant, fireweed_by }
 
@@ -69,11 +69,12 @@ fn Scene.add_tree(edit self, tree: Tree, borers: [Insect], is_picked: Bool) {
   spruce = Spruce.of(tree, is_picked)
   @spruces.push(spruce)
   @figures.push((spruce.foot.y, :spruce(spruce)))
-  for insect in borers { @figures.push((spruce.foot.y, :borer(insect))) }
   @add_plants(fireweed_by(tree))
-  if not tree.is_host() { return }
+  if (tree.dead_for else 0) < bead_seconds {
+    for spot in tree.pitch_tubes { @figures.push((spruce.foot.y, :bead(Bead.of(tree, spot)))) }
+  }
 
-  for spot in tree.pitch_tubes { @figures.push((spruce.foot.y, :bead(Bead.of(tree, spot)))) }
+  for insect in borers { @figures.push((spruce.foot.y, :borer(insect))) }
   opacity = if is_picked { 1 } else { smoothstep(2, 7, F32(borers.size)) }
   if tree.is_alive() and opacity > 0 { @gauges.push(Gauge.of(tree, opacity)) }
 }
