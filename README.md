@@ -26,7 +26,7 @@ These are proved:
 These are only tested:
 
 - Each larva's tunnel is its own unbroken path, and tunnels don't cross. A larva flies only after 26 patches, and a packed trunk raises fewer young for each mother.
-- Beetles gather at an invitation, and a full tree sends latecomers to its neighbor. A crowd overcomes a tree that the same beetles can't one at a time, and watering can save it.
+- Beetles gather at an invitation, and a full tree sends latecomers to its neighbor while tired ones land on it. A crowd overcomes a tree that the same beetles can't one at a time, and watering can save it.
 - Over four minutes with nobody tending it, every beetle is accounted for, and neither the trees nor the beetles die out.
 - The picture shows trees, logs, beetles, both scents, resin, showers, tunnels and larvae where the forest has them, and the page's figures match it. No test looks for shadows, ferns, flowers, streaks of rain, or the eggs, pupae and mothers in a log. It has only been run on Chromium's software GPU.
 

@@ -72,12 +72,17 @@ fn quiet_tree(world: World) -> Tree {
   trees.max_by(tree => tree.at.y) else panic("the forest opens with grown trees")
 }
 
-// The pixel of bare floor, with no tree in front of it, where the air scores highest.
+// The pixel of bare floor, with no tree or gauge in front of it, where the air scores highest.
 fn floor_where(world: World, score: fn(Odor) -> F32) -> Vec2 {
   spots = List.filled_by(100 * 60, k => vec2(F32(k % 100), F32(k / 100)) * 2)
   ranked = spots.sorted_by(at => -score(world.forest.air.smell(at)))
   points = ranked.map(at => ground.to_picture(Vec3.of(at, 0)))
-  bare = points.first_where(point => tree_at(world.forest.stand, point) is none)
+  gauges = world.forest.stand.trees.values().map(tree => point_on(tree, 0) + vec2(0, 1.8))
+  bare = points.first_where(point => {
+    is_on_gauge = gauges.any(at => (point.x - at.x).abs() < 4.5 and (point.y - at.y).abs() < 1)
+    tree_at(world.forest.stand, point) is none and not is_on_gauge
+  })
+
   world.camera.to_window(bare else panic("some of the floor is in sight"))
 }
 
@@ -269,7 +274,9 @@ test "the page counts the trees and beetles, and tells of the tree under the poi
   expect tab.count(css(".tree-card")) == 0
 
   in_sight = living.filter(one => tree_at(world.forest.stand, point_on(one, 0.7)) == one.id)
-  tree = in_sight.filter(one => one.resin.units > 60).max_by(one => one.repelled)
+  tree = in_sight
+      .filter(one => one.resin.units > 60)
+      .max_by(one => beetles.count(beetle => beetle.hole?.tree == one.id))
     else panic("there are trees")
   boring = beetles.count(beetle => beetle.hole?.tree == tree.id)
   signals = world.forest.air.signals(tree.at)

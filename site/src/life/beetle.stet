@@ -76,13 +76,15 @@ pub fn Beetle.fly(edit self, air: Air, wind: Vec2, edit dice: Dice) {
   @at = Vec3.of(over, mix(@at.z, @wanted_height(), if @energy > 0 { 0.04 } else { 0.15 }))
 }
 
-// It turns toward the antenna that smells more of the invitation and less of the crowding.
+// It turns toward the antenna that smells more of the invitation and less of the crowding. A tired
+// beetle can't afford to mind the crowding.
 fn Beetle.follow_scent(edit self, air: Air) -> F32 {
   (ahead, aside) = (@at.xy() + @heading * 2, @heading.perpendicular() * 2)
   (one, other) = (air.smell(ahead + aside), air.smell(ahead - aside))
   @excitement = mix(@excitement, smoothstep(8, 120, one.invitation + other.invitation), 0.1)
 
-  difference = (one.invitation - one.crowding) - (other.invitation - other.crowding)
+  repulsion: F32 = if @is_tired() { 0 } else { one.crowding - other.crowding }
+  difference = one.invitation - other.invitation - repulsion
   strength = one.invitation + one.crowding + other.invitation + other.crowding
   clamp(difference / (strength + 25) * 30, -4, 4)
 }

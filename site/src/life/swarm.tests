@@ -73,3 +73,23 @@ test "a full tree sends latecomers to its neighbor, and not to a tree that's far
   (neighbor, stranger) = (plot.stand.trees[2], plot.stand.trees[3])
   expect neighbor.repelled > 20 and neighbor.repelled > stranger.repelled * 5
 }
+
+test "only tired beetles land on a trunk that smells full, and the rest are turned away" {
+  set_time_limit(120s)
+  var plot = Plot([middle])
+  for _ in 0..150 { plot.land() }
+  plot.pass(12)
+  signals = plot.air.signals(middle)
+  expect signals.crowding > signals.invitation
+
+  plot.swarm = Swarm.empty()
+  plot.release(600)
+  for number, edit beetle in plot.swarm.beetles {
+    beetle.tire(beetle.energy - if number % 2 == 0 { 100 } else { 300 })
+  }
+
+  plot.pass(3)
+  landed = plot.swarm.beetles.filter(beetle => beetle.hole is not none)
+  expect landed.size > 3 and landed.all(beetle => beetle.is_tired())
+  expect plot.swarm.beetles.count(beetle => beetle.spurned > 0) > 10
+}
