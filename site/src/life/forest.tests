@@ -1,3 +1,30 @@
+import ./gallery { Gallery }
+import ./survey { expect_untangled }
+
+fn galleries_in_logs(forest: Forest) -> List<Gallery> {
+  forest.stand.trees.values().filter(tree => tree.is_log()).filter_map(tree => tree.gallery)
+}
+
+test "the three opening logs are well peopled, and have no crossings then or half a minute later" {
+  set_time_limit(120s)
+  var forest = Forest(1)
+  for seconds in [0, 25, 5] {
+    for _ in 0..seconds * 20 { forest.step() }
+    galleries = galleries_in_logs(forest)
+    expect galleries.size == 3 and galleries.all(gallery => gallery.mothers >= 15)
+    for gallery in galleries { expect_untangled(gallery) }
+  }
+}
+
+test "after three minutes no log has a crossing, in the first forest or a new one" {
+  set_time_limit(240s)
+  var forest = Forest(each(1, 2))
+  for _ in 0..180 * 20 { forest.step() }
+  galleries = galleries_in_logs(forest)
+  expect galleries.size >= 10
+  for gallery in galleries { expect_untangled(gallery) }
+}
+
 test "left alone through a drought, trees fall, broods fly and every beetle is accounted for" {
   set_time_limit(240s)
   var forest = Forest(1)

@@ -1,3 +1,4 @@
+import ./survey { expect_untangled }
 import ./tunnels { patch_under }
 
 // A gallery that this many beetles tried to enter, a minute and a half later.
@@ -14,6 +15,24 @@ test "one mother in an empty trunk raises nearly all of her young" {
   expect gallery.flown == gallery.count(:flown)
   expect gallery.flown >= 18 and gallery.count(:starved) <= 4
   expect not gallery.occupants.any(one => one.is_active())
+  expect_untangled(gallery)
+}
+
+test "two hundred beetles that come at once cross no tunnels, and raise a hundred young" {
+  gallery = raise(200, each(1, 2, 3))
+  expect_untangled(gallery)
+  expect gallery.flown >= 100
+}
+
+test "mothers that come a second apart, among feeding larvae, cross no tunnels" {
+  var gallery = Gallery(), dice = Dice(each(1, 2, 3))
+  for second in 0..35 + 90 {
+    if second < 35 { _ = gallery.enter(second, edit dice) }
+    for _ in 0..4 { _ = gallery.step(0.25, 9999, edit dice) }
+  }
+
+  expect_untangled(gallery)
+  expect gallery.mothers >= 15
 }
 
 test "a packed trunk turns beetles away, and each mother in it raises fewer young" {
