@@ -2,8 +2,9 @@
 // shared chamber, and lays eggs along it. Her larvae eat their way outward, pupate and fly.
 import math { tau }
 import shading { Vec2, direction, sin, vec2 }
+import ./cut { Cut, Part }
 import ./dice { Dice }
-import ./tunnels { Cut, Tunnels, sheet_size }
+import ./tunnels { Tunnels, sheet_size }
 
 // A larva has to eat this many patches to become a beetle.
 pub const patches_to_pupate = 26
@@ -65,7 +66,7 @@ pub fn Gallery.enter(edit self, tag: Int, edit dice: Dice) -> Bool {
   arm = chamber.free_arms.pop() else panic("only the newest chamber has free arms")
   (from, at) = (chamber.at, chamber.at + arm * 1.5)
   eater = @add(Occupant { tag, stage: :laying, at, bearing: arm, facing: arm, wait: dice.roll() })
-  _ = @tunnels.chew(Cut { from, to: at, radius: 1.5, eater })
+  _ = @tunnels.chew(Cut { from, to: at, radius: 1.5, eater, part: :chamber })
   @mothers += 1
   true
 }
@@ -129,7 +130,8 @@ fn Gallery.bite(edit self, number: Size, radius: F32, wobble: F32) -> Bool {
   wanted = (occupant.bearing + occupant.facing).normalize_or_zero()
   heading = @tunnels.best_heading(occupant.at, wanted)
   to = occupant.at + heading * 0.98
-  if not @tunnels.chew(Cut { from: occupant.at, to, radius, eater: number }) { return false }
+  part = if occupant.is_mother() { Part.corridor } else { :burrow }
+  if not @tunnels.chew(Cut { from: occupant.at, to, radius, eater: number, part }) { return false }
 
   (occupant.at, occupant.facing) = (to, heading)
   occupant.bites += 1
@@ -160,7 +162,8 @@ fn Gallery.lay_egg(edit self, number: Size, side: F32, edit dice: Dice) {
   lean = (F32(mother.bites) / F32(corridor_bites)).powi(2) * 1.2
   bearing = (outward + mother.facing * lean).normalize_or_zero()
   egg = @add(Occupant { tag: mother.tag, stage: :egg, at, bearing, facing: outward, wait: 0 })
-  has_niche = @tunnels.chew(Cut { from: at - outward * 0.95, to: at, radius: 0.3, eater: egg })
+  niche = Cut { from: at - outward * 0.95, to: at, radius: 0.3, eater: egg, part: :niche(number) }
+  has_niche = @tunnels.chew(niche)
   @occupants[egg].begin(if has_niche { :egg } else { :starved }, edit dice)
 }
 

@@ -63,6 +63,26 @@ test "each tunnel is the unbroken path of one occupant, through patches that fed
   }
 }
 
+// The beetles take their pauses from the list in turn, and each pause is under four seconds.
+test "however beetles arrive, tunnels never cross, and what's been chewed stays as it is" (
+  beetles: u8,
+  pauses: List<u8>,
+  seed: u32,
+) {
+  set_time_limit(240s)
+  var gallery = Gallery(), dice = Dice(seed)
+  for tag in 0..Int(beetles) {
+    chewed = copy gallery.tunnels.cuts
+    _ = gallery.enter(tag, edit dice)
+    pause = if pauses.is_empty() { 0 } else { pauses[tag % pauses.size] % 16 }
+    for _ in 0..pause { _ = gallery.step(0.25, 9999, edit dice) }
+    expect gallery.tunnels.cuts[..chewed.size] == chewed
+  }
+
+  for _ in 0..360 { _ = gallery.step(0.25, 9999, edit dice) }
+  expect_untangled(gallery)
+}
+
 test "grown beetles wait under the bark until there's room for them" {
   var gallery = Gallery(), dice = Dice(1)
   expect gallery.enter(7, edit dice)

@@ -1,8 +1,8 @@
 // Follows a gallery's tunnels as they're drawn. It's a check on the code that digs them, so it
 // shares none of that code, and works in F64.
 import shading { Vec2 }
+import ./cut { Cut }
 import ./gallery { Gallery }
-import ./tunnels { Cut }
 
 // Positive if the point is on one side of the cut's middle line, and negative on the other.
 fn side_of(cut: Cut, point: Vec2) -> F64 {

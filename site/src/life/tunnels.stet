@@ -1,14 +1,16 @@
 // The tunnels in one trunk. Places are measured in patches of inner bark.
 import shading { Vec2, direction, floor, vec2 }
 import ../rules/bark { InnerBark, Patch }
+import ./cut { Cut, clash }
 
 pub const sheet_size: Vec2 = vec2(F32(bark.columns), F32(bark.rows))
 
-// One bite's length of tunnel.
-pub data Cut { from: Vec2, to: Vec2, radius: F32, eater: Size }
-
 // A cut is only added once its eater has been fed the patch at its end.
 pub type Tunnels { pub readonly bark: InnerBark, pub readonly cuts: List<Cut> = [] }
+  // No tunnel ever crosses another, or itself, and no larva's enters a chamber.
+  claim every later in 0..@cuts.size {
+    every earlier in 0..later { not clash(@cuts[earlier], @cuts[later]) }
+  }
 
 pub fn Tunnels.new() -> Tunnels { Tunnels { bark: InnerBark() } }
 

@@ -1,4 +1,6 @@
-fn bite(eater: Size, from: Vec2, to: Vec2) -> Cut { Cut { from, to, radius: 0.2, eater } }
+fn bite(eater: Size, from: Vec2, to: Vec2) -> Cut {
+  Cut { from, to, radius: 0.2, eater, part: :burrow }
+}
 
 test "one tunnel can't run into another, or slip across it on a diagonal" {
   var tunnels = Tunnels()
