@@ -162,9 +162,13 @@ test "from close up, an attacked trunk shows dark beetles and pale beads of resi
   tree = living.max_by(one => one.repelled) else panic("there are trees")
   zoom_in_on(tab, edit world, point_on(tree, 0.17))
 
-  borers = world.forest.swarm.beetles
+  // The borers that are farthest from any flier's glow come first.
+  beetles = world.forest.swarm.beetles
+  fliers = beetles.filter(one => one.hole is none).map(one => ground.to_picture(one.was))
+  borers = beetles
     .filter(one => one.hole?.tree == tree.id)
     .map(one => ground.to_picture(one.was))
+    .sorted_by(at => -(fliers.map(flier => (flier - at).length()).min() else 0))
   beads = tree.pitch_tubes.map(spot => ground.to_picture(tree.place_on_trunk(spot)))
   colors = look(tab, (borers[..12] + beads[..12]).map(point => world.camera.to_window(point)))
 

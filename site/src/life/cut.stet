@@ -1,6 +1,7 @@
 // One bite's length of tunnel, and how near to another it may come. Places are measured in patches
 // of inner bark.
 import shading { Vec2, saturate }
+import ./bounds { Bounds }
 
 // No two middle lines come nearer than this, which is far more than rounding can move them.
 const hair: F32 = 0.05
@@ -57,16 +58,7 @@ fn Cut.distance_to(self, at: Vec2) -> F32 {
   (at - @from - span * along).length()
 }
 
-pub data Bounds { low: Vec2, high: Vec2 }
-
 // A rectangle that holds all of the cut, with a hair to spare.
 pub fn Cut.bounds(self) -> Bounds {
   Bounds { low: @from.min(@to) - (@radius + hair), high: @from.max(@to) + (@radius + hair) }
-}
-
-pub fn Bounds.overlaps(self, other: Bounds) -> Bool {
-  @low.x <= other.high.x
-    and other.low.x <= @high.x
-    and @low.y <= other.high.y
-    and other.low.y <= @high.y
 }

@@ -58,15 +58,22 @@ pub fn Gallery.count(self, stage: Stage) -> Int { @occupants.count(one => one.st
 
 // Lets a beetle in, or returns false if there's nowhere left for her to begin a corridor.
 pub fn Gallery.enter(edit self, tag: Int, edit dice: Dice) -> Bool {
+  eater = @occupants.size
+  for edit chamber in @chambers { chamber.give_up_blocked_arms(@tunnels, eater) }
   if @chambers.all(chamber => chamber.free_arms.is_empty()) {
-    @chambers.push(Chamber.new(@find_room(edit dice) else return false, edit dice))
+    var fresh = Chamber.new(@find_room(edit dice) else return false, edit dice)
+    fresh.give_up_blocked_arms(@tunnels, eater)
+    if fresh.free_arms.is_empty() { return false }
+    @chambers.push(fresh)
   }
 
   edit chamber = @chambers[@chambers.size - 1]
   arm = chamber.free_arms.pop() else panic("only the newest chamber has free arms")
-  (from, at) = (chamber.at, chamber.at + arm * 1.5)
-  eater = @add(Occupant { tag, stage: :laying, at, bearing: arm, facing: arm, wait: dice.roll() })
-  _ = @tunnels.chew(Cut { from, to: at, radius: 1.5, eater, part: :chamber })
+  cut = entrance(chamber.at, arm, eater)
+  @add(
+    Occupant { tag, stage: :laying, at: cut.to, bearing: arm, facing: arm, wait: dice.roll() },
+    cut,
+  )
   @mothers += 1
   true
 }
@@ -77,6 +84,15 @@ fn Chamber.new(at: Vec2, edit dice: Dice) -> Chamber {
   turn = if arms == 2 { dice.between(-0.3, 0.3) } else { dice.between(0, tau) }
   free_arms = List.filled_by(arms, k => direction(turn + tau * F32(k) / F32(arms)))
   Chamber { at, free_arms }
+}
+
+// A mother's share of the chamber whose middle is at `from`.
+fn entrance(from: Vec2, arm: Vec2, eater: Size) -> Cut {
+  Cut { from, to: from + arm * 1.5, radius: 1.5, eater, part: :chamber }
+}
+
+fn Chamber.give_up_blocked_arms(edit self, tunnels: Tunnels, eater: Size) {
+  @free_arms.retain(arm => tunnels.can_chew(entrance(@at, arm, eater)))
 }
 
 // Of a few places, the one that's farthest from the other families, if that's far enough.
@@ -92,9 +108,11 @@ fn Gallery.find_room(self, edit dice: Dice) -> Vec2? {
   best
 }
 
-fn Gallery.add(edit self, occupant: Occupant) -> Size {
+// Nobody comes in without the first cut of its tunnel, so see that there's room for that first.
+fn Gallery.add(edit self, occupant: Occupant, first: Cut) {
   @occupants.push(occupant)
-  @tunnels.admit()
+  _ = @tunnels.admit()
+  if not @tunnels.chew(first) { panic("there was room for it") }
 }
 
 // Returns how many young beetles left. No more than `room` do, and the rest wait under the bark.
@@ -157,14 +175,14 @@ fn Gallery.lay_egg(edit self, number: Size, side: F32, edit dice: Dice) {
   mother = copy @occupants[number]
   outward = mother.facing.perpendicular() * side
   at = mother.at + outward * 1.9
-  if not @tunnels.is_whole(at) { return }
+  egg = @occupants.size
+  niche = Cut { from: at - outward * 0.95, to: at, radius: 0.3, eater: egg, part: :niche(number) }
+  if not @tunnels.can_chew(niche) { return }
 
   lean = (F32(mother.bites) / F32(corridor_bites)).powi(2) * 1.2
   bearing = (outward + mother.facing * lean).normalize_or_zero()
-  egg = @add(Occupant { tag: mother.tag, stage: :egg, at, bearing, facing: outward, wait: 0 })
-  niche = Cut { from: at - outward * 0.95, to: at, radius: 0.3, eater: egg, part: :niche(number) }
-  has_niche = @tunnels.chew(niche)
-  @occupants[egg].begin(if has_niche { :egg } else { :starved }, edit dice)
+  @add(Occupant { tag: mother.tag, stage: :egg, at, bearing, facing: outward, wait: 0 }, niche)
+  @occupants[egg].begin(:egg, edit dice)
 }
 
 // How far a larva has got toward pupating, from 0 to 1.

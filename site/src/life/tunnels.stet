@@ -1,15 +1,31 @@
 // The tunnels in one trunk. Places are measured in patches of inner bark.
 import shading { Vec2, direction, floor, vec2 }
 import ../rules/bark { InnerBark, Patch }
+import ./bounds { Block, Filing }
 import ./cut { Cut, clash }
 
 pub const sheet_size: Vec2 = vec2(F32(bark.columns), F32(bark.rows))
 
-// A cut is only added once its eater has been fed the patch at its end.
-pub type Tunnels { pub readonly bark: InnerBark, pub readonly cuts: List<Cut> = [] }
+// A cut is only added once its eater has been fed the patch at its end. `filed` has the numbers of
+// the cuts that reach into each block, so that a new one is only compared with its neighbors.
+pub type Tunnels {
+  pub readonly bark: InnerBark,
+  pub readonly cuts: List<Cut> = [],
+  filed: Filing = Filing(),
+}
   // No tunnel ever crosses another, or itself, and no larva's enters a chamber.
   claim every later in 0..@cuts.size {
     every earlier in 0..later { not clash(@cuts[earlier], @cuts[later]) }
+  }
+  claim every number, cut in @cuts {
+    every block: Block {
+      if cut.bounds().reaches(block) { @filed.has(block, number) }
+    }
+  }
+  claim every block: Block {
+    every number: Size {
+      if @filed.has(block, number) { number < @cuts.size }
+    }
   }
 
 pub fn Tunnels.new() -> Tunnels { Tunnels { bark: InnerBark() } }
@@ -32,21 +48,43 @@ pub fn Tunnels.is_whole(self, at: Vec2) -> Bool {
 }
 
 fn Tunnels.nibble(edit self, eater: Size, at: Vec2) {
+  claim identical(self, Tunnels { ..old self, bark: @bark })
+
   if patch_under(at) is some(patch) { _ = @bark.feed(eater, patch) }
 }
 
-// Eats a way from one place to the next, unless somebody else's tunnel is there. A diagonal bite
-// takes a corner between the two patches as well, so that no tunnel can slip across another.
+fn Tunnels.is_clear_for(self, cut: Cut) -> Bool {
+  claim result == @cuts.all(earlier => not clash(earlier, cut))
+
+  @filed.near(cut.bounds()).all(number => not clash(@cuts[number], cut))
+}
+
+// A diagonal bite takes a corner between its two patches as well, and any other only needs its end.
+fn Tunnels.way_through(self, cut: Cut) -> Vec2? {
+  if not @is_open_to(cut.eater, cut.to) { return none }
+  if floor(cut.to.x) == floor(cut.from.x) or floor(cut.to.y) == floor(cut.from.y) { return cut.to }
+  corners = [vec2(cut.to.x, cut.from.y), vec2(cut.from.x, cut.to.y)]
+  corners.first_where(at => @is_open_to(cut.eater, at))
+}
+
+// The cut's eater needn't have been admitted yet.
+pub fn Tunnels.can_chew(self, cut: Cut) -> Bool {
+  @way_through(cut) is not none and @is_clear_for(cut)
+}
+
+// Eats a way from one place to the next, unless the bark has gone or another tunnel is in the way.
 pub fn Tunnels.chew(edit self, cut: Cut) -> Bool {
-  if not @is_open_to(cut.eater, cut.to) { return false }
-  if floor(cut.to.x) != floor(cut.from.x) and floor(cut.to.y) != floor(cut.from.y) {
-    corners = [vec2(cut.to.x, cut.from.y), vec2(cut.from.x, cut.to.y)]
-    corner = corners.first_where(at => @is_open_to(cut.eater, at)) else return false
-    @nibble(cut.eater, corner)
-  }
+  claim result == (old self).can_chew(cut)
+
+  // Whatever was chewed first stays as it is.
+  claim identical(@cuts, if result { old @cuts + [cut] } else { old @cuts })
+
+  way = @way_through(cut) else return false
+  if not @is_clear_for(cut) { return false }
 
   side = (cut.to - cut.from).normalize_or_zero().perpendicular() * (cut.radius * 0.7)
-  for at in [cut.to, cut.to + side, cut.to - side] { @nibble(cut.eater, at) }
+  for at in [way, cut.to, cut.to + side, cut.to - side] { @nibble(cut.eater, at) }
+  @filed.add(cut.bounds(), @cuts.size)
   @cuts.push(cut)
   true
 }
