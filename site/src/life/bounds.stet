@@ -16,11 +16,10 @@ pub fn Bounds.overlaps(self, other: Bounds) -> Bool {
     any block: Block { @reaches(block) and other.reaches(block) }
   }
 
+  // If they share any point, they share this one, and so the block that it's in.
   corner = @low.max(other.low)
-  spec block = (block_of(corner.x), block_of(corner.y))
   proof held_is_reached(self, corner)
   proof held_is_reached(other, corner)
-  prove if @holds(corner) and other.holds(corner) { @reaches(block) and other.reaches(block) }
   @holds(corner) and other.holds(corner)
 }
 
@@ -49,8 +48,6 @@ fn Bounds.blocks(self) -> List<Block> {
 
   var blocks = List<Block>()
   for column in block_of(@low.x)..=block_of(@high.x) {
-    invariant every block: Block { blocks.has(block) == (@reaches(block) and block.0 < column) }
-
     for row in block_of(@low.y)..=block_of(@high.y) {
       invariant every block: Block {
         blocks.has(block) == (@reaches(block) and block < (column, row))

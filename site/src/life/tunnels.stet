@@ -17,6 +17,7 @@ pub type Tunnels {
   claim every later in 0..@cuts.size {
     every earlier in 0..later { not clash(@cuts[earlier], @cuts[later]) }
   }
+  // Each cut is filed wherever it reaches, and every number that's filed is a cut's.
   claim every number, cut in @cuts {
     every block: Block {
       if cut.bounds().reaches(block) { @filed.has(block, number) }
