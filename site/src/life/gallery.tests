@@ -1,4 +1,4 @@
-import ./survey { expect_untangled }
+import ./survey { expect_untangled, stolen_meals }
 import ./tunnels { patch_under }
 
 // A gallery that this many beetles tried to enter, a minute and a half later.
@@ -56,6 +56,7 @@ test "each tunnel is the unbroken path of one occupant, through patches that fed
     ends[cut.eater] = cut.to
   }
 
+  expect stolen_meals(gallery) == []
   for number, end in ends { expect gallery.occupants[number].at == end }
   for number, occupant in gallery.occupants {
     if occupant.is_mother() { continue }

@@ -1,6 +1,7 @@
 // Follows a gallery's tunnels as they're drawn. It's a check on the code that digs them, so it
 // shares none of that code, and works in F64.
-import shading { Vec2 }
+import shading { Vec2, vec2 }
+import ../rules/bark { Meal }
 import ./cut { Cut }
 import ./gallery { Gallery }
 
@@ -72,6 +73,20 @@ pub fn strays(gallery: Gallery) -> List<Int> {
     occupant = gallery.occupants[number]
     if occupant.is_mother() { return gallery.chambers.all(chamber => chamber.at != start) }
     not corridors[occupant.tag].any(cut => is_inside(cut, start))
+  })
+}
+
+// The meals whose patch its eater's tunnel doesn't touch. The middle of a patch is at most 0.71
+// from any point of it, and a diagonal bite also takes the corner that it brushes past.
+pub fn stolen_meals(gallery: Gallery) -> List<Meal> {
+  var tunnels = Map<Int, List<Cut>>()
+  for cut in gallery.tunnels.cuts {
+    tunnels.get_or_insert(cut.eater, []).push(Cut { ..cut, radius: max(cut.radius, 0.5) + 0.71 })
+  }
+
+  gallery.tunnels.bark.meals.filter(meal => {
+    middle = vec2(F32(meal.patch % bark.columns), F32(meal.patch / bark.columns)) + 0.5
+    not tunnels[meal.eater].any(cut => is_inside(cut, middle))
   })
 }
 

@@ -17,6 +17,8 @@ pub type Tunnels {
   claim every later in 0..@cuts.size {
     every earlier in 0..later { not clash(@cuts[earlier], @cuts[later]) }
   }
+  // Each cut ends in a patch that fed its own eater, and so nobody else.
+  claim every cut in @cuts { has_fed(@bark, cut.eater, cut.to) }
   // Each cut is filed wherever it reaches, and every number that's filed is a cut's.
   claim every number, cut in @cuts {
     every block: Block {
@@ -37,6 +39,10 @@ pub fn patch_under(at: Vec2) -> Patch? {
 
 pub fn Tunnels.admit(edit self) -> Size { @bark.admit() }
 
+spec fn has_fed(bark: InnerBark, eater: Size, at: Vec2) -> Bool {
+  patch_under(at) is some(patch) and bark.eater_of(patch) == eater
+}
+
 // Whether this place is whole, or is part of the eater's own tunnel.
 fn Tunnels.is_open_to(self, eater: Size, at: Vec2) -> Bool {
   patch = patch_under(at) else return false
@@ -50,6 +56,11 @@ pub fn Tunnels.is_whole(self, at: Vec2) -> Bool {
 
 fn Tunnels.nibble(edit self, eater: Size, at: Vec2) {
   claim identical(self, Tunnels { ..old self, bark: @bark })
+  claim every place: Vec2 {
+    if (old self).is_open_to(eater, place) { @is_open_to(eater, place) }
+  }
+
+  claim if (old self).is_open_to(eater, at) { has_fed(@bark, eater, at) }
 
   if patch_under(at) is some(patch) { _ = @bark.feed(eater, patch) }
 }
@@ -76,6 +87,13 @@ pub fn Tunnels.can_chew(self, cut: Cut) -> Bool {
 // Eats a way from one place to the next, unless the bark has gone or another tunnel is in the way.
 pub fn Tunnels.chew(edit self, cut: Cut) -> Bool {
   claim result == (old self).can_chew(cut)
+  claim if not result { identical(self, old self) }
+
+  // A bite feeds nobody but its eater, and is at most four patches.
+  claim @bark.portions.size == old @bark.portions.size
+  claim every eater, portion in old @bark.portions {
+    portion <= @bark.portions[eater] <= portion + (if eater == cut.eater { 4 } else { 0 })
+  }
 
   // Whatever was chewed first stays as it is.
   claim identical(@cuts, if result { old @cuts + [cut] } else { old @cuts })
@@ -84,7 +102,15 @@ pub fn Tunnels.chew(edit self, cut: Cut) -> Bool {
   if not @is_clear_for(cut) { return false }
 
   side = (cut.to - cut.from).normalize_or_zero().perpendicular() * (cut.radius * 0.7)
-  for at in [way, cut.to, cut.to + side, cut.to - side] { @nibble(cut.eater, at) }
+  for done, at in [way, cut.to, cut.to + side, cut.to - side] {
+    invariant @is_open_to(cut.eater, cut.to) and (done < 2 or has_fed(@bark, cut.eater, cut.to))
+    invariant every eater, portion in old @bark.portions {
+      portion <= @bark.portions[eater] <= portion + (if eater == cut.eater { done } else { 0 })
+    }
+
+    @nibble(cut.eater, at)
+  }
+
   @filed.add(cut.bounds(), @cuts.size)
   @cuts.push(cut)
   true

@@ -34,6 +34,7 @@ pub type InnerBark {
 
 pub fn InnerBark.new() -> InnerBark {
   claim every patch in 0..patch_count { result.eater_of(patch) is none }
+  claim result.portions == []
 
   InnerBark { eaters: List.filled(patch_count, none) }
 }
@@ -51,7 +52,7 @@ pub fn InnerBark.eater_of(self, patch: Patch) -> Size? { @eaters[patch] }
 // Makes room in the record for one more eater, and returns its number.
 pub fn InnerBark.admit(edit self) -> Size {
   claim result == old @portions.size and @portions == old @portions + [0]
-  claim @meals == old @meals
+  claim identical(self, InnerBark { ..old self, portions: @portions })
 
   @portions.push(0)
   @portions.size - 1
