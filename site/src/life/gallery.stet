@@ -51,6 +51,39 @@ pub type Gallery {
   pub readonly mothers: Int = 0,
   pub readonly flown: Int = 0,
 }
+  claim @occupants.size == @tunnels.bark.portions.size
+  // A larva pupates, and so flies, only once the record has 26 patches that fed it and nobody else.
+  claim every number, occupant in @occupants {
+    if occupant.stage is :pupa | :flown { @tunnels.bark.portions[number] >= 26 }
+  }
+  // None starves that has had enough.
+  claim every number, occupant in @occupants {
+    if occupant.stage == :starved { @tunnels.bark.portions[number] < 26 }
+  }
+  // The tallies are of real occupants.
+  claim @mothers == @occupants.count(one => one.is_mother())
+  claim @flown == @occupants.count(one => one.stage == :flown)
+  claim every method except [enter, add] { @mothers == old @mothers }
+  claim every method except [step] { @flown == old @flown }
+
+// Beetles don't come from nothing: 26 patches have gone for each one that flew, so no trunk ever
+// sends out more than 768.
+pub proof fn the_bark_pays_for_every_flier(gallery: Gallery) {
+  claim gallery.flown * 26 <= gallery.tunnels.bark.portions.sum() <= 768 * 26
+
+  fliers_were_fed(gallery.occupants, gallery.tunnels.bark.portions)
+}
+
+proof fn fliers_were_fed(occupants: [Occupant], portions: [Size]) {
+  require occupants.size == portions.size
+  require every number, one in occupants {
+    if one.stage == :flown { portions[number] >= 26 }
+  }
+
+  claim occupants.count(one => one.stage == :flown) * 26 <= portions.sum()
+
+  if occupants.size > 0 { fliers_were_fed(occupants[1..], portions[1..]) }
+}
 
 pub fn Gallery.new() -> Gallery { Gallery { tunnels: Tunnels() } }
 
@@ -58,6 +91,10 @@ pub fn Gallery.count(self, stage: Stage) -> Int { @occupants.count(one => one.st
 
 // Lets a beetle in, or returns false if there's nowhere left for her to begin a corridor.
 pub fn Gallery.enter(edit self, tag: Int, edit dice: Dice) -> Bool {
+  claim @mothers == old @mothers + (if result { 1 } else { 0 })
+  claim @occupants.size == old @occupants.size + (if result { 1 } else { 0 })
+  claim if result { @occupants[old @occupants.size].tag == tag }
+
   eater = @occupants.size
   for edit chamber in @chambers { chamber.give_up_blocked_arms(@tunnels, eater) }
   if @chambers.all(chamber => chamber.free_arms.is_empty()) {
@@ -74,7 +111,6 @@ pub fn Gallery.enter(edit self, tag: Int, edit dice: Dice) -> Bool {
     Occupant { tag, stage: :laying, at: cut.to, bearing: arm, facing: arm, wait: dice.roll() },
     cut,
   )
-  @mothers += 1
   true
 }
 
@@ -110,13 +146,19 @@ fn Gallery.find_room(self, edit dice: Dice) -> Vec2? {
 
 // Nobody comes in without the first cut of its tunnel, so see that there's room for that first.
 fn Gallery.add(edit self, occupant: Occupant, first: Cut) {
+  proved require occupant.stage is :laying | :egg
+  proved require first.eater == @occupants.size
+
   @occupants.push(occupant)
+  if occupant.is_mother() { @mothers += 1 }
   _ = @tunnels.admit()
   if not @tunnels.chew(first) { panic("there was room for it") }
 }
 
 // Returns how many young beetles left. No more than `room` do, and the rest wait under the bark.
 pub fn Gallery.step(edit self, seconds: F32, room: Int, edit dice: Dice) -> Int {
+  claim result == @flown - old @flown and 0 <= result <= max(room, 0)
+
   flown_before = @flown
   for number in 0..@occupants.size {
     edit occupant = @occupants[number]
@@ -143,6 +185,8 @@ fn Occupant.begin(edit self, stage: Stage, edit dice: Dice) {
 
 // Moves an occupant one bite onward, or returns false if it's boxed in.
 fn Gallery.bite(edit self, number: Size, radius: F32, wobble: F32) -> Bool {
+  proved require @occupants[number].stage is :laying | :egg | :feeding
+
   edit occupant = @occupants[number]
   occupant.bearing = occupant.bearing.rotate(direction(wobble))
   wanted = (occupant.bearing + occupant.facing).normalize_or_zero()
@@ -157,6 +201,8 @@ fn Gallery.bite(edit self, number: Size, radius: F32, wobble: F32) -> Bool {
 }
 
 fn Gallery.lengthen_corridor(edit self, number: Size, edit dice: Dice) {
+  proved require @occupants[number].stage == :laying
+
   // She stops rather than turn a sharp corner.
   is_on_course = @occupants[number].facing.dot(@occupants[number].bearing) > 0.8
   goes_on = @occupants[number].bites < corridor_bites
@@ -187,11 +233,16 @@ fn Gallery.lay_egg(edit self, number: Size, side: F32, edit dice: Dice) {
 
 // How far a larva has got toward pupating, from 0 to 1.
 pub fn Gallery.growth(self, number: Size) -> F32 {
+  spec eaten = @tunnels.bark.meals.count(meal => meal.eater == number)
+  claim result == if eaten < 26 { F32(eaten) / 26 } else { 1 }
+
   min(F32(@tunnels.bark.portions[number]) / F32(patches_to_pupate), 1)
 }
 
 // A larva's tunnel widens as it grows, and ends in a cradle where it pupates.
 fn Gallery.feed_larva(edit self, number: Size, edit dice: Dice) {
+  proved require @occupants[number].stage is :egg | :feeding
+
   is_grown = @tunnels.bark.portions[number] >= patches_to_pupate
   radius = if is_grown { 1.05 } else { 0.24 + 0.42 * @growth(number) }
   meander = sin(F32(@occupants[number].bites) * 0.8 + F32(number) * 0.15) * 0.2 * @growth(number)
