@@ -60,9 +60,14 @@ pub type Gallery {
   claim every number, occupant in @occupants {
     if occupant.stage == :starved { @tunnels.bark.portions[number] < 26 }
   }
+  claim every occupant in @occupants { 0 <= occupant.bites <= @tunnels.cuts.size }
   // The tallies are of real occupants.
   claim @mothers == @occupants.count(one => one.is_mother())
   claim @flown == @occupants.count(one => one.stage == :flown)
+  // A new chamber is only begun once the others are used up.
+  claim every number, chamber in @chambers {
+    chamber.free_arms.is_empty() or number == @chambers.size - 1
+  }
   claim every method except [enter, add] { @mothers == old @mothers }
   claim every method except [step] { @flown == old @flown }
 
@@ -91,6 +96,7 @@ pub fn Gallery.count(self, stage: Stage) -> Int { @occupants.count(one => one.st
 
 // Lets a beetle in, or returns false if there's nowhere left for her to begin a corridor.
 pub fn Gallery.enter(edit self, tag: Int, edit dice: Dice) -> Bool {
+  claim never panics
   claim @mothers == old @mothers + (if result { 1 } else { 0 })
   claim @occupants.size == old @occupants.size + (if result { 1 } else { 0 })
   claim if result { @occupants[old @occupants.size].tag == tag }
@@ -128,6 +134,9 @@ fn entrance(from: Vec2, arm: Vec2, eater: Size) -> Cut {
 }
 
 fn Chamber.give_up_blocked_arms(edit self, tunnels: Tunnels, eater: Size) {
+  claim every arm in @free_arms { tunnels.can_chew(entrance(@at, arm, eater)) }
+  claim @free_arms.size <= old @free_arms.size
+
   @free_arms.retain(arm => tunnels.can_chew(entrance(@at, arm, eater)))
 }
 
@@ -144,19 +153,22 @@ fn Gallery.find_room(self, edit dice: Dice) -> Vec2? {
   best
 }
 
-// Nobody comes in without the first cut of its tunnel, so see that there's room for that first.
+// Nobody comes in without the first cut of its tunnel.
 fn Gallery.add(edit self, occupant: Occupant, first: Cut) {
-  proved require occupant.stage is :laying | :egg
-  proved require first.eater == @occupants.size
+  proved require occupant.stage is :laying | :egg and occupant.bites == 0
+  proved require first.eater == @occupants.size and @tunnels.can_chew(first)
+  claim identical(@tunnels.cuts, old @tunnels.cuts + [first])
+  claim never panics
 
   @occupants.push(occupant)
   if occupant.is_mother() { @mothers += 1 }
   _ = @tunnels.admit()
-  if not @tunnels.chew(first) { panic("there was room for it") }
+  _ = @tunnels.chew(first)
 }
 
 // Returns how many young beetles left. No more than `room` do, and the rest wait under the bark.
 pub fn Gallery.step(edit self, seconds: F32, room: Int, edit dice: Dice) -> Int {
+  claim never panics
   claim result == @flown - old @flown and 0 <= result <= max(room, 0)
 
   flown_before = @flown
@@ -186,6 +198,7 @@ fn Occupant.begin(edit self, stage: Stage, edit dice: Dice) {
 // Moves an occupant one bite onward, or returns false if it's boxed in.
 fn Gallery.bite(edit self, number: Size, radius: F32, wobble: F32) -> Bool {
   proved require @occupants[number].stage is :laying | :egg | :feeding
+  claim never panics
 
   edit occupant = @occupants[number]
   occupant.bearing = occupant.bearing.rotate(direction(wobble))
@@ -202,6 +215,7 @@ fn Gallery.bite(edit self, number: Size, radius: F32, wobble: F32) -> Bool {
 
 fn Gallery.lengthen_corridor(edit self, number: Size, edit dice: Dice) {
   proved require @occupants[number].stage == :laying
+  claim never panics
 
   // She stops rather than turn a sharp corner.
   is_on_course = @occupants[number].facing.dot(@occupants[number].bearing) > 0.8
@@ -218,6 +232,9 @@ fn Gallery.lengthen_corridor(edit self, number: Size, edit dice: Dice) {
 // She lays it in a niche in one wall, whose patch will be the larva's first meal. The farther along
 // the corridor that is, the more the larva will lean away from the chamber.
 fn Gallery.lay_egg(edit self, number: Size, side: F32, edit dice: Dice) {
+  proved require number < @occupants.size
+  claim never panics
+
   mother = copy @occupants[number]
   outward = mother.facing.perpendicular() * side
   at = mother.at + outward * 1.9
@@ -242,6 +259,7 @@ pub fn Gallery.growth(self, number: Size) -> F32 {
 // A larva's tunnel widens as it grows, and ends in a cradle where it pupates.
 fn Gallery.feed_larva(edit self, number: Size, edit dice: Dice) {
   proved require @occupants[number].stage is :egg | :feeding
+  claim never panics
 
   is_grown = @tunnels.bark.portions[number] >= patches_to_pupate
   radius = if is_grown { 1.05 } else { 0.24 + 0.42 * @growth(number) }

@@ -37,7 +37,13 @@ pub fn patch_under(at: Vec2) -> Patch? {
   bark.patch_at(floor(at.x).to_int_clamped(-1, 999), floor(at.y).to_int_clamped(-1, 999))
 }
 
-pub fn Tunnels.admit(edit self) -> Size { @bark.admit() }
+pub fn Tunnels.admit(edit self) -> Size {
+  claim result == old @bark.portions.size and @bark.portions == old @bark.portions + [0]
+  claim identical(@cuts, old @cuts)
+  claim every cut: Cut { @can_chew(cut) == (old self).can_chew(cut) }
+
+  @bark.admit()
+}
 
 spec fn has_fed(bark: InnerBark, eater: Size, at: Vec2) -> Bool {
   patch_under(at) is some(patch) and bark.eater_of(patch) == eater
@@ -86,6 +92,8 @@ pub fn Tunnels.can_chew(self, cut: Cut) -> Bool {
 
 // Eats a way from one place to the next, unless the bark has gone or another tunnel is in the way.
 pub fn Tunnels.chew(edit self, cut: Cut) -> Bool {
+  proved require cut.eater < @bark.portions.size
+  claim never panics
   claim result == (old self).can_chew(cut)
   claim if not result { identical(self, old self) }
 
