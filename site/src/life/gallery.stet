@@ -60,7 +60,8 @@ pub type Gallery {
   claim every number, occupant in @occupants {
     if occupant.stage == :starved { @tunnels.bark.portions[number] < 26 }
   }
-  claim every occupant in @occupants { 0 <= occupant.bites <= @tunnels.cuts.size }
+  // Every tunnel is one occupant's unbroken path, and that occupant is at the end of it.
+  claim every number, occupant in @occupants { has_chewed(occupant, @tunnels.path_of(number)) }
   // The tallies are of real occupants.
   claim @mothers == @occupants.count(one => one.is_mother())
   claim @flown == @occupants.count(one => one.stage == :flown)
@@ -70,6 +71,15 @@ pub type Gallery {
   }
   claim every method except [enter, add] { @mothers == old @mothers }
   claim every method except [step] { @flown == old @flown }
+
+// Its first cut is made as it comes in or is laid, and then it makes one for each bite.
+spec fn has_chewed(occupant: Occupant, path: [Cut]) -> Bool {
+  path.size == occupant.bites + 1
+    and occupant.bites >= 0
+    and identical(path[occupant.bites].to, occupant.at)
+    and (every next in 1..path.size { identical(path[next - 1].to, path[next].from) })
+    and (every cut in path { (cut.part is :chamber | :corridor) == occupant.is_mother() })
+}
 
 // Beetles don't come from nothing: 26 patches have gone for each one that flew, so no trunk ever
 // sends out more than 768.
@@ -155,7 +165,7 @@ fn Gallery.find_room(self, edit dice: Dice) -> Vec2? {
 
 // Nobody comes in without the first cut of its tunnel.
 fn Gallery.add(edit self, occupant: Occupant, first: Cut) {
-  proved require occupant.stage is :laying | :egg and occupant.bites == 0
+  proved require occupant.stage is :laying | :egg and has_chewed(occupant, [first])
   proved require first.eater == @occupants.size and @tunnels.can_chew(first)
   claim identical(@tunnels.cuts, old @tunnels.cuts + [first])
   claim never panics

@@ -18,7 +18,7 @@ pub type Tunnels {
     every earlier in 0..later { not clash(@cuts[earlier], @cuts[later]) }
   }
   // Each cut ends in a patch that fed its own eater, and so nobody else.
-  claim every cut in @cuts { has_fed(@bark, cut.eater, cut.to) }
+  claim every cut in @cuts { cut.eater < @bark.portions.size and has_fed(@bark, cut.eater, cut.to) }
   // Each cut is filed wherever it reaches, and every number that's filed is a cut's.
   claim every number, cut in @cuts {
     every block: Block {
@@ -38,12 +38,16 @@ pub fn patch_under(at: Vec2) -> Patch? {
 }
 
 pub fn Tunnels.admit(edit self) -> Size {
+  claim @path_of(result).is_empty()
   claim result == old @bark.portions.size and @bark.portions == old @bark.portions + [0]
   claim identical(@cuts, old @cuts)
   claim every cut: Cut { @can_chew(cut) == (old self).can_chew(cut) }
 
   @bark.admit()
 }
+
+// One eater's cuts, in the order that it made them.
+pub spec fn Tunnels.path_of(self, eater: Int) -> [Cut] { @cuts.filter(cut => cut.eater == eater) }
 
 spec fn has_fed(bark: InnerBark, eater: Size, at: Vec2) -> Bool {
   patch_under(at) is some(patch) and bark.eater_of(patch) == eater

@@ -31,6 +31,10 @@ pub type InnerBark {
   claim every meal in @meals {
     @eaters[meal.patch] == meal.eater and meal.eater < @portions.size
   }
+  // No patch is gone without a meal on record.
+  claim every patch, eater in @eaters {
+    eater is none or any meal in @meals { meal.patch == patch }
+  }
 
 pub fn InnerBark.new() -> InnerBark {
   claim every patch in 0..patch_count { result.eater_of(patch) is none }
