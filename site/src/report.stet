@@ -51,7 +51,7 @@ fn TreeReport.of(tree: Tree, world: World) -> TreeReport {
     boring,
     repelled: tree.repelled,
     mothers: tree.mothers(),
-    flown: tree.gallery?.flown else 0,
+    flown: tree.flown(),
     signals: world.forest.air.signals(tree.heart()),
   }
 }

@@ -34,6 +34,7 @@ pub type Beetle {
   restless: Int,
   turning: F32 = 0,
 }
+  claim every method { @tag == old @tag and @vigor == old @vigor }
 
 pub fn Beetle.new(tag: Int, at: Vec3, edit dice: Dice) -> Beetle {
   energy = (70 + dice.below(80)) * ticks_a_second

@@ -62,6 +62,9 @@ pub fn Forest.step(edit self, watched: Int? = none) {
 }
 
 fn Forest.raise_broods(edit self) {
+  // The swarm gains one beetle for each that leaves a tree.
+  claim @swarm.issued - old @swarm.issued == @stand.flown() - old @stand.flown()
+
   for _, edit tree in @stand.trees {
     if tree.is_alive() { continue }
     @air.release(tree.heart(), tree.odor() * tick)

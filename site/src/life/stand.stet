@@ -18,6 +18,11 @@ pub type Stand { pub trees: Map<Int, Tree> = Map(), next_id: Int = 0 }
 
 pub fn Stand.empty() -> Stand { Stand {} }
 
+// The beetles that have got into these trees, and the young that have left them.
+pub spec fn Stand.mothers(self) -> Int { @trees.values().sum(tree => tree.mothers()) }
+
+pub spec fn Stand.flown(self) -> Int { @trees.values().sum(tree => tree.flown()) }
+
 pub fn Stand.grown(edit dice: Dice) -> Stand {
   var stand = Stand {}
   for _ in 0..700 {

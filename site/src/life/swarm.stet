@@ -29,6 +29,16 @@ pub type Swarm {
   pub readonly settled: Int = 0,
   pub readonly died: Int = 0,
 }
+  // Every beetle that there has ever been is still out, or got under some bark, or died.
+  claim @beetles.size + @settled + @died == @issued and @settled >= 0 and @died >= 0
+  // None of them is out twice.
+  claim every later in 0..@beetles.size {
+    every earlier in 0..later { @beetles[earlier].tag != @beetles[later].tag }
+  }
+  claim every beetle in @beetles { 1 <= beetle.tag <= @issued }
+  claim @beetles.size <= most_beetles
+  claim every method except [step] { @settled == old @settled and @died == old @died }
+  claim every method except [add, welcome_migrants] { @issued == old @issued }
 
 type Fate = carries_on | settles | dies
 
@@ -51,6 +61,9 @@ pub fn Swarm.scattered(edit dice: Dice) -> Swarm {
 pub fn Swarm.room(self) -> Int { most_beetles - @beetles.size }
 
 pub fn Swarm.add(edit self, at: Vec3, edit dice: Dice) {
+  proved require @room() > 0
+  claim @issued == old @issued + 1
+
   @issued += 1
   @beetles.push(Beetle(@issued, at, edit dice))
 }
@@ -76,6 +89,9 @@ pub fn Swarm.wash_off(edit self, at: Vec2, within: F32, chance: F32, edit dice: 
 }
 
 pub fn Swarm.step(edit self, edit stand: Stand, edit air: Air, wind: Vec2, edit dice: Dice) {
+  // A beetle is counted as settled exactly when some tree gains a mother.
+  claim @settled - old @settled == stand.mothers() - (old stand).mothers()
+
   var trunks = List<Trunk>()
   for id, tree in stand.trees {
     if tree.is_host() { trunks.push(Trunk { tree: id, at: tree.heart() }) }
@@ -121,6 +137,9 @@ fn bore(
   edit air: Air,
   edit dice: Dice,
 ) -> Fate {
+  claim stand.mothers() == (old stand).mothers() + (if result == :settles { 1 } else { 0 })
+  claim beetle.tag == old beetle.tag
+
   edit tree = stand.trees[hole.tree]
   if tree.is_alive() { air.release(tree.at, call * tick) }
   if not beetle.bore(tree.place_on_trunk(hole.spot)) { return :carries_on }

@@ -48,6 +48,8 @@ pub type Tree {
 }
   // Nothing ever breeds in a living tree.
   claim @gallery is none or @dead_for is not none
+  claim every method except [receive] { @mothers() == (old self).mothers() }
+  claim every method except [raise_brood] { @flown() == (old self).flown() }
 
 pub fn Tree.new(id: Int, at: Vec2, growth: F32, edit dice: Dice) -> Tree {
   // Trees near the edge fall inward, so that their logs stay in sight.
@@ -156,6 +158,8 @@ pub fn Tree.heart(self) -> Vec2 { @place_on_trunk(vec2(0, log_length / 2)).xy() 
 
 pub fn Tree.mothers(self) -> Int { @gallery?.mothers else 0 }
 
+pub fn Tree.flown(self) -> Int { @gallery?.flown else 0 }
+
 // The scent that it gives off in a second. Freshly dead wood is inviting by itself. The mothers
 // inside call for a while too, but the more of them there are, the more they signal that it's full.
 pub fn Tree.odor(self) -> Odor {
@@ -173,6 +177,7 @@ pub fn Tree.receive(edit self, tag: Int, vigor: Vigor, spot: Vec2, edit dice: Di
   claim (result == :pitched_out) == ((old self).is_alive() and old @resin.units >= vigor)
   claim @is_alive() == (result == :pitched_out)
   claim if result == :pitched_out { @resin.units == old @resin.units - vigor }
+  claim @mothers() == (old self).mothers() + (if result == :settled { 1 } else { 0 })
 
   if @is_alive() and @resin.resist(vigor) == :pitched_out {
     if @pitch_tubes.size >= most_pitch_tubes { _ = @pitch_tubes.remove(0) }
@@ -190,5 +195,7 @@ pub fn Tree.receive(edit self, tag: Int, vigor: Vigor, spot: Vec2, edit dice: Di
 
 // Returns how many young beetles came out, which is no more than `room`.
 pub fn Tree.raise_brood(edit self, seconds: F32, room: Int, edit dice: Dice) -> Int {
+  claim result == @flown() - (old self).flown() and 0 <= result <= max(room, 0)
+
   if edit @gallery is some(gallery) { gallery.step(seconds, room, edit dice) } else { 0 }
 }
