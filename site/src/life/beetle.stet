@@ -35,8 +35,12 @@ pub type Beetle {
   turning: F32 = 0,
 }
   claim every method { @tag == old @tag and @vigor == old @vigor }
+  // Only `consider` puts it on a trunk.
+  claim every method except [consider] { @hole is none or @hole?.tree == old @hole?.tree }
 
 pub fn Beetle.new(tag: Int, at: Vec3, edit dice: Dice) -> Beetle {
+  claim result.tag == tag and result.hole is none
+
   energy = (70 + dice.below(80)) * ticks_a_second
   Beetle {
     tag,

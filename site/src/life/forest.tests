@@ -40,6 +40,42 @@ test "left alone through a drought, trees fall, broods fly and every beetle is a
   expect trees.count(tree => tree.is_fallen() and (tree.gallery?.flown else 0) > 50) > 3
 }
 
+// Beetles add to the invitation as a tick goes on, but not to the crowding. So a trunk that was
+// inviting enough to land on still is when the tick ends.
+test "all over the forest, only tired beetles land where the crowding is the stronger" {
+  set_time_limit(120s)
+  var forest = Forest(1), (willing, forced) = (0, 0)
+  for _ in 0..30 * 20 {
+    fliers = Set.of(forest.swarm.beetles.filter(one => one.hole is none).map(one => one.tag))
+    forest.step()
+    for beetle in forest.swarm.beetles {
+      some(hole) = beetle.hole else continue
+      if not fliers.has(beetle.tag) { continue }
+      odor = forest.air.smell(forest.stand.trees[hole.tree].heart())
+      if odor.crowding.floor() <= odor.invitation { willing += 1 } else { forced += 1 }
+      expect odor.crowding.floor() <= odor.invitation or beetle.energy <= 120
+    }
+  }
+
+  expect willing > 500 and forced > 5
+}
+
+test "a log gives off its scents at the place where beetles weigh it, and not at its stump" {
+  var dice = Dice(1), stand = Stand.empty()
+  id = stand.add(vec2(100, 110), 1, edit dice)
+  edit log = stand.trees[id]
+  log.fell()
+  log.age(2, 0.5, false)
+  for tag in 0..30 { _ = log.receive(tag, 1, vec2(0, 0.2), edit dice) }
+  (heart, stump) = (log.heart(), log.at)
+
+  var forest = Forest { stand, swarm: Swarm.empty(), air: Air(), dice }
+  forest.raise_broods()
+  signals = forest.air.signals(heart)
+  expect signals.crowding > signals.invitation > 0
+  expect forest.air.smell(stump).crowding == 0
+}
+
 test "watering saves a tree that a crowd would have overcome" {
   set_time_limit(120s)
   var neglected = Forest(1)

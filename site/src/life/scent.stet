@@ -56,11 +56,18 @@ fn blend(a: F32, b: F32, c: F32, d: F32, past: Vec2) -> F32 {
 
 // What a beetle has to weigh here.
 pub fn Air.signals(self, at: Vec2) -> Signals {
+  claim is_rounded_down(@smell(at).invitation, result.invitation)
+  claim is_rounded_down(@smell(at).crowding, result.crowding)
+
   odor = @smell(at)
   Signals {
     invitation: odor.invitation.to_int_clamped(0, 99_999),
     crowding: odor.crowding.to_int_clamped(0, 99_999),
   }
+}
+
+spec fn is_rounded_down(amount: F32, whole: Size) -> Bool {
+  if 0 <= amount <= 99_999 { F32(whole) == amount.floor() }
 }
 
 pub fn Air.release(edit self, at: Vec2, odor: Odor) {

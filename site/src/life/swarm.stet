@@ -39,6 +39,12 @@ pub type Swarm {
   claim @beetles.size <= most_beetles
   claim every method except [step] { @settled == old @settled and @died == old @died }
   claim every method except [add, welcome_migrants] { @issued == old @issued }
+  // Only `step` lands a beetle.
+  claim every method except [step] {
+    every beetle in @beetles {
+      beetle.hole is none or old @beetles.any(was => identical(was, beetle))
+    }
+  }
 
 type Fate = carries_on | settles | dies
 
@@ -92,11 +98,15 @@ pub fn Swarm.step(edit self, edit stand: Stand, edit air: Air, wind: Vec2, edit 
   // A beetle is counted as settled exactly when some tree gains a mother.
   claim @settled - old @settled == stand.mothers() - (old stand).mothers()
 
-  var trunks = List<Trunk>()
-  for id, tree in stand.trees {
-    if tree.is_host() { trunks.push(Trunk { tree: id, at: tree.heart() }) }
+  // A beetle only weighs a trunk that it's passing, and by the scents at that very trunk.
+  claim before Beetle.consider(beetle, id, signals, _) {
+    (old stand).trees.get(id) is some(tree)
+      and can_notice(beetle, tree)
+      and last Air.signals(_, at) returned signals
+      and identical(at, tree.heart())
   }
 
+  trunks = hosts_in(stand)
   for number in reverse 0..@beetles.size {
     edit beetle = @beetles[number]
     fate = if copy beetle.hole is some(hole) {
@@ -117,7 +127,38 @@ pub fn Swarm.step(edit self, edit stand: Stand, edit air: Air, wind: Vec2, edit 
   }
 }
 
+fn hosts_in(stand: Stand) -> List<Trunk> {
+  claim are_hosts_in(stand, result)
+
+  var trunks = List<Trunk>()
+  for id, tree in stand.trees {
+    if tree.is_host() { trunks.push(Trunk { tree: id, at: tree.heart() }) }
+  }
+
+  trunks
+}
+
+spec fn are_hosts_in(stand: Stand, trunks: [Trunk]) -> Bool {
+  every trunk in trunks {
+    stand.trees.get(trunk.tree) is some(tree)
+      and tree.is_host()
+      and identical(trunk.at, tree.heart())
+  }
+}
+
+spec fn can_notice(beetle: Beetle, tree: Tree) -> Bool {
+  tree.is_host() and (tree.heart() - beetle.at.xy()).length_squared() < reach * reach
+}
+
 fn look_around(edit beetle: Beetle, trunks: [Trunk], stand: Stand, air: Air, edit dice: Dice) {
+  proved require beetle.hole is none and are_hosts_in(stand, trunks)
+
+  // None that could fly on lands where the crowding outweighs the invitation.
+  claim if beetle.hole is some(hole) {
+    signals = air.signals(stand.trees[hole.tree].heart())
+    signals.crowding <= signals.invitation or beetle.is_tired()
+  }
+
   if beetle.energy % glance_ticks != 0 or not beetle.is_searching() { return }
   at = beetle.at.xy()
   trunk = trunks.first_where(one => (one.at - at).length_squared() < reach * reach) else return
@@ -139,6 +180,11 @@ fn bore(
 ) -> Fate {
   claim stand.mothers() == (old stand).mothers() + (if result == :settles { 1 } else { 0 })
   claim beetle.tag == old beetle.tag
+  claim every id, was in (old stand).trees {
+    stand.trees.get(id) is some(tree)
+      and tree.is_host() == was.is_host()
+      and identical(tree.heart(), was.heart())
+  }
 
   edit tree = stand.trees[hole.tree]
   if tree.is_alive() { air.release(tree.at, call * tick) }

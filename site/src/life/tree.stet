@@ -178,6 +178,7 @@ pub fn Tree.receive(edit self, tag: Int, vigor: Vigor, spot: Vec2, edit dice: Di
   claim @is_alive() == (result == :pitched_out)
   claim if result == :pitched_out { @resin.units == old @resin.units - vigor }
   claim @mothers() == (old self).mothers() + (if result == :settled { 1 } else { 0 })
+  claim @is_host() == (old self).is_host() and identical(@heart(), (old self).heart())
 
   if @is_alive() and @resin.resist(vigor) == :pitched_out {
     if @pitch_tubes.size >= most_pitch_tubes { _ = @pitch_tubes.remove(0) }
