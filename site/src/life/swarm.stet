@@ -98,6 +98,13 @@ pub fn Swarm.step(edit self, edit stand: Stand, edit air: Air, wind: Vec2, edit 
   // A beetle is counted as settled exactly when some tree gains a mother.
   claim @settled - old @settled == stand.mothers() - (old stand).mothers()
 
+  // None is lost in the air while it has any flight left, and none comes back.
+  claim every was in old @beetles {
+    if was.hole is none and was.energy > 0 { @beetles.any(beetle => beetle.tag == was.tag) }
+  }
+
+  claim every beetle in @beetles { old @beetles.any(was => was.tag == beetle.tag) }
+
   // A beetle only weighs a trunk that it's passing, and by the scents at that very trunk.
   claim before Beetle.consider(beetle, id, signals, _) {
     (old stand).trees.get(id) is some(tree)
@@ -108,6 +115,11 @@ pub fn Swarm.step(edit self, edit stand: Stand, edit air: Air, wind: Vec2, edit 
 
   trunks = hosts_in(stand)
   for number in reverse 0..@beetles.size {
+    invariant number <= @beetles.size and identical(@beetles[..number], old @beetles[..number])
+    invariant every was in old @beetles {
+      if was.hole is none and was.energy > 0 { @beetles.any(beetle => beetle.tag == was.tag) }
+    }
+
     edit beetle = @beetles[number]
     fate = if copy beetle.hole is some(hole) {
       bore(edit beetle, hole, edit stand, edit air, edit dice)
@@ -178,6 +190,15 @@ fn bore(
   edit air: Air,
   edit dice: Dice,
 ) -> Fate {
+  proved require beetle.hole?.tree == hole.tree
+  claim if result == :dies { beetle.is_tired() }
+
+  // It only gets into a tree that was dead, or that hadn't the resin to match its vigor.
+  claim if result == :settles {
+    tree = (old stand).trees[hole.tree]
+    not tree.is_alive() or tree.resin.units < beetle.vigor
+  }
+
   claim stand.mothers() == (old stand).mothers() + (if result == :settles { 1 } else { 0 })
   claim beetle.tag == old beetle.tag
   claim every id, was in (old stand).trees {

@@ -53,6 +53,25 @@ test "a hundred and fifty beetles fail one at a time, and succeed together" {
   expect not crowd.stand.trees[1].is_alive() and crowd.swarm.settled > 10
 }
 
+test "a log doesn't rot away under a beetle that landed just before its bark dried" {
+  var plot = Plot([middle])
+  plot.stand.fell(1)
+  for _ in 0..10 { plot.land() }
+  var last_chance = copy plot.stand
+  while plot.stand.trees[1].is_host() {
+    last_chance = copy plot.stand
+    plot.stand.step(tick, Weather {}, none, edit plot.dice)
+  }
+
+  plot.stand = last_chance
+  while plot.swarm.beetles.any(beetle => beetle.hole is not none) {
+    plot.stand.step(tick, Weather {}, none, edit plot.dice)
+    plot.swarm.step(edit plot.stand, edit plot.air, Vec2.zero(), edit plot.dice)
+  }
+
+  expect plot.swarm.settled == 10 and plot.stand.trees[1].mothers() == 10
+}
+
 test "beetles that are boring call others to their tree" {
   var plot = Plot([middle])
   for _ in 0..10 { plot.land() }

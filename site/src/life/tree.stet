@@ -48,6 +48,11 @@ pub type Tree {
 }
   // Nothing ever breeds in a living tree.
   claim @gallery is none or @dead_for is not none
+  // Resin is only ever spent on a beetle, and only a beetle or an axe kills a tree.
+  claim every method except [receive] {
+    @resin.spent == old @resin.spent and @resin.made >= old @resin.made
+  }
+  claim every method except [receive, fell] { @is_alive() == (old self).is_alive() }
   claim every method except [receive] { @mothers() == (old self).mothers() }
   claim every method except [raise_brood] { @flown() == (old self).flown() }
 

@@ -18,7 +18,9 @@ pub type Tunnels {
     every earlier in 0..later { not clash(@cuts[earlier], @cuts[later]) }
   }
   // Each cut ends in a patch that fed its own eater, and so nobody else.
-  claim every cut in @cuts { cut.eater < @bark.portions.size and has_fed(@bark, cut.eater, cut.to) }
+  claim every cut in @cuts {
+    cut.eater < @bark.portions.size and has_fed(@bark, cut.eater, cut.to)
+  }
   // Each cut is filed wherever it reaches, and every number that's filed is a cut's.
   claim every number, cut in @cuts {
     every block: Block {
