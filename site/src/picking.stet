@@ -10,6 +10,8 @@ const slack: F32 = 1
 
 // A log comes before any crown that's in front of it, or it might be out of reach.
 pub fn tree_at(stand: Stand, point: Vec2) -> Int? {
+  claim if result is some(id) { stand.trees.get(id) is some(tree) and covers(tree, point) }
+
   var best: (Bool, F32, Int)? = none
   for id, tree in stand.trees {
     if not covers(tree, point) { continue }

@@ -63,6 +63,11 @@ pub fn World.handle(edit self, request: Request) -> Refusal? {
 
 // A log is peeled open whatever the tool is.
 fn World.touch(edit self, point: Vec2, tool: Tool) -> Refusal? {
+  proved require @peel is none
+  spec under = tree_at(old @forest.stand, point)
+  claim @peel?.tree
+    == if under is some(id) and old @forest.stand.trees[id].is_log() { under } else { none }
+
   touched = tree_at(@forest.stand, point)
   if touched is some(id) and @forest.stand.trees[id].is_log() {
     @peel = Peel(id)

@@ -9,6 +9,15 @@ const ivory: Rgb = rgb(1, 0.94, 0.78)
 pub data Inmate { stage: Stage, at: Vec2, facing: Vec2, growth: F32, phase: F32 }
 
 pub fn Inmate.all(gallery: Gallery) -> List<Inmate> {
+  // Each occupant is shown once, as what it is, where it is, and as large as its meals make it.
+  claim result.size == gallery.occupants.size
+  claim every number, one in gallery.occupants {
+    shown = result[number]
+    shown.stage == one.stage
+      and identical((shown.at, shown.facing), (one.at, one.facing))
+      and shown.growth == gallery.growth(number)
+  }
+
   List.filled_by(gallery.occupants.size, number => {
     one = gallery.occupants[number]
     Inmate {

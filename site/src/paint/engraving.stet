@@ -20,17 +20,29 @@ const map_reach: F32 = 1.5
 // `is_corridor` and `is_picked` are 0 or 1.
 data Groove { from: Vec2, to: Vec2, radius: F32, is_corridor: F32, is_picked: F32 }
 
-// A map of how far inside a tunnel each spot is, which stays sharp however it's enlarged. Red is
-// for any tunnel, green for a mother's corridor, and blue for the tunnel of the `picked` occupant.
-pub fn map(edit frame: Frame, gallery: Gallery, picked: Int?) -> Texture {
-  grooves = gpu.Buffer.of(gallery.tunnels.cuts.map(cut => Groove {
+fn Groove.all(gallery: Gallery, picked: Int?) -> List<Groove> {
+  // There's a groove for each cut and for nothing else, in its place and at its width.
+  claim result.size == gallery.tunnels.cuts.size
+  claim every number, cut in gallery.tunnels.cuts {
+    groove = result[number]
+    identical((groove.from, groove.to, groove.radius), (cut.from, cut.to, cut.radius))
+      and (groove.is_corridor == 1) == (cut.part is :chamber | :corridor)
+      and (groove.is_picked == 1) == (picked == cut.eater)
+  }
+
+  gallery.tunnels.cuts.map(cut => Groove {
     from: cut.from,
     to: cut.to,
     radius: cut.radius,
     is_corridor: if gallery.occupants[cut.eater].is_mother() { 1 } else { 0 },
     is_picked: if picked == cut.eater { 1 } else { 0 },
-  }))
+  })
+}
 
+// A map of how far inside a tunnel each spot is, which stays sharp however it's enlarged. Red is
+// for any tunnel, green for a mother's corridor, and blue for the tunnel of the `picked` occupant.
+pub fn map(edit frame: Frame, gallery: Gallery, picked: Int?) -> Texture {
+  grooves = gpu.Buffer.of(Groove.all(gallery, picked))
   (width, height) = (bark.columns * texels_a_patch, bark.rows * texels_a_patch)
   frame.render_to_texture(width, height, transparent, (edit pass) => {
     pass.camera = Camera2d { top_left: Vec2.zero(), size: sheet_size }

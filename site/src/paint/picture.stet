@@ -12,6 +12,11 @@ import ./plumes
 import ./scene { Scene }
 
 pub fn draw(world: World, canvas: HTMLCanvasElement) {
+  // The tunnels and occupants that are drawn are those of the log that's open.
+  claim before engraving.map(_, gallery, _) { is_in_open_log(gallery, world) }
+  claim before Engraving.draw(_, _, gallery, _) { is_in_open_log(gallery, world) }
+  claim if world.peel is not none { engraving.map called }
+
   var frame = Frame.new(canvas)
   sharp = draw_forest(edit frame, world)
   soft = film.blur(edit frame, sharp)
@@ -35,6 +40,17 @@ pub fn draw(world: World, canvas: HTMLCanvasElement) {
       })
     }
     else => frame.render_to_screen(black, (edit pass) => fill_backdrop(edit pass, sharp, soft, 0))
+  }
+}
+
+// A log that no beetle has tried has nothing in it.
+spec fn is_in_open_log(gallery: Gallery, world: World) -> Bool {
+  peel = world.peel else return false
+  log = world.forest.stand.trees.get(peel.tree) else return false
+  if log.gallery is some(own) {
+    identical(gallery, own)
+  } else {
+    gallery.occupants.is_empty() and gallery.tunnels.cuts.is_empty()
   }
 }
 
