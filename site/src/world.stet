@@ -36,6 +36,8 @@ pub type World {
   pointer: Vec2? = none,
   seed: u32,
 }
+  // What's open is always a log that's still in the forest.
+  claim if @peel is some(peel) { @forest.stand.has_log(peel.tree) }
 
 pub fn World.new(seed: u32) -> World {
   World { forest: Forest(seed), camera: Camera(), plants: undergrowth.scatter(), seed }

@@ -20,12 +20,15 @@ pub type Forest {
   pub readonly ticks: Int = 0,
   dice: Dice,
 }
+  claim @stand.is_tidy()
 
 // The forest is first seen some while after a storm, so that it already has a story to show. Even
 // the first logs' galleries were chewed by beetles that found their own way there.
 pub fn Forest.new(seed: u32) -> Forest {
   var dice = Dice(seed), stand = Stand.grown(edit dice)
   for at in windthrow {
+    invariant stand.is_tidy()
+
     grown = stand.trees.values().filter(tree => tree.growth == 1)
     if grown.min_by(tree => (tree.at - at).length()) is some(tree) { stand.fell(tree.id) }
   }
@@ -51,6 +54,8 @@ pub fn Forest.fell(edit self, id: Int) { @stand.fell(id) }
 
 // `watched` is the id of the log that's been peeled open, if one has.
 pub fn Forest.step(edit self, watched: Int? = none) {
+  claim if watched is some(id) and old @stand.has_log(id) { @stand.has_log(id) }
+
   @ticks += 1
   weather = @weather()
   @stand.step(tick, weather, watched, edit @dice)

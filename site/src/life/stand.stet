@@ -23,9 +23,20 @@ pub spec fn Stand.mothers(self) -> Int { @trees.values().sum(tree => tree.mother
 
 pub spec fn Stand.flown(self) -> Int { @trees.values().sum(tree => tree.flown()) }
 
+pub spec fn Stand.has_log(self, id: Int) -> Bool { @trees.get(id) is some(tree) and tree.is_log() }
+
+// Rotten logs have been cleared away, and no new tree will take the id of an old one.
+pub spec fn Stand.is_tidy(self) -> Bool {
+  every id, tree in @trees { id <= @next_id and not tree.has_rotted() }
+}
+
 pub fn Stand.grown(edit dice: Dice) -> Stand {
+  claim result.is_tidy()
+
   var stand = Stand {}
   for _ in 0..700 {
+    invariant stand.is_tidy()
+
     at = dice.point_between(Vec2.zero(), ground.size)
     growth = min(dice.between(0.15, 2.2), 1)
     if stand.check_spot(at, seeding_gap) == :planted { _ = stand.add(at, growth, edit dice) }
@@ -73,6 +84,9 @@ pub fn Stand.fell(edit self, id: Int) {
 
 // `watched` is the id of the log that's been peeled open, if one has.
 pub fn Stand.step(edit self, seconds: F32, weather: Weather, watched: Int?, edit dice: Dice) {
+  claim if (old self).is_tidy() { @is_tidy() }
+  claim if watched is some(id) and (old self).is_tidy() and (old self).has_log(id) { @has_log(id) }
+
   drinkers = @drinkers()
   for id, edit tree in @trees {
     tree.age(seconds, weather.wetness() * water_share(tree.at, drinkers), watched == id)

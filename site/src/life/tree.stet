@@ -122,6 +122,7 @@ pub fn Tree.fell(edit self) {
 pub fn Tree.age(edit self, seconds: F32, wetness: F32, is_watched: Bool) {
   // Neither age nor drought ever kills a tree, or costs it any resin.
   claim @is_alive() == (old self).is_alive() and @resin.units >= old @resin.units
+  claim if is_watched and (old self).is_log() { identical(@fallen_for, old @fallen_for) }
 
   @moisture += (min(wetness * @soil, 1) - @moisture) * seconds / 35
   if @fallen_for is some(time) and (time < time_to_fall or not is_watched) {
