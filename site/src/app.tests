@@ -1,6 +1,6 @@
 import shading { Vec2, Vec3 }
 import test_tabs { BrowserTab, TestColor, css, open_blank_tab, open_tab, wait }
-import ./life/gallery { Gallery }
+import ./life/gallery { Gallery, Occupant, Stage }
 import ./life/ground
 import ./life/scent { Odor }
 import ./life/tree { Tree }
@@ -260,6 +260,60 @@ test "a touched log shows the tunnels that its own occupants chewed, and closes 
   touch(tab, vec2(5, 200))
   wait(1s)
   expect is_green(look(tab, [pixel_of(world, quiet_tree(world), 0.6)])[0])
+}
+
+// Enlarges the window until an egg is a few pixels wide, and points away from the tunnels.
+fn enlarge(tab: BrowserTab, edit world: World) -> Plate {
+  tab.resize(1600, 900)
+  world.camera.resize(vec2(1600, 900))
+  hover(tab, vec2(5, 200))
+  world.plate() else panic("a log is open")
+}
+
+// Whether a spot is out of the shadow of the rolled bark.
+fn is_well_lit(at: Vec2) -> Bool { 6 < at.x < 202 and 6 < at.y < 90 }
+
+// The occupants that no neighbor lies over.
+fn uncovered(gallery: Gallery) -> List<Occupant> {
+  gallery.occupants.filter(one => {
+    is_well_lit(one.at) and gallery.occupants.all(other => {
+      other == one or (other.at - one.at).length() > if other.is_mother() { 2.6 } else { 1.5 }
+    })
+  })
+}
+
+// A mother's wing case, a larva's body behind its head, and the middle of anything else.
+fn telling_spot(one: Occupant) -> Vec2 {
+  match one.stage {
+    :laying | :spent => one.at - one.facing * 1.5 + one.facing.perpendicular() * 0.4
+    :feeding => one.at - one.facing * 0.5
+    else => one.at
+  }
+}
+
+// Neither bare wood nor an empty tunnel has any of these colors.
+fn looks_like(stage: Stage, color: TestColor) -> Bool {
+  (r, g, b) = (Int(color.r), Int(color.g), Int(color.b))
+  match stage {
+    :laying | :spent => r > 125 and g < 95 and b < 50
+    :egg | :feeding => r > 210 and g > 205 and b > 190
+    :pupa => r > 240 and g > 205 and 130 < b < 165
+    :flown => r < 30
+    :starved => 130 < b <= r < 170
+  }
+}
+
+test "an open log shows red mothers, white eggs and larvae, gold pupae, exit holes and the starved" {
+  set_time_limit(480s)
+  tab = open_forest()
+  var world = twin()
+  (gallery, _) = peel_front_log(tab, edit world)
+  plate = enlarge(tab, edit world)
+  shown = uncovered(gallery)
+  expect Stage.all.all(stage => shown.any(one => one.stage == stage))
+
+  colors = look(tab, shown.map(one => plate.to_window(telling_spot(one))))
+  for k, one in shown { expect looks_like(one.stage, colors[k]) }
 }
 
 fn hover(tab: BrowserTab, pixel: Vec2) {
