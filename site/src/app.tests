@@ -1,5 +1,6 @@
 import shading { Vec2, Vec3 }
 import test_tabs { BrowserTab, TestColor, css, open_blank_tab, open_tab, wait }
+import ./life/cut { Cut }
 import ./life/gallery { Gallery, Occupant, Stage }
 import ./life/ground
 import ./life/scent { Odor }
@@ -314,6 +315,95 @@ test "an open log shows red mothers, white eggs and larvae, gold pupae, exit hol
 
   colors = look(tab, shown.map(one => plate.to_window(telling_spot(one))))
   for k, one in shown { expect looks_like(one.stage, colors[k]) }
+}
+
+// Places all over the sheet that are well away from every tunnel.
+fn whole_spots(gallery: Gallery) -> List<Vec2> {
+  grid = List.filled_by(480, k => vec2(F32(k % 32) * 6 + 11, F32(k / 32) * 5 + 13))
+  grid.filter(at => gallery.tunnels.cuts.all(cut => (cut.to - at).length() > 4))
+}
+
+// A hundred places, from first to last, in those of these cuts that are wide and have nobody in
+// them.
+fn chewed_spots(gallery: Gallery, cuts: [Cut]) -> List<Vec2> {
+  empty = cuts.filter(cut => {
+    cut.radius > 0.35
+      and is_well_lit(cut.to)
+      and gallery.occupants.all(one => (one.at - cut.to).length() > 3.5)
+  })
+
+  List.filled_by(100, k => empty[k * (empty.size - 1) / 99].to)
+}
+
+fn is_wood(color: TestColor) -> Bool { is_warm(color) and color.g > 115 and color.b < 150 }
+
+fn is_tunnel(color: TestColor) -> Bool { color.g < 100 }
+
+fn open_gallery(world: World) -> Gallery {
+  log = world.forest.stand.trees[world.peel?.tree else panic("a log is open")]
+  log.gallery else panic("beetles found it")
+}
+
+test "each log in turn shows its own tunnels, and bare wood everywhere else" {
+  set_time_limit(480s)
+  tab = open_forest()
+  var world = twin()
+  for _ in 0..3 {
+    tab.press("l")
+    wait(2s)
+    _ = world.handle(:next_log)
+    world.advance(2, 0)
+    (gallery, plate) = (open_gallery(world), enlarge(tab, edit world))
+    (chewed, whole) = (chewed_spots(gallery, gallery.tunnels.cuts), whole_spots(gallery))
+    colors = look(tab, (chewed + whole).map(at => plate.to_window(at)))
+    expect colors[..100].all(is_tunnel)
+    expect whole.size > 30 and colors[100..].all(is_wood)
+  }
+}
+
+test "the tunnels in an open log grow as they're watched" {
+  set_time_limit(480s)
+  tab = open_forest()
+  var world = twin()
+  (before, _) = peel_front_log(tab, edit world)
+  plate = enlarge(tab, edit world)
+
+  // The page is given a second more than its twin, and tunnels only ever grow.
+  world.advance(12, 1)
+  after = open_gallery(world)
+  fresh = after.tunnels.cuts[before.tunnels.cuts.size..].filter(
+    cut => before.tunnels.cuts.all(earlier => (earlier.to - cut.to).length() > 2)
+  )
+  pixels = chewed_spots(after, fresh).map(at => plate.to_window(at))
+  expect look(tab, pixels).all(is_wood)
+  play_for(tab, 13s)
+  hover(tab, vec2(5, 200))
+  expect look(tab, pixels).all(is_tunnel)
+}
+
+test "a log that no beetle has got into is bare, even after a peopled one was open" {
+  set_time_limit(480s)
+  tab = open_forest()
+  var world = twin()
+  (peopled, _) = peel_front_log(tab, edit world)
+  _ = look(tab, [])
+  tab.press("escape")
+  wait(1s)
+
+  var tree = copy quiet_tree(world)
+  tab.click("Fell")
+  touch(tab, pixel_of(world, tree, 0.15))
+  play_for(tab, 2s)
+  tree.fell()
+  tree.age(2, 0.5, false)
+  touch(tab, pixel_of(world, tree, 0.3))
+  wait(2s)
+  expect tab.is_visible("No beetle has got into this log.")
+
+  // Every log is held in the same place once it's open.
+  plate = enlarge(tab, edit world)
+  spots = chewed_spots(peopled, peopled.tunnels.cuts)
+  expect look(tab, spots.map(at => plate.to_window(at))).all(is_wood)
 }
 
 fn hover(tab: BrowserTab, pixel: Vec2) {
