@@ -69,6 +69,7 @@ pub type Gallery {
   claim every number, chamber in @chambers {
     chamber.free_arms.is_empty() or number == @chambers.size - 1
   }
+  claim every method { @tunnels.extends(old @tunnels) }
   claim every method except [enter, add] { @mothers == old @mothers }
   claim every method except [step] { @flown == old @flown }
 

@@ -32,6 +32,16 @@ pub type Tunnels {
       if @filed.has(block, number) { number < @cuts.size }
     }
   }
+  claim every method { @extends(old self) }
+  // Nobody is fed except by chewing.
+  claim every method except [chew, nibble] { @bark.meals == old @bark.meals }
+
+// Whether all of the earlier cuts and meals are still there, as they were.
+pub spec fn Tunnels.extends(self, earlier: Tunnels) -> Bool {
+  @bark.meals.starts_with(earlier.bark.meals)
+    and @cuts.size >= earlier.cuts.size
+    and identical(@cuts[..earlier.cuts.size], earlier.cuts)
+}
 
 pub fn Tunnels.new() -> Tunnels { Tunnels { bark: InnerBark() } }
 

@@ -35,6 +35,8 @@ pub type InnerBark {
   claim every patch, eater in @eaters {
     eater is none or any meal in @meals { meal.patch == patch }
   }
+  // No meal is ever struck from the record, which would let its patch be eaten again.
+  claim every method { @meals.starts_with(old @meals) }
 
 pub fn InnerBark.new() -> InnerBark {
   claim every patch in 0..patch_count { result.eater_of(patch) is none }
