@@ -261,10 +261,11 @@ fn Gallery.lay_egg(edit self, number: Size, side: F32, edit dice: Dice) {
 
 // How far a larva has got toward pupating, from 0 to 1.
 pub fn Gallery.growth(self, number: Size) -> F32 {
+  proved require number < @occupants.size
   spec eaten = @tunnels.bark.meals.count(meal => meal.eater == number)
-  claim result == if eaten < 26 { F32(eaten) / 26 } else { 1 }
+  claim result == F32(min(eaten, 26)) / 26
 
-  min(F32(@tunnels.bark.portions[number]) / F32(patches_to_pupate), 1)
+  F32(min(@tunnels.bark.portions[number], patches_to_pupate)) / F32(patches_to_pupate)
 }
 
 // A larva's tunnel widens as it grows, and ends in a cradle where it pupates.
