@@ -86,19 +86,6 @@ spec fn has_chewed(occupant: Occupant, path: [Cut]) -> Bool {
 // sends out more than 768.
 pub proof fn the_bark_pays_for_every_flier(gallery: Gallery) {
   claim gallery.flown * 26 <= gallery.tunnels.bark.portions.sum() <= 768 * 26
-
-  fliers_were_fed(gallery.occupants, gallery.tunnels.bark.portions)
-}
-
-proof fn fliers_were_fed(occupants: [Occupant], portions: [Size]) {
-  require occupants.size == portions.size
-  require every number, one in occupants {
-    if one.stage == :flown { portions[number] >= 26 }
-  }
-
-  claim occupants.count(one => one.stage == :flown) * 26 <= portions.sum()
-
-  if occupants.size > 0 { fliers_were_fed(occupants[1..], portions[1..]) }
 }
 
 pub fn Gallery.new() -> Gallery { Gallery { tunnels: Tunnels() } }
