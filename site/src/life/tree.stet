@@ -55,7 +55,9 @@ pub type Tree {
   claim every method except [receive, fell] { @is_alive() == (old self).is_alive() }
   // It keeps the one gallery, which only ever grows.
   claim every method {
-    if old @gallery is some(was) { @gallery is some(gallery) and gallery.tunnels.extends(was.tunnels) }
+    if old @gallery is some(was) {
+      @gallery is some(gallery) and gallery.tunnels.extends(was.tunnels)
+    }
   }
   claim every method except [receive] { @mothers() == (old self).mothers() }
   claim every method except [raise_brood] { @flown() == (old self).flown() }
