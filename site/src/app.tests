@@ -499,6 +499,22 @@ test "the keys choose tools and speeds, and the guide can start a new forest" {
   expect tab.is_visible("Rain") and sky.b > sky.r
 }
 
+// The figures of the tree under the pointer, once this key has moved the view.
+fn card_after(tab: BrowserTab, key: Str) -> List<Text> {
+  tab.press(key)
+  wait(100ms)
+  tab.texts(css(".tree-card dd"))
+}
+
+test "the keys still zoom after a tool's button has been clicked" {
+  set_time_limit(480s)
+  (tab, world) = (open_forest(), twin())
+  tab.click("Fell")
+  hover(tab, pixel_of(world, quiet_tree(world), 0.6))
+  before = tab.texts(css(".tree-card dd"))
+  expect before.size == 5 and card_after(tab, "+") != before
+}
+
 test "the panels fit a phone" {
   set_time_limit(480s)
   tab = open_forest()
