@@ -7,6 +7,7 @@ import ./life/scent { Odor }
 import ./life/tree { Tree }
 import ./peel { Plate }
 import ./picking { point_on, tree_at }
+import ./tools { Tool }
 
 with test_tabs
 
@@ -513,6 +514,24 @@ test "the keys still zoom after a tool's button has been clicked" {
   hover(tab, pixel_of(world, quiet_tree(world), 0.6))
   before = tab.texts(css(".tree-card dd"))
   expect before.size == 5 and card_after(tab, "+") != before
+}
+
+test "every key that pans or zooms does the same, whichever button has the focus" {
+  set_time_limit(480s)
+  tab = open_forest()
+  hover(tab, vec2(300, 300))
+
+  // The last keys go back to where the first began, against the left edge of the picture.
+  for key in ["left", "left"] { tab.press(key) }
+  keys = ["+", "right", "up", "up", "up", "down", "down", "+", "left", "-", "0", "left", "left"]
+  cards = keys.map(key => card_after(tab, key))
+  changed = List.filled_by(keys.size - 1, k => k + 1).filter(k => cards[k] != cards[k - 1])
+  expect Set.of(changed.map(k => keys[k])) == Set.of(keys)
+
+  for label in Tool.all.map(tool => tool.label) + ["Field guide", "Peel", "Pause", "Fast forward"] {
+    tab.focus(label)
+    expect keys.map(key => card_after(tab, key)) == cards
+  }
 }
 
 test "the panels fit a phone" {
