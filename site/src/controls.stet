@@ -52,9 +52,12 @@ pub fn run(shortcut: Shortcut) {
 // The arrows pan, and plus and minus zoom.
 pub fn press_key(event: KeyEvent) {
   (width, height) = Window.size()
+
+  // No button has a use for those keys, so they're the page's own wherever the focus is.
+  on_page = KeyEvent { ..event, target_is_self: true }
   if @listener.press(event, @commands) is some(shortcut) {
     run(shortcut)
-  } else if gestures.key(event, F64(width), F64(height)) is some(motion) {
+  } else if gestures.key(on_page, F64(width), F64(height)) is some(motion) {
     follow(motion)
   }
 }
