@@ -534,6 +534,41 @@ test "every key that pans or zooms does the same, whichever button has the focus
   }
 }
 
+// Moves the sight from one pixel to another, ten at a time.
+fn aim(tab: BrowserTab, from: Vec2, to: Vec2) {
+  steps = ((to - from) / 10).map(F32.round)
+  (across, down) = (steps.x.to_int_clamped(-99, 99), steps.y.to_int_clamped(-99, 99))
+  for _ in 0..across.abs() {
+    tab.press(if across < 0 { "shift+left" } else { "shift+right" })
+  }
+
+  for _ in 0..down.abs() {
+    tab.press(if down < 0 { "shift+up" } else { "shift+down" })
+  }
+
+  wait(100ms)
+}
+
+test "a tree can be looked at and felled with only a keyboard, but not before the sight shows" {
+  set_time_limit(480s)
+  tab = open_forest()
+  tab.press("4")
+  tab.press("t")
+  wait(100ms)
+  expect tab.is_visible("92 trees")
+
+  aim(tab, vec2(400, 240), vec2(400, 300))
+  expect tab.texts(css(".tree-card h2")) == ["A healthy spruce"]
+  box = tab.bounding_box(css(".sight"))
+  expect (box.x + box.width / 2, box.y + box.height / 2) == (400.0, 300.0)
+  tab.press("t")
+  wait(100ms)
+  expect tab.is_visible("91 trees")
+
+  hover(tab, vec2(300, 300))
+  expect tab.count(css(".sight")) == 0
+}
+
 test "the panels fit a phone" {
   set_time_limit(480s)
   tab = open_forest()
