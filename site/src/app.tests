@@ -569,6 +569,49 @@ test "a tree can be looked at and felled with only a keyboard, but not before th
   expect tab.count(css(".sight")) == 0
 }
 
+// What the page says after each of these touches has had two seconds to take effect.
+fn screens_after(touches: [(Tool, Vec2)], is_by_keys: Bool) -> List<Text> {
+  tab = open_forest()
+  var sight = vec2(400, 240), screens = List<Text>()
+  for (tool, pixel) in touches {
+    tab.press(tool.key)
+    if is_by_keys { aim(tab, replace(edit sight, pixel), pixel) } else { hover(tab, pixel) }
+    if is_by_keys {
+      tab.press("t")
+    } else {
+      tab.pointer_down()
+      tab.pointer_up()
+    }
+
+    play_for(tab, 2s)
+    screens.push(tab.screen())
+  }
+
+  tab.close()
+  screens
+}
+
+test "the keys can do and find out all that a mouse can, with each tool and in an open log" {
+  set_time_limit(480s)
+  var world = twin()
+  grid = List.filled_by(400, k => vec2(F32(k % 20) + 30, F32(k / 20) + 20) * 10)
+  floor = grid.first_where(pixel => world.handle(:touch(pixel, :plant)) is none)
+    else panic("there's room for a seedling")
+  log = (pixel_of(world, front_log(world), 0.3) / 10).map(F32.round) * 10
+  _ = world.handle(:touch(log, :look))
+  world.advance(2, 0)
+  tunnel = grid.first_where(pixel => {
+    _ = world.handle(:point(pixel))
+    world.occupant_under_pointer() is not none
+  }) else panic("the log has tunnels")
+
+  touches = Tool.all.map(tool => (tool, if tool == :plant { floor } else { vec2(400, 300) }))
+    + [(Tool.look, log), (Tool.look, tunnel)]
+  by_mouse = screens_after(touches, false)
+  expect by_mouse[1].contains("A sapling") and by_mouse[5].contains("of beetle")
+  expect screens_after(touches, true) == by_mouse
+}
+
 test "the panels fit a phone" {
   set_time_limit(480s)
   tab = open_forest()
