@@ -8,7 +8,7 @@ A spruce forest at dusk, with a few thousand bark beetles in it, drawn in the br
 - **Fell** a tree. It has no defense then, and draws beetles.
 - **Touch a fallen log** to peel it open. Its occupants go on chewing as you watch, and pointing at a tunnel tells you whose it is.
 
-Drag to pan, and scroll or pinch to zoom. `?` opens a field guide, which lists the keys. If your device asks for reduced motion, the forest starts paused.
+Drag or press the arrows to pan, and scroll, pinch or press + and − to zoom. Shift and the arrows aim a ring in place of the pointer, and T touches what's under it. `?` opens a field guide, which lists the keys. If your device asks for reduced motion, the forest starts paused.
 
     stet run      # serves it at http://127.0.0.1:8080
     stet prove    # proves the claims

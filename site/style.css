@@ -73,6 +73,18 @@ h1 { font-size: 1.35rem; }
 .caption { inset-inline: 0; width: fit-content; margin-inline: auto; padding-block: 0.4rem; text-align: center; }
 canvas.over-log { cursor: pointer; }
 
+/* The ring that the keys aim, which is light on dark so that it shows on both floor and wood. */
+.sight {
+  position: fixed;
+  width: 1.25rem;
+  height: 1.25rem;
+  translate: -50% -50%;
+  border: 2px solid #fff;
+  border-radius: 50%;
+  box-shadow: 0 0 0 2px #0b1412, inset 0 0 0 1px #0b1412;
+  pointer-events: none;
+}
+
 @media (max-width: 640px) {
   .masthead { right: 0.75rem; padding-block: 0.5rem; }
   .tree-card { top: 7rem; width: 15.5rem; font-size: 0.8rem; }

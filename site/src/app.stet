@@ -78,6 +78,9 @@ view Page() {
       }
       if report.tree is some(tree) { <TreeCard tree={tree}/> }
       <Toolbar log={report.log}/>
+      if controls.sight is some(pixel) {
+        <div class="sight" style.left="{pixel.x}px" style.top="{pixel.y}px"></div>
+      }
     }
     if controls.shows_guide { <Guide/> }
     <toasts.ToastList/>

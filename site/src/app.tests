@@ -553,7 +553,9 @@ test "a tree can be looked at and felled with only a keyboard, but not before th
   set_time_limit(480s)
   tab = open_forest()
   tab.press("4")
-  tab.press("t")
+  tab.key_down("t")
+  tab.key_repeat("t")
+  tab.key_up("t")
   wait(100ms)
   expect tab.is_visible("92 trees")
 

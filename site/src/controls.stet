@@ -15,6 +15,12 @@ pub var speed = if Window.matches_media("(prefers-reduced-motion: reduce)") {
 
 pub var shows_guide = false
 
+// The pixel that the keys are aiming at. It stands in for the pointer until that's next used.
+pub var sight: Vec2? = none
+
+// This is in pixels.
+const sight_step: F32 = 10
+
 var listener = shortcuts.Listener()
 var requests: List<Request> = []
 var pointers = gestures.Pointers.new()
@@ -23,7 +29,7 @@ pub fn choose_tool(chosen: Tool) { @tool = chosen }
 
 pub fn choose_speed(chosen: Speed) { @speed = chosen }
 
-pub type Shortcut = tool(Tool) | pause | hurry | next_log | close_log | guide
+pub type Shortcut = tool(Tool) | pause | hurry | next_log | close_log | guide | aim(Vec2) | touch
 
 pub live commands = Tool.all.map(one => Command {
   id: Shortcut.tool(one),
@@ -36,6 +42,11 @@ pub live commands = Tool.all.map(one => Command {
     Command { id: Shortcut.next_log, label: "Peel the next log", keys: "l" },
     Command { id: Shortcut.close_log, label: "Put the log back", keys: "escape" },
     Command { id: Shortcut.guide, label: "Field guide", keys: "?" },
+    Command { id: Shortcut.aim(vec2(-1, 0)), label: "Aim left", keys: "shift+left" },
+    Command { id: Shortcut.aim(vec2(1, 0)), label: "Aim right", keys: "shift+right" },
+    Command { id: Shortcut.aim(vec2(0, -1)), label: "Aim up", keys: "shift+up" },
+    Command { id: Shortcut.aim(vec2(0, 1)), label: "Aim down", keys: "shift+down" },
+    Command { id: Shortcut.touch, label: "Touch where you aim", keys: "t" },
   ]
 
 pub fn run(shortcut: Shortcut) {
@@ -46,7 +57,26 @@ pub fn run(shortcut: Shortcut) {
     :next_log => ask(:next_log)
     :close_log => ask(:close_log)
     :guide => @shows_guide = not @shows_guide
+    :aim(way) => _ = move_sight(way * sight_step)
+    :touch => touch_at_sight()
   }
+}
+
+// The sight first appears in the middle of the window, and is kept inside it.
+fn move_sight(by: Vec2) -> Vec2 {
+  (width, height) = Window.size()
+  window = vec2(F32(width), F32(height))
+  pixel = ((@sight else window / 2) + by).min(window).max(Vec2.zero())
+  @sight = pixel
+  ask(:point(pixel))
+  pixel
+}
+
+// A felling can't be undone, so a sight that wasn't in view is only brought into it.
+fn touch_at_sight() {
+  before = @sight
+  pixel = move_sight(Vec2.zero())
+  if before == pixel { ask(:touch(pixel, @tool)) }
 }
 
 // The arrows pan, and plus and minus zoom.
@@ -56,7 +86,8 @@ pub fn press_key(event: KeyEvent) {
   // No button has a use for those keys, so they're the page's own wherever the focus is.
   on_page = KeyEvent { ..event, target_is_self: true }
   if @listener.press(event, @commands) is some(shortcut) {
-    run(shortcut)
+    // A key that's held goes on aiming, but only touches once, as a mouse's button does.
+    if shortcut != :touch or not event.repeat { run(shortcut) }
   } else if gestures.key(on_page, F64(width), F64(height)) is some(motion) {
     follow(motion)
   }
@@ -68,13 +99,18 @@ pub fn take_requests() -> List<Request> { replace(edit @requests, []) }
 
 fn pixel_of(event: PointerEvent) -> Vec2 { vec2(F32(event.x), F32(event.y)) }
 
-pub fn press(event: PointerEvent) {
+fn point(event: PointerEvent) {
+  @sight = none
   ask(:point(pixel_of(event)))
+}
+
+pub fn press(event: PointerEvent) {
+  point(event)
   if event.button == 0 { @pointers.press(event) }
 }
 
 pub fn move(event: PointerEvent) {
-  ask(:point(pixel_of(event)))
+  point(event)
   if @pointers.move(event) is some(motion) { follow(motion) }
 }
 

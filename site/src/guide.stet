@@ -24,7 +24,7 @@ pub view Guide() {
       "The tree turns gold, then red, and falls. Under its bark each mother has cut a corridor, and "
       "each of her larvae a tunnel of its own. Those that find enough to eat become the next swarm."
     </p>
-    <p>"Drag to look around, and scroll or pinch to come closer."</p>
+    <p>"Drag or press the arrows to look around, and scroll, pinch or press + and − to zoom."</p>
     <shortcuts.Sheet commands={controls.commands}/>
     <footer>
       <button
