@@ -25,3 +25,24 @@ test "nothing can be planted or watered in the sky" {
   expect world.handle(:touch(vec2(800, 5), :water)) == :outside
   expect world.forest.showers.is_empty()
 }
+
+// Where the window shows the middle of each tree's crown.
+fn crowns(world: World) -> List<Vec2> {
+  world.forest.stand.trees.values().map(tree => world.camera.to_window(point_on(tree, 0.7)))
+}
+
+fn living(world: World) -> Int { world.forest.stand.trees.count((_, tree) => tree.is_alive()) }
+
+test "a second touch on a tree that's been felled, but still stands, doesn't fell the one behind" {
+  set_time_limit(120s)
+  opening = World(1)
+  pause: F32 = each(0, 0.25)
+  for pixel in crowns(opening) {
+    var world = copy opening
+    _ = world.handle(:touch(pixel, :fell))
+    world.advance(pause, 1)
+    before = living(world)
+    _ = world.handle(:touch(pixel, :fell))
+    expect living(world) == before
+  }
+}
