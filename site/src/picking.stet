@@ -15,7 +15,7 @@ pub fn tree_at(stand: Stand, point: Vec2) -> Int? {
   var best: (Bool, F32, Int)? = none
   for id, tree in stand.trees {
     if not covers(tree, point) { continue }
-    rank = (tree.is_fallen(), tree.at.y, id)
+    rank = (tree.is_log(), tree.at.y, id)
     if rank >= (best else rank) { best = rank }
   }
 
@@ -41,12 +41,13 @@ pub fn point_on(tree: Tree, along: F32) -> Vec2 {
 }
 
 fn covers(tree: Tree, point: Vec2) -> Bool {
-  (foot, top) = (point_on(tree, 0), point_on(tree, if tree.is_fallen() { log_length } else { 1 }))
+  has_crown = tree.breakage() < 1
+  (foot, top) = (point_on(tree, 0), point_on(tree, if has_crown { 1 } else { log_length }))
   if inside_stroke(point, foot, top, tree.radius() + slack) > 0 { return true }
-  if tree.is_fallen() { return false }
+  if not has_crown { return false }
 
-  // The crown is a cone.
-  up = (foot.y - point.y) / tree.height()
-  mix(0.1, 0.32, tree.growth) < up < 1
-    and (point.x - foot.x).abs() < (1.05 - up) * 0.3 * tree.height()
+  // The crown is a cone, which leans with the trunk. It's measured in the tree's own heights.
+  (axis, offset) = ((top - foot) / tree.height(), (point - foot) / tree.height())
+  up = axis.dot(offset)
+  mix(0.1, 0.32, tree.growth) < up < 1 and axis.cross(offset).abs() < (1.05 - up) * 0.3
 }

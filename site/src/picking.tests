@@ -56,5 +56,6 @@ test "a tree is picked wherever it's painted, all through its fall, unless a log
     expect picked == near or (picked == far and stand.trees[far].is_log())
   }
 
-  expect points.any(point => is_painted(stand.trees[near], point))
+  // A small log may be too thin to count as painted anywhere.
+  expect stand.trees[near].is_log() or points.any(point => is_painted(stand.trees[near], point))
 }

@@ -26,9 +26,11 @@ test "nothing can be planted or watered in the sky" {
   expect world.forest.showers.is_empty()
 }
 
-// Where the window shows the middle of each tree's crown.
+// Where the window shows the middle of each crown that's in view.
 fn crowns(world: World) -> List<Vec2> {
-  world.forest.stand.trees.values().map(tree => world.camera.to_window(point_on(tree, 0.7)))
+  stand = world.forest.stand
+  in_view = stand.trees.values().filter(tree => tree_at(stand, point_on(tree, 0.7)) == tree.id)
+  in_view.map(tree => world.camera.to_window(point_on(tree, 0.7)))
 }
 
 fn living(world: World) -> Int { world.forest.stand.trees.count((_, tree) => tree.is_alive()) }

@@ -9,7 +9,7 @@ import ./scent { Odor }
 
 // These are all in seconds.
 pub const time_to_topple: F32 = 70
-pub const time_to_fall: F32 = 1.5
+const time_to_fall: F32 = 1.5
 pub const time_to_rot: F32 = 115
 const time_to_grow: F32 = 110
 const time_to_dry: F32 = 40
@@ -102,6 +102,11 @@ pub fn Tree.radius(self) -> F32 { @height() * mix(0.036, 0.052, @fall()) }
 
 // How far it has fallen, from 0 to 1. It goes slowly at first, as a real tree does.
 fn Tree.fall(self) -> F32 { saturate((@fallen_for else 0) / time_to_fall).powi(3) }
+
+// How much of its crown has broken off as it lands, from 0 to 1.
+pub fn Tree.breakage(self) -> F32 {
+  smoothstep(time_to_fall * 0.95, time_to_fall * 1.4, @fallen_for else 0)
+}
 
 // Its angle from upright.
 pub fn Tree.tilt(self) -> F32 { @lean * @fall() }

@@ -2,7 +2,7 @@
 import shading { Quad, Rgb, Rgba, Vec2, abs, direction, exp, fract, mix, noise, rgb, saturate, sin }
 import shading { clamp, smoothstep, sqrt, transparent, vec2 }
 import ../life/ground
-import ../life/tree { Tree, log_length, time_to_fall, time_to_rot, time_to_topple }
+import ../life/tree { Tree, log_length, time_to_rot, time_to_topple }
 import ./light { Light }
 import ./shapes { inside_stroke, over }
 
@@ -24,7 +24,6 @@ pub data Spruce {
 }
 
 pub fn Spruce.of(tree: Tree, is_picked: Bool) -> Spruce {
-  fallen_for = tree.fallen_for else 0
   Spruce {
     foot: ground.to_picture(tree.place_on_trunk(Vec2.zero())),
     height: tree.height(),
@@ -33,8 +32,8 @@ pub fn Spruce.of(tree: Tree, is_picked: Bool) -> Spruce {
     growth: tree.growth,
     thirst: tree.thirst(),
     wilt: saturate((tree.dead_for else 0) / time_to_topple),
-    down: smoothstep(time_to_fall * 0.95, time_to_fall * 1.4, fallen_for),
-    rot: fallen_for / time_to_rot,
+    down: tree.breakage(),
+    rot: (tree.fallen_for else 0) / time_to_rot,
     seed: fract(F32(tree.id % 1000) * 0.618) * 50,
     brightness: if is_picked { 1.7 } else { 1 },
   }
