@@ -26,10 +26,11 @@ test "nothing can be planted or watered in the sky" {
   expect world.forest.showers.is_empty()
 }
 
-// Where the window shows the middle of each crown that's in view.
+// Where the window shows the middle of each living crown that's in view.
 fn crowns(world: World) -> List<Vec2> {
   stand = world.forest.stand
-  in_view = stand.trees.values().filter(tree => tree_at(stand, point_on(tree, 0.7)) == tree.id)
+  alive = stand.trees.values().filter(tree => tree.is_alive())
+  in_view = alive.filter(tree => tree_at(stand, point_on(tree, 0.7)) == tree.id)
   in_view.map(tree => world.camera.to_window(point_on(tree, 0.7)))
 }
 
@@ -47,4 +48,19 @@ test "a second touch on a tree that's been felled, but still stands, doesn't fel
     _ = world.handle(:touch(pixel, :fell))
     expect living(world) == before
   }
+}
+
+test "a touch in the middle of a crown waters that tree" {
+  set_time_limit(120s)
+  opening = World(1)
+  var dry = List<Int>()
+  for pixel in crowns(opening) {
+    var world = copy opening
+    _ = world.handle(:point(pixel))
+    id = world.tree_under_pointer() else panic("the crown is in view")
+    _ = world.handle(:touch(pixel, :water))
+    if world.forest.stand.trees[id].moisture < 1 { dry.push(id) }
+  }
+
+  expect dry == []
 }
