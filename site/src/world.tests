@@ -1,3 +1,5 @@
+import ./life/tree { Tree }
+
 test "the Peel button goes round every log, and the open one outlasts the others" {
   set_time_limit(120s)
   var world = World(1), seen = List<Int>()
@@ -63,4 +65,31 @@ test "a touch in the middle of a crown waters that tree" {
   }
 
   expect dry == []
+}
+
+// The trees that pass this test, and didn't in the opening.
+fn newly(world: World, opening: World, is_so: fn(Tree) -> Bool) -> List<Int> {
+  (trees, before) = (world.forest.stand.trees, opening.forest.stand.trees)
+  before.keys().filter(id => is_so(trees[id]) and not is_so(before[id]))
+}
+
+test "anywhere in the window, and with any tool, a touch acts on the tree that's lit" {
+  set_time_limit(240s)
+  var opening = World(1)
+  _ = opening.handle(:shift(vec2(600, 500), Vec2.zero(), each(1, 3)))
+  for k in 0..40 * 22 {
+    pixel = vec2(F32(k % 40), F32(k / 40)) * 40 + 17
+    _ = opening.handle(:point(pixel))
+    id = opening.tree_under_pointer() else continue
+    is_log = opening.forest.stand.trees[id].is_log()
+    for tool in Tool.all {
+      var world = copy opening
+      _ = world.handle(:touch(pixel, tool))
+      watered = newly(world, opening, tree => tree.moisture == 1)
+      felled = newly(world, opening, tree => tree.is_fallen())
+      expect world.peel?.tree == if is_log { some(id) } else { none }
+      expect if tool == :water and not is_log { watered.has(id) } else { watered.is_empty() }
+      expect felled == if tool == :fell and not is_log { [id] } else { [] }
+    }
+  }
 }
