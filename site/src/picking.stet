@@ -22,11 +22,11 @@ pub fn tree_at(stand: Stand, point: Vec2) -> Int? {
   best?.2
 }
 
-// Where to pour water that's aimed at a point. A crowd gathers at a trunk, so a trunk that's close
-// comes before a crown that hides it.
+// Where to pour water that's aimed at a point. A crowd gathers round a trunk, so a touch that
+// misses every tree may still be meant for one that's close.
 pub fn spot_to_water(stand: Stand, point: Vec2) -> Vec2 {
-  var spot = tree_at(stand, point).map(id => stand.trees[id].at) else ground.from_picture(point)
-  var nearest: F32 = 4.5
+  if tree_at(stand, point) is some(id) { return stand.trees[id].at }
+  var spot = ground.from_picture(point), nearest: F32 = 4.5
   for _, tree in stand.trees {
     distance = (point_on(tree, 0.17) - point).length()
     if tree.is_alive() and distance < nearest { (spot, nearest) = (tree.at, distance) }

@@ -12,7 +12,8 @@ test "the nearer of two trees is picked where they overlap, unless the farther i
   expect tree_at(stand, far_tip) == far
   expect tree_at(stand, point_on(stand.trees[near], 0.1) + vec2(4, 0)) is none
   expect tree_at(stand, point_on(stand.trees[near], 0.45) + vec2(3, 0)) == near
-  expect spot_to_water(stand, far_foot) == vec2(100, 60)
+  expect spot_to_water(stand, far_foot) == vec2(100, 80)
+  expect spot_to_water(stand, point_on(stand.trees[near], 0.1) + vec2(3, 0)) == vec2(100, 80)
   expect spot_to_water(stand, vec2(30, 0)) == vec2(30, 0)
 
   stand.fell(far)
