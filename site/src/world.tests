@@ -1,3 +1,4 @@
+import ./life/gallery { Gallery }
 import ./life/tree { Tree }
 
 test "the Peel button goes round every log, and the open one outlasts the others" {
@@ -92,4 +93,23 @@ test "anywhere in the window, and with any tool, a touch acts on the tree that's
       expect felled == if tool == :fell and not is_log { [id] } else { [] }
     }
   }
+}
+
+fn peel_next_log(edit world: World) -> (Gallery, Plate) {
+  _ = world.handle(:next_log)
+  world.advance(2, 0)
+  log = world.forest.stand.trees[world.peel?.tree else panic("a log is open")]
+  (log.gallery else panic("beetles found it"), world.plate() else panic("it's open"))
+}
+
+test "pointing at the middle of a tunnel tells of the one who chewed it" {
+  set_time_limit(120s)
+  var world = World(1)
+  (gallery, plate) = peel_next_log(edit world)
+  misnamed = gallery.tunnels.cuts.count(cut => {
+    _ = world.handle(:point(plate.to_window(cut.from.mix(cut.to, 0.5))))
+    world.occupant_under_pointer() != cut.eater
+  })
+
+  expect misnamed == 0
 }
