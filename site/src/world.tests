@@ -1,5 +1,9 @@
+import ./life/cut { Cut }
+import ./life/dice { Dice }
 import ./life/gallery { Gallery }
+import ./life/survey { is_inside }
 import ./life/tree { Tree }
+import ./life/tunnels { sheet_size }
 
 test "the Peel button goes round every log, and the open one outlasts the others" {
   set_time_limit(120s)
@@ -112,4 +116,25 @@ test "pointing at the middle of a tunnel tells of the one who chewed it" {
   })
 
   expect misnamed == 0
+}
+
+test "anywhere on an open log, the pointer tells of a tunnel that's drawn there, or just beside" {
+  set_time_limit(240s)
+  var world = World(1), dice = Dice(1)
+  world.advance(25, 1)
+  for window in [vec2(1600, 900), vec2(390, 800), vec2(800, 390)] {
+    world.camera.resize(window)
+    (gallery, plate) = peel_next_log(edit world)
+    for _ in 0..2000 {
+      spot = dice.point_between(Vec2.zero(), sheet_size)
+      _ = world.handle(:point(plate.to_window(spot)))
+      near = gallery.tunnels.cuts.filter(cut => is_inside(Cut { ..cut, radius: 3 }, spot))
+      under = near.filter(cut => is_inside(cut, spot))
+      match world.occupant_under_pointer() {
+        some(eater) =>
+          expect (if under.is_empty() { near } else { under }).any(cut => cut.eater == eater)
+        none => expect near.all(cut => not is_inside(Cut { ..cut, radius: cut.radius + 0.5 }, spot))
+      }
+    }
+  }
 }
