@@ -1,11 +1,12 @@
-// Which tree is at a point of the picture.
+// Which tree is at a point of the picture, and whose tunnel is at a spot of an open log.
 import shading { Vec2, mix, vec2 }
+import ./life/cut { Cut }
 import ./life/ground
 import ./life/stand { Stand }
 import ./life/tree { Tree, log_length }
 import ./paint/shapes { inside_stroke }
 
-// A finger may miss a shape by this much.
+// A finger may miss a shape by this much, in units of the picture or in patches of bark.
 const slack: F32 = 1
 
 // A log comes before any crown that's in front of it, or it might be out of reach.
@@ -51,3 +52,13 @@ fn covers(tree: Tree, point: Vec2) -> Bool {
   up = axis.dot(offset)
   mix(0.1, 0.32, tree.growth) < up < 1 and axis.cross(offset).abs() < (1.05 - up) * 0.3
 }
+
+// Whose tunnel is drawn at this spot, or failing that just beside it.
+pub fn occupant_at(cuts: [Cut], spot: Vec2) -> Size? {
+  near = cuts.filter(cut => depth_in(cut, spot) > -slack)
+
+  // Depth is counted in radii, so that a narrow tunnel isn't lost in a wide one that it brushes.
+  near.max_by(cut => depth_in(cut, spot) / cut.radius)?.eater
+}
+
+fn depth_in(cut: Cut, spot: Vec2) -> F32 { inside_stroke(spot, cut.from, cut.to, cut.radius) }

@@ -5,10 +5,9 @@ import ./life/forest { Forest }
 import ./life/ground
 import ./life/pace { tick }
 import ./life/tree { log_length }
-import ./life/tunnels { patch_under }
 import ./paint/undergrowth { Plant }
 import ./peel { Peel, Plate }
-import ./picking { point_on, spot_to_water, tree_at }
+import ./picking { occupant_at, point_on, spot_to_water, tree_at }
 import ./tools { Tool }
 
 // Places are pixels of the window. A shift is a step of a drag, a pinch or the wheel.
@@ -119,16 +118,9 @@ pub fn World.tree_under_pointer(self) -> Int? {
   tree_at(@forest.stand, @camera.to_picture(try @pointer))
 }
 
-// Whose tunnel is under the pointer, or failing that just beside it.
 pub fn World.occupant_under_pointer(self) -> Size? {
   some(gallery) = @forest.stand.trees[(try @peel).tree].gallery else return none
-  spot = (try @plate()).to_sheet(try @pointer)
-  for nudge in [vec2(0, 0), vec2(1, 0), vec2(-1, 0), vec2(0, 1), vec2(0, -1)] {
-    patch = patch_under(spot + nudge) else continue
-    if gallery.tunnels.bark.eater_of(patch) is some(eater) { return eater }
-  }
-
-  none
+  occupant_at(gallery.tunnels.cuts, (try @plate()).to_sheet(try @pointer))
 }
 
 pub fn World.time(self) -> F32 { @forest.time() + @unspent }
