@@ -76,6 +76,16 @@ test "a log gives off its scents at the place where beetles weigh it, and not at
   expect forest.air.smell(stump).crowding == 0
 }
 
+test "two trees that are felled across each other both draw beetles" {
+  set_time_limit(120s)
+  var forest = Forest(1)
+  for id in [34, 44] { forest.fell(id) }
+  for _ in 0..45 * 20 { forest.step() }
+  (older, younger) = (forest.stand.trees[34], forest.stand.trees[44])
+  expect (older.heart() - younger.heart()).length() < 2
+  expect min(older.mothers(), younger.mothers()) * 2 > max(older.mothers(), younger.mothers())
+}
+
 test "watering saves a tree that a crowd would have overcome" {
   set_time_limit(120s)
   var neglected = Forest(1)
