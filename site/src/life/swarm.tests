@@ -112,3 +112,26 @@ test "only tired beetles land on a trunk that smells full, and the rest are turn
   expect landed.size > 3 and landed.all(beetle => beetle.is_tired())
   expect plot.swarm.beetles.count(beetle => beetle.spurned > 0) > 10
 }
+
+// Where the trees stand that some tired beetles have landed on a second later, in the order of
+// those beetles.
+fn landings(trees: [Vec2], seed: u32) -> List<Vec2?> {
+  var plot = Plot(trees)
+  plot.dice = Dice(seed)
+  plot.release(200)
+  for edit beetle in plot.swarm.beetles { beetle.tire(beetle.energy - 100) }
+  for _ in 0..20 {
+    plot.swarm.step(edit plot.stand, edit plot.air, Vec2.zero(), edit plot.dice)
+  }
+
+  plot.swarm.beetles.map(beetle => beetle.hole.map(hole => plot.stand.trees[hole.tree].at))
+}
+
+test "where beetles land doesn't depend on which tree came up first" {
+  seed = u32(each(0..60))
+  var dice = Dice(seed)
+  trees = List.filled_by(2 + dice.below(6), _ => middle + dice.heading() * dice.between(4, 10))
+  landed = landings(trees, seed)
+  expect landed.any(tree => tree is not none)
+  expect landings(trees.reversed(), seed) == landed
+}
