@@ -171,7 +171,11 @@ test "from close up, an attacked trunk shows dark beetles and pale beads of resi
     .filter(one => one.hole?.tree == tree.id)
     .map(one => ground.to_picture(one.was))
     .sorted_by(at => -(fliers.map(flier => (flier - at).length()).min() else 0))
-  beads = tree.pitch_tubes.map(spot => ground.to_picture(tree.place_on_trunk(spot)))
+
+  // So do the beads that are farthest from any borer, which would be drawn over them.
+  beads = tree.pitch_tubes
+    .map(spot => ground.to_picture(tree.place_on_trunk(spot)))
+    .sorted_by(at => -(borers.map(borer => (borer - at).length()).min() else 0))
   colors = look(tab, (borers[..12] + beads[..12]).map(point => world.camera.to_window(point)))
 
   // The swarm in front of the trunk hides some of each.
@@ -284,11 +288,13 @@ fn uncovered(gallery: Gallery) -> List<Occupant> {
   })
 }
 
-// A mother's wing case, a larva's body behind its head, and the middle of anything else.
+// A mother's wing case, a larva's body behind its head, a pupa's back between its folds, and the
+// middle of anything else.
 fn telling_spot(one: Occupant) -> Vec2 {
   match one.stage {
     :laying | :spent => one.at - one.facing * 1.5 + one.facing.perpendicular() * 0.4
     :feeding => one.at - one.facing * 0.5
+    :pupa => one.at - one.facing * 0.3
     else => one.at
   }
 }
@@ -372,8 +378,9 @@ test "the tunnels in an open log grow as they're watched" {
   // The page is given a second more than its twin, and tunnels only ever grow.
   world.advance(12, 1)
   after = open_gallery(world)
+  ends = before.tunnels.cuts.flat_map(cut => [cut.from, cut.to])
   fresh = after.tunnels.cuts[before.tunnels.cuts.size..].filter(
-    cut => before.tunnels.cuts.all(earlier => (earlier.to - cut.to).length() > 2)
+    cut => ends.all(end => (end - cut.to).length() > 2)
   )
   pixels = chewed_spots(after, fresh).map(at => plate.to_window(at))
   expect look(tab, pixels).all(is_wood)
@@ -552,12 +559,13 @@ fn aim(tab: BrowserTab, from: Vec2, to: Vec2) {
 test "a tree can be looked at and felled with only a keyboard, but not before the sight shows" {
   set_time_limit(480s)
   tab = open_forest()
+  living = twin().forest.stand.trees.count((_, tree) => tree.is_alive())
   tab.press("4")
   tab.key_down("t")
   tab.key_repeat("t")
   tab.key_up("t")
   wait(100ms)
-  expect tab.is_visible("92 trees")
+  expect tab.is_visible("{living} trees")
 
   aim(tab, vec2(400, 240), vec2(400, 300))
   expect tab.texts(css(".tree-card h2")) == ["A healthy spruce"]
@@ -565,7 +573,7 @@ test "a tree can be looked at and felled with only a keyboard, but not before th
   expect (box.x + box.width / 2, box.y + box.height / 2) == (400.0, 300.0)
   tab.press("t")
   wait(100ms)
-  expect tab.is_visible("91 trees")
+  expect tab.is_visible("{living - 1} trees")
 
   hover(tab, vec2(300, 300))
   expect tab.count(css(".sight")) == 0

@@ -8,8 +8,9 @@ import ./stand { Planting, Stand }
 import ./swarm { Swarm, spot_on }
 import ./weather { Weather }
 
-// The storm threw down the trees nearest to these places.
-const windthrow: [Vec2; _] = [vec2(92, 120), vec2(45, 55), vec2(160, 60)]
+// The storm threw down the trees nearest to these places. They're chosen so that the first forest
+// opens with one tree turning gold, and another under attack.
+const windthrow: [Vec2; _] = [vec2(92, 120), vec2(55, 60), vec2(160, 60)]
 const ticks_since_storm = 42 * ticks_a_second
 
 pub type Forest {

@@ -78,7 +78,9 @@ test "a log gives off its scents at the place where beetles weigh it, and not at
 
 test "two trees that are felled across each other both draw beetles" {
   set_time_limit(120s)
-  var forest = Forest(1)
+  var dice = Dice(1)
+  (stand, swarm) = (Stand.grown(edit dice), Swarm.scattered(edit dice))
+  var forest = Forest { stand, swarm, air: Air(), dice }
   for id in [34, 44] { forest.fell(id) }
   for _ in 0..45 * 20 { forest.step() }
   (older, younger) = (forest.stand.trees[34], forest.stand.trees[44])

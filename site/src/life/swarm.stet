@@ -173,7 +173,11 @@ fn look_around(edit beetle: Beetle, trunks: [Trunk], stand: Stand, air: Air, edi
 
   if beetle.energy % glance_ticks != 0 or not beetle.is_searching() { return }
   at = beetle.at.xy()
-  trunk = trunks.first_where(one => (one.at - at).length_squared() < reach * reach) else return
+
+  // Logs may lie across each other or against a tree, so several trunks can be within reach.
+  trunk = trunks.min_by(one => (one.at - at).length_squared()) else return
+  is_in_reach = (trunk.at - at).length_squared() < reach * reach
+  if not is_in_reach { return }
   if beetle.spurned > 0 and beetle.last_tree == trunk.tree and not beetle.is_tired() { return }
 
   (signals, tree) = (air.signals(trunk.at), stand.trees[trunk.tree])
