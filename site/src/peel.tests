@@ -31,3 +31,11 @@ test "zooming keeps the same patch under the pointer" {
   peel.shift(window, pointer, Vec2.zero(), 3)
   expect (peel.plate(window, log, 5).to_sheet(pointer) - before).length() < 0.01
 }
+
+test "a log that's been zoomed into and dragged is still in view when the phone is turned" {
+  var peel = Peel(1)
+  peel.advance(2)
+  peel.shift(vec2(390, 800), vec2(195, 150), vec2(0, 100), 5)
+  turned = vec2(800, 390)
+  expect peel.plate(turned, log, 5).holds(turned / 2)
+}
