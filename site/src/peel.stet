@@ -69,13 +69,20 @@ fn fit(window: Vec2) -> (F32, F32) {
   if standing > lying { (pi / 2, standing) } else { (0, lying) }
 }
 
+// However the window changes, no edge of the log comes farther in than it is with no zoom.
+fn Peel.pan_in(self, window: Vec2) -> Vec2 {
+  (angle, scale) = fit(window)
+  limit = outer_size.rotate(direction(angle)).map(F32.abs) * (scale * (@zoom - 1) / 2)
+  @pan.min(limit).max(limit * -1)
+}
+
 // `log` is the two ends of the log on the floor, and `radius` is how thick it is there.
 pub fn Peel.plate(self, window: Vec2, log: (Vec2, Vec2), radius: F32) -> Plate {
   span = if log.1.x > log.0.x { log.1 - log.0 } else { log.0 - log.1 }
   (angle, scale) = fit(window)
   heading = direction(mix(span.y.atan2(span.x), angle, @lift()))
   Plate {
-    center: log.0.mix(log.1, 0.5).mix(middle_of(window) + @pan, @lift()),
+    center: log.0.mix(log.1, 0.5).mix(middle_of(window) + @pan_in(window), @lift()),
     along: heading * mix(span.length() / outer_size.x, scale * @zoom, @lift()),
     around: heading.perpendicular() * mix(radius * 2 / sheet_size.y, scale * @zoom, @lift()),
   }
@@ -85,7 +92,6 @@ pub fn Peel.plate(self, window: Vec2, log: (Vec2, Vec2), radius: F32) -> Plate {
 pub fn Peel.shift(edit self, window: Vec2, at: Vec2, by: Vec2, scale: F32) {
   zoom = clamp(@zoom * scale, 1, most_zoom)
   from_middle = at - middle_of(window)
-  limit = window * ((zoom - 1) / 2)
-  @pan = (from_middle - (from_middle - by - @pan) * (zoom / @zoom)).min(limit).max(limit * -1)
+  @pan = from_middle - (from_middle - by - @pan_in(window)) * (zoom / @zoom)
   @zoom = zoom
 }
