@@ -3,6 +3,7 @@ import ./life/gallery { Gallery, patches_to_pupate }
 import ./life/tree { Tree }
 import ./life/weather { Spell }
 import ./rules/choice { Signals }
+import ./rules/resin { most_vigor }
 import ./world { World }
 
 // `tree` is the one under the pointer, and `log` is the one that's been peeled open.
@@ -57,6 +58,9 @@ fn TreeReport.of(tree: Tree, world: World) -> TreeReport {
 }
 
 fn condition_of(tree: Tree, boring: Int) -> Condition {
+  // No one beetle can get past a tree that the page calls healthy.
+  claim if result == :healthy { tree.is_alive() and tree.resin.units >= most_vigor }
+
   if tree.is_log() { return :log }
   if tree.is_fallen() { return :falling }
   if not tree.is_alive() { return :overcome }

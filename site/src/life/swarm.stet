@@ -203,6 +203,12 @@ fn bore(
     not tree.is_alive() or tree.resin.units < beetle.vigor
   }
 
+  // A tree that survives pays only for a beetle that it pitches out, and pays that beetle's cost.
+  claim if stand.trees[hole.tree].is_alive() {
+    paid = (old stand).trees[hole.tree].resin.units - stand.trees[hole.tree].resin.units
+    paid == if beetle.hole is none { beetle.vigor } else { 0 }
+  }
+
   claim stand.mothers() == (old stand).mothers() + (if result == :settles { 1 } else { 0 })
   claim beetle.tag == old beetle.tag
   claim every id, was in (old stand).trees {

@@ -1,7 +1,7 @@
 // One spruce, from seedling to rotten log.
 import math { pi }
 import shading { Vec2, Vec3, cos, mix, saturate, sin, smoothstep, vec2 }
-import ../rules/resin { Resin, Units, Vigor }
+import ../rules/resin { Resin, Units, Vigor, most_vigor }
 import ./dice { Dice }
 import ./gallery { Gallery }
 import ./ground
@@ -48,6 +48,9 @@ pub type Tree {
 }
   // Nothing ever breeds in a living tree.
   claim @gallery is none or @dead_for is not none
+  // Until beetles have drained it, it has the resin to pitch out the strongest of them.
+  claim if @resin.spent == 0 { @resin.units >= most_vigor }
+  claim @resin.spent >= 0
   // Resin is only ever spent on a beetle, and only a beetle or an axe kills a tree.
   claim every method except [receive] {
     @resin.spent == old @resin.spent and @resin.made >= old @resin.made
