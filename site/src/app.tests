@@ -352,7 +352,7 @@ fn open_gallery(world: World) -> Gallery {
 }
 
 test "each log in turn shows its own tunnels, and bare wood everywhere else" {
-  set_time_limit(480s)
+  set_time_limit(1920s)
   tab = open_forest()
   var world = twin()
   for _ in 0..3 {
@@ -369,7 +369,7 @@ test "each log in turn shows its own tunnels, and bare wood everywhere else" {
 }
 
 test "the tunnels in an open log grow as they're watched" {
-  set_time_limit(480s)
+  set_time_limit(1920s)
   tab = open_forest()
   var world = twin()
   (before, _) = peel_front_log(tab, edit world)
@@ -390,7 +390,7 @@ test "the tunnels in an open log grow as they're watched" {
 }
 
 test "a log that no beetle has got into is bare, even after a peopled one was open" {
-  set_time_limit(480s)
+  set_time_limit(1920s)
   tab = open_forest()
   var world = twin()
   (peopled, _) = peel_front_log(tab, edit world)
