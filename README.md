@@ -14,26 +14,34 @@ Drag or press the arrows to pan, and scroll, pinch or press + and − to zoom. S
     stet prove    # proves the claims
     stet test     # runs the tests, some of them in Chromium
 
+## Questions for the owner
+
+- **Should a log wait for its young before it rots?** Young beetles stay under the bark while 5,000 are out, and go with the log if it rots first. None were lost in an hour of untended forest, nor when 20 trees were felled at once. But felling 40 loses about 100, and felling them all nearly 5,000, though the field guide says that the well fed become the next swarm. The log could last until they've flown, which would keep the swarm at its limit for longer after a clear-cut.
+- **Should a forest be kept?** A reload, or "Start a new forest", discards what a visitor has planted, without asking. The page could save the forest, or ask first.
+- **Should beetles weigh fractions of scent?** They weigh the whole numbers on a tree's card, so a crowding of 50.9 ties with an invitation of 50.1, and the beetle lands. That decided one of some 55,000 landings. Weighing exactly would follow the brief to the letter, but the card would no longer always explain a choice.
+
 ## The rules
 
 These are proved:
 
 - **Resin is spent in whole units, and never falls below zero.** Every unit that a tree has made is in its store or was spent on a beetle. Nothing else spends any.
-- **One beetle can't get past a healthy tree, but a crowd can.** It takes one to three units to pitch a beetle out, and a living tree that has them always does so, and pays exactly that. Beetles that come with no refill between them get in exactly when their costs add up to more than the store. The swarm counts a beetle in only if its tree was dead, or had less than that beetle costs. Nothing breeds in a living tree, and neither age nor drought kills one.
-- **A beetle that considers a trunk rejects it exactly when the crowding outweighs the invitation and it isn't too tired to fly on.** The scents are rounded down to whole numbers, and a tie is a landing. That choice is the only way onto a trunk. The swarm only offers it for a trunk that the beetle is passing and could live in, and with the scents at that very trunk. Which trunks it stops to consider is a matter of chance. That is only tested, as are how scent spreads and is smelled, and that the air in which each beetle looks around is the forest's own.
+- **One beetle can't get past a healthy tree, but a crowd can.** It takes one to three units to pitch a beetle out, and a living tree that has them always does so, and pays exactly that beetle's cost. A tree that has spent no resin has at least three, and so has any that the page calls healthy. Beetles that come with no refill between them get in exactly when their costs add up to more than the store. The swarm counts a beetle in only if its tree was dead, or had less than that beetle costs. Nothing breeds in a living tree, and neither age nor drought kills one.
+- **A beetle that considers a trunk rejects it exactly when the crowding outweighs the invitation and it isn't too tired to fly on.** The scents are rounded down to whole numbers, and a tie is a landing. That choice is the only way onto a trunk. The swarm only offers it for a trunk that the beetle is passing and could live in, and with the scents at that very trunk. It only looks at the nearest trunk, and whether it stops there is a matter of chance. That is only tested, as are how scent spreads and is smelled, and that the air in which each beetle looks around is the forest's own.
 - **Every beetle is accounted for.** Each one that has ever been out in the open is still out, or got under some bark, or died. None is out twice, and no more than 5,000 are out at once. As the swarm moves, the trees gain exactly as many mothers as it counts in, and it loses no flier that has any flight left. As the broods are raised, it gains one beetle for each that leaves a tree. Those still under the bark when a log rots go with it, uncounted.
 - **No patch of inner bark feeds two larvae.** In a trunk's record of meals no patch appears twice, no meal is ever struck out, and each eater's portion is the number of its own meals. Only a bite adds to it, and a bite feeds its own eater alone, with at most four patches. Each stretch of tunnel ends in a patch that fed its eater. That a bite's other patches lie along it is only tested.
-- **A larva grows only by that record, and pupates and flies only after 26 patches.** Its growth is its own meals out of 26, and none starves that has had them. So no trunk sends out more than 768 young. That the well fed do go on to fly is only tested.
+- **A larva grows only by that record, and pupates and flies only after 26 patches.** Its growth is its own meals out of 26, and none starves that has had them. So no trunk sends out more than 768 young. That the well fed do go on to fly, if the swarm has room for them, is only tested.
 - **Each tunnel is the unbroken path of one occupant, who is at the end of it.** Every mother and egg has its first cut, since there's always room for that by the time it's made. Letting a beetle in, laying an egg and raising a brood never panic.
 - **Tunnels never cross, and no larva passes through an entrance chamber.** The edges of neighboring tunnels may brush, so long as their middle lines don't cross. Those lines stay a twentieth of a patch apart, except where corridors meet in their own chamber. A larva's stays outside every chamber, and nobody's enters another's corridor, except where a larva's opens from its mother's. Whatever was chewed first stays as it is. What's proved is that every two stretches of tunnel in a log pass this measurement, at every moment. The arithmetic of the measurement is only tested, against a separate one.
-- **A peeled log is drawn from its own tunnels and occupants.** A touch that picks out a log opens that log, and it stays in the forest while it's open. Its own gallery is what's given to be drawn. The lists that are made from that have one groove for each cut, in its place and at its width, and one figure for each occupant, with its stage, place and growth. The proof stops at those lists. Sending them to the GPU, the pixels that come of them, and which log is under a finger are only tested.
+- **A peeled log is drawn from its own tunnels and occupants.** A touch that picks out a log opens that log, and it stays in the forest while it's open. Its own gallery is what's given to be drawn. The lists that are made from that have one groove for each cut, in its place and at its width, and one figure for each occupant, with its stage, place and growth. The proof stops at those lists. Sending them to the GPU, the pixels that come of them, and which log or tunnel is under a finger are only tested.
 
 These are only tested:
 
 - Each corridor begins in a chamber, and each larva's tunnel in its own mother's corridor. A lone mother raises nearly all of her young. A packed trunk raises at least a hundred, but fewer for each mother.
-- Beetles gather at an invitation, and a full tree sends latecomers to its neighbor while tired ones land on it. A log gives off its scents where beetles weigh it. A crowd overcomes a tree that the same beetles can't one at a time, and watering can save it.
+- Beetles gather at an invitation, and a full tree sends latecomers to its neighbor while tired ones land on it. A log gives off its scents where beetles weigh it. Logs that lie across each other both draw beetles, and no tree is preferred for having come up first. A crowd overcomes a tree that the same beetles can't one at a time, and watering can save it.
 - Over four minutes with nobody tending it, neither the trees nor the beetles die out.
 - A log doesn't rot away under a beetle that's boring into it. If one did, the swarm would panic. Only the galleries are proved never to panic, and elsewhere an index or a sum that isn't proved safe is checked at run time.
+- A tree can be touched wherever it's painted, even as it falls, and each tool acts on the tree that's lit. Pointing at a tunnel names one who chewed there. An open log can't be moved out of view.
+- The keys can do all that a mouse can, and those that pan and zoom work wherever the focus is.
 - The picture shows trees, logs, beetles, both scents, resin and showers where the forest has them, and the page's figures match it. Each opening log shows its own tunnels, with bare wood between them, and a log that nobody got into shows none. An open log shows its mothers, eggs, larvae, pupae, exit holes and starved young, each in its color, and its tunnels grow as they're watched. No test looks for shadows, ferns, flowers or streaks of rain. It has only been run on Chromium's software GPU.
 
 ## The code
@@ -47,4 +55,5 @@ The page uses Stet's look, icons, dialog, toasts, tooltips, shortcuts and extra/
 - The first beetle to get through kills the tree. A sapling's bark is too thin to attract any.
 - A tired beetle that lands on a full trunk may find no place to begin a corridor, and then dies.
 - An occupant steers toward whole bark, and stops if a tunnel is still in its way, which starves a larva that isn't grown. A mother whose way out of a chamber is blocked takes another, or tries for a new chamber, and she lays no egg where its niche would be blocked.
+- Where trees overlap, a touch finds the nearest, except that a log comes before any tree. Water falls at the foot of the tree that's touched, so one whose trunk is hidden is watered by its crown.
 - Peeling a log does its brood no harm, and the log doesn't rot while it's open.
