@@ -14,11 +14,26 @@ Drag or press the arrows to pan, and scroll, pinch or press + and − to zoom. S
     stet prove    # proves the claims
     stet test     # runs the tests, some of them in Chromium
 
-## Questions for the owner
+## Stripping
 
-- **Should a log wait for its young before it rots?** Young beetles stay under the bark while 5,000 are out, and go with the log if it rots first. None were lost in an hour of untended forest, nor when 20 trees were felled at once. But felling 40 loses about 100, and felling them all nearly 5,000, though the field guide says that the well fed become the next swarm. The log could last until they've flown, which would keep the swarm at its limit for longer after a clear-cut.
-- **Should a forest be kept?** A reload, or "Start a new forest", discards what a visitor has planted, without asking. The page could save the forest, or ask first.
-- **Should beetles weigh fractions of scent?** They weigh the whole numbers on a tree's card, so a crowding of 50.9 ties with an invitation of 50.1, and the beetle lands. That decided one of some 55,000 landings. Weighing exactly would follow the brief to the letter, but the card would no longer always explain a choice.
+- Only a fallen log can be stripped, and only once. It acts at once, even while paused, and an open log stays open.
+- The mothers stop, and every egg, larva and pupa is killed. Those that had flown or starved keep that fate.
+- Beetles that were boring into it drop off unharmed, and none lands on it again, however tired. It gives off neither scent, and what's in the air fades as usual.
+- Nothing gets into it, is chewed in it or flies out of it, ever. It rots at the usual time.
+- A forest in which nothing is stripped plays out just as it did before there was stripping.
+
+## The forester's record
+
+- It counts from when this forest was first shown, and a new forest starts a new record.
+- Trees at the start, planted and self-seeded equal those killed by beetles, felled and alive. Saplings are included, and a tree counts once, by what killed it.
+- Young at the start and eggs laid equal those flown, starved, killed by stripping, lost with a rotten log and growing. What happened in a log stays counted after it's gone.
+- Its chart shows the living trees and the beetles in the open over the last ten minutes of the forest's own time, each on its own scale, with the droughts and the strippings.
+
+## What the owner has settled
+
+- A log doesn't wait for its young. Those still inside when it rots die with it, and the record counts them. That happens after a clear-cut, since the grown ones stay under the bark while 5,000 beetles are out.
+- A forest isn't saved, and "Start a new forest" doesn't ask first.
+- Beetles weigh whole numbers, which are those on a tree's card. So a crowding of 50.9 ties with an invitation of 50.1, and the beetle lands.
 
 ## The rules
 
