@@ -103,3 +103,35 @@ test "watering saves a tree that a crowd would have overcome" {
   expect tended.stand.trees[tree.id].is_alive()
   expect not neglected.stand.trees[tree.id].is_alive()
 }
+
+// Any change in a roll of the dice, or in a scent that a beetle follows, soon moves all of these.
+fn fingerprint(forest: Forest) -> List<Int> {
+  (swarm, trees) = (forest.swarm, forest.stand.trees.values())
+  [
+    swarm.issued,
+    swarm.settled,
+    swarm.died,
+    swarm.beetles.sum(one => (one.at.x * 1000).to_int_clamped(-999_999, 999_999)),
+    trees.sum(tree => tree.id * tree.resin.made),
+    trees.sum(tree => tree.gallery?.tunnels.cuts.size else 0),
+  ]
+}
+
+// These figures were taken from the program as it was before a log could be stripped.
+test "a forest in which nothing is stripped plays out as it always has, tended or not" {
+  set_time_limit(240s)
+  var untended = Forest(1), tended = Forest(2), dice = Dice(7)
+  for ticks in 0..180 * 20 {
+    if ticks % 200 == 0 {
+      _ = tended.plant(dice.point_between(Vec2.zero(), vec2(200, 120)))
+      tended.water(dice.point_between(Vec2.zero(), vec2(200, 120)))
+      tended.fell(dice.below(100))
+    }
+
+    untended.step()
+    tended.step()
+  }
+
+  expect fingerprint(untended) == [9293, 1131, 5049, 200_028_581, 1_045_061, 218_835]
+  expect fingerprint(tended) == [9832, 1232, 4903, 276_197_950, 1_341_505, 228_295]
+}
