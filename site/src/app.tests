@@ -308,6 +308,7 @@ fn looks_like(stage: Stage, color: TestColor) -> Bool {
     :pupa => r > 240 and g > 205 and 130 < b < 165
     :flown => r < 30
     :starved => 130 < b <= r < 170
+    :killed_egg | :killed_larva | :killed_pupa => 80 < r < 130 and b > r + 15
   }
 }
 
@@ -318,7 +319,8 @@ test "an open log shows red mothers, white eggs and larvae, gold pupae, exit hol
   (gallery, _) = peel_front_log(tab, edit world)
   plate = enlarge(tab, edit world)
   shown = uncovered(gallery)
-  expect Stage.all.all(stage => shown.any(one => one.stage == stage))
+  expect Set.of(shown.map(one => one.stage))
+    == Set.of([Stage.laying, :spent, :egg, :feeding, :pupa, :flown, :starved])
 
   colors = look(tab, shown.map(one => plate.to_window(telling_spot(one))))
   for k, one in shown { expect looks_like(one.stage, colors[k]) }

@@ -75,7 +75,7 @@ fn LogReport.of(log: Tree, picked: Size?) -> LogReport {
 
   LogReport {
     mothers: gallery.mothers,
-    growing: gallery.count(:egg) + gallery.count(:feeding) + gallery.count(:pupa),
+    growing: gallery.growing(),
     flown: gallery.flown,
     starved: gallery.count(:starved),
     story: picked.map(number => story_of(gallery, number)),
@@ -95,5 +95,8 @@ fn story_of(gallery: Gallery, number: Size) -> Text {
     :pupa => "A larva of {mother}. It ate {eaten}, and is becoming a beetle."
     :flown => "A larva of {mother}. It ate {eaten}, grew wings and flew."
     :starved => "A larva of {mother}. It was boxed in after {eaten}, and starved."
+    :killed_egg => "An egg of {mother}. It was killed by stripping."
+    :killed_larva => "A larva of {mother}. It ate {eaten}, and was killed by stripping."
+    :killed_pupa => "A pupa of {mother}. It ate {eaten}, and was killed by stripping."
   }
 }

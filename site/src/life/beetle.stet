@@ -146,6 +146,11 @@ pub fn Beetle.bore(edit self, place: Vec3) -> Bool {
 
 pub fn Beetle.let_go(edit self) { @hole = none }
 
+// Whether it's just as it was, but for being off its trunk.
+pub spec fn Beetle.has_let_go(self, was: Beetle) -> Bool {
+  identical(self, Beetle { ..was, hole: none })
+}
+
 // Struggling out of the resin is so tiring that it may be the end of the beetle.
 pub fn Beetle.escape(edit self) {
   @hole = none

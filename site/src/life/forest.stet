@@ -6,6 +6,7 @@ import ./scent { Air }
 import ./shower { Shower }
 import ./stand { Planting, Stand }
 import ./swarm { Swarm, spot_on }
+import ./tree { Stripping }
 import ./weather { Weather }
 
 // The storm threw down the trees nearest to these places. They're chosen so that the first forest
@@ -52,6 +53,15 @@ pub fn Forest.water(edit self, at: Vec2) {
 }
 
 pub fn Forest.fell(edit self, id: Int) { @stand.fell(id) }
+
+pub fn Forest.strip(edit self, id: Int) -> Stripping {
+  require @stand.trees.has(id)
+  claim if result != :stripped { identical(self, old self) }
+
+  stripping = @stand.trees[id].strip()
+  if stripping == :stripped { @swarm.drop_off(id) }
+  stripping
+}
 
 // `watched` is the id of the log that's been peeled open, if one has.
 pub fn Forest.step(edit self, watched: Int? = none) {

@@ -135,3 +135,62 @@ test "a forest in which nothing is stripped plays out as it always has, tended o
   expect fingerprint(untended) == [9293, 1131, 5049, 200_028_581, 1_045_061, 218_835]
   expect fingerprint(tended) == [9832, 1232, 4903, 276_197_950, 1_341_505, 228_295]
 }
+
+fn borers(forest: Forest, id: Int) -> Int {
+  forest.swarm.beetles.count(one => one.hole?.tree == id)
+}
+
+test "the beetles on a stripped log drop off unharmed, and nothing in it ever changes again" {
+  set_time_limit(120s)
+  var forest = Forest(1)
+  before = copy forest
+  id = forest.stand.trees.keys().first_where(id => forest.stand.trees[id].is_log())
+    else panic("the forest opens with logs")
+  expect borers(forest, id) == 11
+  expect forest.strip(id) == :stripped
+  expect forest.swarm.beetles.size == 2362 and forest.air == before.air
+  expect forest.swarm.beetles.map(one => one.energy) == before.swarm.beetles.map(one => one.energy)
+  expect forest.swarm.beetles.count(one => one.hole is not none)
+    == before.swarm.beetles.count(one => one.hole is not none) - 11
+
+  stripped = copy forest.stand.trees[id].gallery
+  while forest.stand.trees.has(id) {
+    expect borers(forest, id) == 0 and forest.stand.trees[id].gallery == stripped
+    forest.step()
+  }
+
+  expect forest.ticks == 115 * 20
+}
+
+// Fells a tree, and strips it on the very tick that it lands.
+fn fell_and_strip(edit forest: Forest, id: Int) {
+  forest.fell(id)
+  while forest.strip(id) == :not_a_log { forest.step() }
+}
+
+test "the gold tree never has any young flown, if it's felled and stripped at once" {
+  set_time_limit(120s)
+  var forest = Forest(1)
+  gold = forest.stand.trees.values().filter(tree => not tree.is_alive() and not tree.is_fallen())
+  expect gold.map(tree => tree.growing()) == [264]
+  fell_and_strip(edit forest, gold[0].id)
+  while forest.stand.trees.get(gold[0].id) is some(log) {
+    expect log.flown() == 0
+    forest.step()
+  }
+}
+
+test "a healthy tree that's felled and stripped never gets a mother, and is gone in 115 seconds" {
+  set_time_limit(120s)
+  var forest = Forest(1)
+  grown = forest.stand.trees.values().filter(tree => tree.is_alive() and tree.growth == 1)
+  id = grown.max_by(tree => tree.resin.units)?.id else panic("there are trees")
+  felled_at = forest.ticks
+  fell_and_strip(edit forest, id)
+  while forest.stand.trees.get(id) is some(log) {
+    expect log.gallery is none and borers(forest, id) == 0
+    forest.step()
+  }
+
+  expect forest.ticks - felled_at == 115 * 20
+}

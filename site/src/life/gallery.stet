@@ -12,8 +12,8 @@ pub const patches_to_pupate = 26
 const corridor_bites = 36
 const chamber_spacing: F32 = 27
 
-// A mother is laying and then spent. Her young go through the other stages, in order, unless they
-// starve.
+// A mother is laying and then spent. Her young go from egg to flown, in order, unless they starve
+// or are killed by stripping.
 pub table Stage | seconds: F32 {
   laying        | 0.4
   spent         | 0
@@ -22,6 +22,17 @@ pub table Stage | seconds: F32 {
   pupa          | 7
   flown         | 0
   starved       | 0
+  killed_egg    | 0
+  killed_larva  | 0
+  killed_pupa   | 0
+}
+
+table once_stripped(stage: Stage) -> Stage {
+  :laying  => :spent
+  :egg     => :killed_egg
+  :feeding => :killed_larva
+  :pupa    => :killed_pupa
+  else     => stage
 }
 
 // `tag` is the number of the beetle that flew in, which her young share. `bearing` is the way that
@@ -39,6 +50,10 @@ pub data Occupant {
 pub fn Occupant.is_mother(self) -> Bool { @stage is :laying | :spent }
 
 pub fn Occupant.is_active(self) -> Bool { @stage is :laying | :egg | :feeding | :pupa }
+
+pub fn Occupant.is_growing(self) -> Bool { @stage is :egg | :feeding | :pupa }
+
+pub fn Occupant.is_killed(self) -> Bool { @stage is :killed_egg | :killed_larva | :killed_pupa }
 
 // An entrance, and the directions of the corridors that nobody has begun yet.
 pub data Chamber { at: Vec2, free_arms: List<Vec2> }
@@ -91,6 +106,29 @@ pub proof fn the_bark_pays_for_every_flier(gallery: Gallery) {
 pub fn Gallery.new() -> Gallery { Gallery { tunnels: Tunnels() } }
 
 pub fn Gallery.count(self, stage: Stage) -> Int { @occupants.count(one => one.stage == stage) }
+
+pub fn Gallery.growing(self) -> Int { @occupants.count(one => one.is_growing()) }
+
+pub fn Gallery.killed(self) -> Int { @occupants.count(one => one.is_killed()) }
+
+pub spec fn Gallery.is_still(self) -> Bool {
+  every one in @occupants { not one.is_active() }
+}
+
+// With the bark gone, the mothers stop and all of the young that were still growing die.
+pub fn Gallery.strip(edit self) {
+  claim @is_still() and identical(@tunnels, old @tunnels)
+  claim @occupants.size == old @occupants.size
+  claim every number, was in old @occupants {
+    now = @occupants[number]
+    identical(now, Occupant { ..was, stage: now.stage })
+      and (if was.is_growing() { now.is_killed() })
+      and (if was.is_mother() { now.stage == :spent })
+      and (if not was.is_active() { now.stage == was.stage })
+  }
+
+  for edit occupant in @occupants { occupant.stage = once_stripped(occupant.stage) }
+}
 
 // Lets a beetle in, or returns false if there's nowhere left for her to begin a corridor.
 pub fn Gallery.enter(edit self, tag: Int, edit dice: Dice) -> Bool {
@@ -168,6 +206,7 @@ fn Gallery.add(edit self, occupant: Occupant, first: Cut) {
 pub fn Gallery.step(edit self, seconds: F32, room: Int, edit dice: Dice) -> Int {
   claim never panics
   claim result == @flown - old @flown and 0 <= result <= max(room, 0)
+  claim if (old self).is_still() { identical(self, old self) }
 
   flown_before = @flown
   for number in 0..@occupants.size {

@@ -92,3 +92,25 @@ test "grown beetles wait under the bark until there's room for them" {
   expect gallery.count(:flown) == 5
   expect gallery.occupants.all(one => one.tag == 7)
 }
+
+test "whenever it's stripped, the growing die where they lie, and nothing more happens" (
+  beetles: u8,
+  quarters: u8,
+  seed: u32,
+) {
+  set_time_limit(120s)
+  var gallery = Gallery(), dice = Dice(seed)
+  for tag in 0..Int(beetles) { _ = gallery.enter(tag, edit dice) }
+  for _ in 0..quarters { _ = gallery.step(0.25, 9999, edit dice) }
+  before = copy gallery
+  gallery.strip()
+  for _ in 0..100 { expect gallery.step(0.25, 9999, edit dice) == 0 }
+
+  expect gallery.tunnels.cuts == before.tunnels.cuts
+  expect gallery.occupants.map(one => one.at) == before.occupants.map(one => one.at)
+  expect [Stage.spent, :killed_egg, :killed_larva, :killed_pupa, :flown, :starved].map(
+    stage => gallery.count(stage)
+  )
+    == [before.mothers]
+      + [Stage.egg, :feeding, :pupa, :flown, :starved].map(stage => before.count(stage))
+}

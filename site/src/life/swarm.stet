@@ -94,6 +94,20 @@ pub fn Swarm.wash_off(edit self, at: Vec2, within: F32, chance: F32, edit dice: 
   }
 }
 
+// The beetles that are boring into this tree drop off it and fly on.
+pub fn Swarm.drop_off(edit self, tree: Int) {
+  // They're unharmed, and no other beetle is disturbed.
+  claim @beetles.size == old @beetles.size
+  claim every number, was in old @beetles {
+    now = @beetles[number]
+    if was.hole?.tree == tree { now.has_let_go(was) } else { identical(now, was) }
+  }
+
+  for edit beetle in @beetles {
+    if beetle.hole?.tree == tree { beetle.let_go() }
+  }
+}
+
 pub fn Swarm.step(edit self, edit stand: Stand, edit air: Air, wind: Vec2, edit dice: Dice) {
   // A beetle is counted as settled exactly when some tree gains a mother.
   claim @settled - old @settled == stand.mothers() - (old stand).mothers()

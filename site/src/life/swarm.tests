@@ -135,3 +135,21 @@ test "where beetles land doesn't depend on which tree came up first" {
   expect landed.any(tree => tree is not none)
   expect landings(trees.reversed(), seed) == landed
 }
+
+test "tired beetles land on a fresh log, but none does once it's stripped" {
+  var barked = Plot([middle])
+  barked.stand.fell(1)
+  barked.pass(2)
+  barked.release(600)
+  for edit beetle in barked.swarm.beetles { beetle.tire(beetle.energy - 120) }
+  var bare = copy barked
+  expect bare.stand.trees[1].strip() == :stripped
+
+  for _ in 0..8 {
+    barked.pass(1)
+    bare.pass(1)
+    expect bare.swarm.beetles.all(beetle => beetle.hole is none)
+  }
+
+  expect barked.stand.trees[1].mothers() > 5 and bare.stand.trees[1].gallery is none
+}

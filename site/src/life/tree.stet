@@ -25,6 +25,7 @@ const roomy_crowd = 6
 const most_pitch_tubes = 40
 
 pub type Reception = pitched_out | settled | no_room
+pub type Stripping = stripped | not_a_log | already_stripped
 
 // `growth` and `moisture` run from 0 to 1. `soil` scales the moisture that its roots find, and
 // `lean` is the angle from upright at which it will lie. `sap` is the part of a unit of resin that
@@ -38,6 +39,7 @@ pub type Tree {
   pub readonly resin: Resin,
   pub readonly dead_for: F32? = none,
   pub readonly fallen_for: F32? = none,
+  pub readonly is_stripped: Bool = false,
   pub readonly gallery: Gallery? = none,
   pub readonly pitch_tubes: List<Vec2> = [],
   pub readonly repelled: Int = 0,
@@ -64,6 +66,14 @@ pub type Tree {
   }
   claim every method except [receive] { @mothers() == (old self).mothers() }
   claim every method except [raise_brood] { @flown() == (old self).flown() }
+  // Once it's stripped, nothing gets into it, is chewed in it or flies out of it, ever.
+  claim every method {
+    if old @is_stripped { @is_stripped and identical(@gallery, old @gallery) }
+  }
+  claim every method except [strip] { @is_stripped == old @is_stripped }
+  claim if @is_stripped { @fallen_for is not none }
+  claim if @is_stripped and @gallery is some(gallery) { gallery.is_still() }
+  claim @fallen_for is none or @dead_for is not none
 
 pub fn Tree.new(id: Int, at: Vec2, growth: F32, edit dice: Dice) -> Tree {
   // Trees near the edge fall inward, so that their logs stay in sight.
@@ -132,6 +142,21 @@ pub fn Tree.fell(edit self) {
   @fallen_for = @fallen_for else 0
 }
 
+pub fn Tree.strip(edit self) -> Stripping {
+  claim (result == :stripped) == ((old self).is_log() and not old @is_stripped)
+  claim if result != :stripped { identical(self, old self) }
+  claim if result == :stripped { @is_stripped and @growing() == 0 }
+
+  // It lies where it did, and rots at the usual time.
+  claim identical(self, Tree { ..old self, is_stripped: @is_stripped, gallery: @gallery })
+
+  if not @is_log() { return :not_a_log }
+  if @is_stripped { return :already_stripped }
+  if edit @gallery is some(gallery) { gallery.strip() }
+  @is_stripped = true
+  :stripped
+}
+
 // `wetness` is its share of the water. A log that somebody is looking at doesn't rot.
 pub fn Tree.age(edit self, seconds: F32, wetness: F32, is_watched: Bool) {
   // Neither age nor drought ever kills a tree, or costs it any resin.
@@ -170,7 +195,7 @@ fn Tree.make_resin(edit self, seconds: F32) {
 
 // Whether a beetle would stop to consider it. The bark of a dead tree soon dries out.
 pub fn Tree.is_host(self) -> Bool {
-  @growth >= growth_to_host and (@dead_for else 0) < time_to_dry
+  @growth >= growth_to_host and (@dead_for else 0) < time_to_dry and not @is_stripped
 }
 
 // The spot on the floor that its scent comes from.
@@ -180,9 +205,13 @@ pub fn Tree.mothers(self) -> Int { @gallery?.mothers else 0 }
 
 pub fn Tree.flown(self) -> Int { @gallery?.flown else 0 }
 
+pub fn Tree.growing(self) -> Int { @gallery?.growing() else 0 }
+
 // The scent that it gives off in a second. Freshly dead wood is inviting by itself. The mothers
 // inside call for a while too, but the more of them there are, the more they signal that it's full.
 pub fn Tree.odor(self) -> Odor {
+  claim if @is_stripped { result == Odor {} }
+
   dead_for = @dead_for else return Odor {}
   if not @is_host() { return Odor {} }
   mothers = F32(@mothers())
@@ -200,6 +229,7 @@ pub fn Tree.receive(edit self, tag: Int, vigor: Vigor, spot: Vec2, edit dice: Di
   claim @mothers() == (old self).mothers() + (if result == :settled { 1 } else { 0 })
   claim @is_host() == (old self).is_host() and identical(@heart(), (old self).heart())
 
+  if @is_stripped { return :no_room }
   if @is_alive() and @resin.resist(vigor) == :pitched_out {
     if @pitch_tubes.size >= most_pitch_tubes { _ = @pitch_tubes.remove(0) }
     @pitch_tubes.push(spot)

@@ -41,3 +41,19 @@ test "a sapling is of no interest to beetles" {
   var dice = Dice(1)
   expect not Tree(1, vec2(100, 60), 0.3, edit dice).is_host()
 }
+
+test "only a log can be stripped, and only once, and then it has no scent and takes no beetle" {
+  var dice = Dice(1), tree = grown_tree(edit dice)
+  expect tree.strip() == :not_a_log
+  tree.fell()
+  tree.age(1, 0.5, false)
+  for _ in 0..10 { _ = attack(edit tree, edit dice) }
+  expect tree.strip() == :not_a_log
+
+  tree.age(1, 0.5, false)
+  expect tree.odor().invitation > 0 and tree.odor().crowding > 0
+  expect tree.strip() == :stripped
+  expect tree.strip() == :already_stripped
+  expect tree.odor() == Odor {} and not tree.is_host()
+  expect attack(edit tree, edit dice) == :no_room and tree.mothers() == 10
+}

@@ -5,6 +5,7 @@ import ./insect { body_at }
 import ./shapes { coverage, inside_oval, inside_stroke, over }
 
 const ivory: Rgb = rgb(1, 0.94, 0.78)
+const slate: Rgb = rgb(0.17, 0.19, 0.27)
 
 pub data Inmate { stage: Stage, at: Vec2, facing: Vec2, growth: F32, phase: F32 }
 
@@ -42,7 +43,21 @@ pub fn Inmate.color_at(self, at: Vec2, pixel: F32, time: F32) -> Rgba {
     :pupa => pupa_at(spot, pixel)
     :flown => exit_hole_at(spot, pixel)
     :starved => rgb(0.3, 0.27, 0.25).opaque() * coverage(inside_oval(spot, vec2(0.4, 0.2)), pixel)
+    :killed_egg => husk(inside_oval(spot, vec2(0.46, 0.3)), spot, pixel)
+    :killed_larva => dead_larva_at(spot, mix(0.3, 0.62, @growth), pixel)
+    :killed_pupa => husk(inside_oval(spot + vec2(0.3, 0), vec2(1.2, 0.58)), spot, pixel)
   }
+}
+
+// The killed are wrinkled and slate gray, and lie still.
+fn husk(inside: F32, spot: Vec2, pixel: F32) -> Rgba {
+  (slate * (0.85 + 0.15 * sin(spot.x * 14))).opaque() * coverage(inside, pixel)
+}
+
+// It has shrunk, and curled up.
+fn dead_larva_at(spot: Vec2, radius: F32, pixel: F32) -> Rgba {
+  curled = spot - vec2(0, (spot.x + radius).powi(2) * 0.3 / radius)
+  husk(inside_stroke(curled, vec2(-radius * 2, 0), Vec2.zero(), radius * 0.8), spot, pixel)
 }
 
 // A rounded body, which is brightest along its back.
