@@ -33,8 +33,9 @@ canvas { position: fixed; inset: 0; width: 100%; height: 100%; max-width: none; 
 .hint { margin: 0; text-align: center; color: #f3ead9; padding: 0.15rem 0.75rem; border-radius: 0.8rem; background: #0b1412b0; }
 
 @media (max-width: 640px) {
-  .dock button { flex-direction: column; gap: 0; height: 2.9rem; min-width: 0; padding: 0 0.35rem; font-size: 0.7rem; }
-  .dock button.icon { width: 2rem; padding: 0; }
+  .dock button { flex-direction: column; gap: 0; height: 2.9rem; min-width: 0; padding: 0 0.25rem; font-size: 0.7rem; }
+  .dock button.icon { width: 1.85rem; padding: 0; }
+  .dock .row + .row { margin-left: 0.05rem; padding-left: 0.2rem; }
 }
 
 /* The panels only tell, so touches pass through them too. */
@@ -88,6 +89,9 @@ canvas.over-log { cursor: pointer; }
 @media (max-width: 640px) {
   .masthead { right: 0.75rem; padding-block: 0.5rem; }
   .tree-card { top: 7rem; width: 15.5rem; font-size: 0.8rem; }
+  .caption { padding-inline: 0.6rem; }
+  .caption .tally { font-size: 0.75rem; }
+  .caption .tally span + span::before { margin: 0 0.3em; }
 }
 
 .guide { width: min(38rem, 100vw - 1rem); max-width: none; }

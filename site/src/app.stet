@@ -61,7 +61,7 @@ view Page() {
     <canvas
       role="img"
       aria-label="A spruce forest at dusk, where swarms of bark beetles follow amber and blue scents."
-      class.over-log={@report?.tree?.condition == :log}
+      class.over-log={@report?.tree?.condition is some(:log | :stripped)}
       on.mount={@screen = element}
       on.pointerdown={controls.press(event)}
       on.pointermove={controls.move(event)}

@@ -24,6 +24,11 @@ pub view Guide() {
       "The tree turns gold, then red, and falls. Under its bark each mother has cut a corridor, and "
       "each of her larvae a tunnel of its own. Those that find enough to eat become the next swarm."
     </p>
+    <p>
+      "Felling a killed tree doesn't stop its young, who start to fly after about 25 seconds. So "
+      "foresters also strip the log's bark. That kills every egg, larva and pupa in it, and no beetle "
+      "lands on it again. Point at the dead trees to see which have the most young growing."
+    </p>
     <p>"Drag or press the arrows to look around, and scroll, pinch or press + and − to zoom."</p>
     <shortcuts.Sheet commands={controls.commands}/>
     <footer>

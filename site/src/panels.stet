@@ -33,8 +33,9 @@ pub view TreeCard(tree: TreeReport) {
   <aside class="panel tree-card" aria-label="This tree">
     <h2>{tree.condition.label}</h2>
     <dl>
-      if tree.condition is :overcome | :falling | :log {
+      if tree.condition is :overcome | :falling | :log | :stripped {
         <Figure label="Mothers inside" amount={tree.mothers}/>
+        <Figure label="Young growing" amount={tree.growing}/>
         <Figure label="Young flown" amount={tree.flown}/>
       } else {
         <Figure label="Resin" amount={tree.resin} out_of={most_units} class="resin"/>
@@ -54,7 +55,12 @@ pub view TreeCard(tree: TreeReport) {
         class="crowding"
       />
     </dl>
-    if tree.condition == :log { <p>"Touch it to peel it open."</p> }
+    match (tree.condition, controls.tool) {
+      (:log, :strip) => <p>"Touch it to strip it."</p>
+      (:stripped, :strip) => {}
+      (:log | :stripped, _) => <p>"Touch it to peel it open."</p>
+      else => {}
+    }
   </aside>
 }
 
@@ -74,15 +80,16 @@ view Figure(label: Str, amount: Int, out_of: Int? = none, ...div) {
 pub view LogCaption(log: LogReport) {
   <header class="panel caption">
     <h1>"Under the bark"</h1>
-    if log.mothers == 0 {
-      <p>"No beetle has got into this log."</p>
-    } else {
-      <p class="tally">
+    <p class="tally">
+      if log.mothers == 0 {
+        <span>"No beetle has got into this log."</span>
+      } else {
         <span>{log.mothers.with_noun("mother", "mothers")}</span>
         <span>"{log.growing} growing"</span>
         <span>"{log.flown} flown"</span>
         <span>"{log.starved} starved"</span>
-      </p>
-    }
+      }
+      if log.killed is some(killed) { <span>"{killed} killed"</span> }
+    </p>
   </header>
 }

@@ -18,6 +18,7 @@ pub table Condition | label: Str {
   overcome          | "Overcome by beetles"
   falling           | "Falling"
   log               | "A fallen log"
+  stripped          | "A stripped log"
 }
 
 pub data TreeReport {
@@ -26,12 +27,21 @@ pub data TreeReport {
   boring: Int,
   repelled: Int,
   mothers: Int,
+  growing: Int,
   flown: Int,
   signals: Signals,
 }
 
 // `growing` counts eggs, larvae and pupae, and `story` is about the tunnel under the pointer.
-pub data LogReport { mothers: Int, growing: Int, flown: Int, starved: Int, story: Text? }
+// `killed` is none until the log has been stripped.
+pub data LogReport {
+  mothers: Int,
+  growing: Int,
+  flown: Int,
+  starved: Int,
+  killed: Int?,
+  story: Text?,
+}
 
 pub fn Report.of(world: World) -> Report {
   trees = world.forest.stand.trees
@@ -52,6 +62,7 @@ fn TreeReport.of(tree: Tree, world: World) -> TreeReport {
     boring,
     repelled: tree.repelled,
     mothers: tree.mothers(),
+    growing: tree.growing(),
     flown: tree.flown(),
     signals: world.forest.air.signals(tree.heart()),
   }
@@ -61,6 +72,7 @@ fn condition_of(tree: Tree, boring: Int) -> Condition {
   // No one beetle can get past a tree that the page calls healthy.
   claim if result == :healthy { tree.is_alive() and tree.resin.units >= most_vigor }
 
+  if tree.is_stripped { return :stripped }
   if tree.is_log() { return :log }
   if tree.is_fallen() { return :falling }
   if not tree.is_alive() { return :overcome }
@@ -70,14 +82,16 @@ fn condition_of(tree: Tree, boring: Int) -> Condition {
 }
 
 fn LogReport.of(log: Tree, picked: Size?) -> LogReport {
+  killed: Int? = if log.is_stripped { log.gallery?.killed() else 0 } else { none }
   some(gallery) = log.gallery
-    else return LogReport { mothers: 0, growing: 0, flown: 0, starved: 0, story: none }
+    else return LogReport { mothers: 0, growing: 0, flown: 0, starved: 0, killed, story: none }
 
   LogReport {
     mothers: gallery.mothers,
     growing: gallery.growing(),
     flown: gallery.flown,
     starved: gallery.count(:starved),
+    killed,
     story: picked.map(number => story_of(gallery, number)),
   }
 }

@@ -17,4 +17,6 @@ test "a tree is described truly at each stage from sapling to log" {
   expect condition_of(tree, 0) == :falling
   tree.age(2, 0.1, false)
   expect condition_of(tree, 0) == :log
+  _ = tree.strip()
+  expect condition_of(tree, 0) == :stripped
 }

@@ -21,6 +21,10 @@ pub view Toolbar(log: LogReport?) {
             <Icon name={icons.trees}/>
             <span>"Back to the forest"</span>
           </button>
+          <button class="ghost" on.click={controls.ask(:strip_open_log)}>
+            <Icon name={Tool.strip.icon}/>
+            <span>"Strip this log"</span>
+          </button>
         }
         <button class="ghost" on.click={controls.ask(:next_log)}>
           <Icon name={icons.scroll}/>

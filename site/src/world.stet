@@ -17,12 +17,15 @@ pub type Request =
   | shift(at: Vec2, by: Vec2, scale: F32)
   | next_log
   | close_log
+  | strip_open_log
   | new_forest
 
-pub table Refusal | text: Str {
-  too_close       | "That's too close to another tree."
-  outside         | "That's beyond the edge of this forest."
-  no_logs         | "There are no logs just now. Fell a tree, or wait for one to fall."
+pub table Refusal  | text: Str {
+  too_close        | "That's too close to another tree."
+  outside          | "That's beyond the edge of this forest."
+  no_logs          | "There are no logs just now. Fell a tree, or wait for one to fall."
+  not_a_log        | "Only a fallen log can be stripped."
+  already_stripped | "That log is already stripped."
 }
 
 // `unspent` is the time that has passed since the forest's last tick, and `pointer` is a pixel.
@@ -56,21 +59,25 @@ pub fn World.handle(edit self, request: Request) -> Refusal? {
     }
     :next_log => return @open_next_log()
     :close_log => @close_log()
+    :strip_open_log => if @peel?.tree is some(id) { return @strip(id) }
     :new_forest => (@forest, @seed, @peel) = (Forest(@seed +% 1), @seed +% 1, none)
   }
 
   none
 }
 
-// A log is peeled open whatever the tool is.
+// Every tool but Strip peels a log open.
 fn World.touch(edit self, point: Vec2, tool: Tool) -> Refusal? {
   proved require @peel is none
   spec under = tree_at(old @forest.stand, point)
-  claim @peel?.tree
-    == if under is some(id) and old @forest.stand.trees[id].is_log() { under } else { none }
+  spec is_on_log = under is some(id) and old @forest.stand.trees[id].is_log()
+  claim @peel?.tree == if is_on_log and tool != :strip { under } else { none }
+  claim if is_on_log and tool == :strip and under is some(id) {
+    @forest.stand.trees[id].is_stripped
+  }
 
   touched = tree_at(@forest.stand, point)
-  if touched is some(id) and @forest.stand.trees[id].is_log() {
+  if tool != :strip and touched is some(id) and @forest.stand.trees[id].is_log() {
     @peel = Peel(id)
     return none
   }
@@ -88,9 +95,18 @@ fn World.touch(edit self, point: Vec2, tool: Tool) -> Refusal? {
       @forest.water(spot)
     }
     :fell => if touched is some(id) { @forest.fell(id) }
+    :strip => if touched is some(id) { return @strip(id) }
   }
 
   none
+}
+
+fn World.strip(edit self, id: Int) -> Refusal? {
+  match @forest.strip(id) {
+    :stripped => none
+    :not_a_log => Refusal.not_a_log
+    :already_stripped => Refusal.already_stripped
+  }
 }
 
 // Goes round the logs in the order that their trees came up.

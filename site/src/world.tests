@@ -26,6 +26,41 @@ test "a touch on an open log doesn't reach the forest behind it" {
   expect world.forest.showers.is_empty() and world.peel?.is_closing == false
 }
 
+test "only its button strips an open log, and that does nothing once the log is put back" {
+  var world = World(1)
+  opening = copy world.forest
+  expect world.handle(:strip_open_log) is none
+  _ = world.handle(:next_log)
+  world.advance(2, 0)
+  expect world.handle(:touch(vec2(800, 450), :strip)) is none
+  expect world.forest == opening
+
+  expect world.handle(:strip_open_log) is none
+  expect world.forest != opening and world.peel?.is_closing == false
+}
+
+test "Strip changes nothing when it's refused, on a standing tree, a falling one or a stripped log" {
+  var world = World(1)
+  pixel = crowns(world)[0]
+  _ = world.handle(:point(pixel))
+  id = world.tree_under_pointer() else panic("the crown is in view")
+  expect_refusal(world, pixel, :not_a_log)
+  _ = world.handle(:touch(pixel, :fell))
+  world.advance(0.25, 1)
+  expect_refusal(world, pixel, :not_a_log)
+
+  world.advance(2, 1)
+  log = world.camera.to_window(point_on(world.forest.stand.trees[id], 0.3))
+  expect world.handle(:touch(log, :strip)) is none
+  expect_refusal(world, log, :already_stripped)
+}
+
+fn expect_refusal(before: World, pixel: Vec2, refusal: Refusal) {
+  var world = copy before
+  expect world.handle(:touch(pixel, :strip)) == refusal
+  expect world == before
+}
+
 test "nothing can be planted or watered in the sky" {
   var world = World(1)
   expect world.handle(:touch(vec2(800, 5), :plant)) == :outside
@@ -92,7 +127,9 @@ test "anywhere in the window, and with any tool, a touch acts on the tree that's
       _ = world.handle(:touch(pixel, tool))
       watered = newly(world, opening, tree => tree.moisture == 1)
       felled = newly(world, opening, tree => tree.is_fallen())
-      expect world.peel?.tree == if is_log { some(id) } else { none }
+      stripped = newly(world, opening, tree => tree.is_stripped)
+      expect world.peel?.tree == if is_log and tool != :strip { some(id) } else { none }
+      expect stripped == if is_log and tool == :strip { [id] } else { [] }
       expect if tool == :water and not is_log { watered.has(id) } else { watered.is_empty() }
       expect felled == if tool == :fell and not is_log { [id] } else { [] }
     }
