@@ -293,8 +293,8 @@ fn uncovered(gallery: Gallery) -> List<Occupant> {
 fn telling_spot(one: Occupant) -> Vec2 {
   match one.stage {
     :laying | :spent => one.at - one.facing * 1.5 + one.facing.perpendicular() * 0.4
-    :feeding => one.at - one.facing * 0.5
-    :pupa => one.at - one.facing * 0.3
+    :feeding | :killed_larva => one.at - one.facing * 0.5
+    :pupa | :killed_pupa => one.at - one.facing * 0.3
     else => one.at
   }
 }
@@ -413,6 +413,64 @@ test "a log that no beetle has got into is bare, even after a peopled one was op
   // Every log is held in the same place once it's open.
   plate = enlarge(tab, edit world)
   spots = chewed_spots(peopled, peopled.tunnels.cuts)
+  expect look(tab, spots.map(at => plate.to_window(at))).all(is_wood)
+}
+
+// Places where an open log has the collars and rolls of its bark, and the front one has no tunnel.
+const barked_spots: [Vec2; _] = [vec2(-3, 30), vec2(211, 60), vec2(110, 1), vec2(150, 95)]
+
+test "a stripped log shows no bark, the same tunnels and its dead, and is pale in the forest" {
+  set_time_limit(1920s)
+  tab = open_forest()
+  var world = twin()
+  lying = [0.1, 0.2].map(along => pixel_of(world, front_log(world), F32(along)))
+  expect look(tab, lying).all(color => color.g < 150)
+  (before, _) = peel_front_log(tab, edit world)
+  plate = enlarge(tab, edit world)
+  edges = barked_spots.map(at => plate.to_window(at))
+  expect not look(tab, edges).any(is_wood)
+
+  tab.click("Strip this log")
+  play_for(tab, 30s)
+  _ = world.handle(:strip_open_log)
+  shown = uncovered(open_gallery(world))
+  expect Set.of(shown.map(one => one.stage))
+    == Set.of([Stage.spent, :killed_egg, :killed_larva, :killed_pupa, :flown, :starved])
+  spots = chewed_spots(before, before.tunnels.cuts) + shown.map(telling_spot) + whole_spots(before)
+  hover(tab, vec2(5, 200))
+  colors = look(tab, spots.map(at => plate.to_window(at)) + edges)
+  expect colors[..100].all(is_tunnel) and colors[100 + shown.size..].all(is_wood)
+  for k, one in shown { expect looks_like(one.stage, colors[100 + k]) }
+
+  tab.resize(width, height)
+  tab.press("escape")
+  wait(1s)
+  expect look(tab, lying).all(color => is_warm(color) and color.g > 180)
+}
+
+test "a tree that's felled and stripped before any beetle is in opens on bare wood" {
+  set_time_limit(1920s)
+  tab = open_forest()
+  var world = twin()
+  var tree = copy quiet_tree(world)
+  tab.click("Fell")
+  touch(tab, pixel_of(world, tree, 0.15))
+  play_for(tab, 2s)
+  tree.fell()
+  tree.age(2, 0.5, false)
+  tab.click("Strip")
+  touch(tab, pixel_of(world, tree, 0.3))
+  play_for(tab, 30s)
+  tab.click("Look")
+  touch(tab, pixel_of(world, tree, 0.3))
+  wait(2s)
+  expect caption(tab) == ["No beetle has got into this log.", "0 killed"]
+
+  // Every log is held in the same place once it's open.
+  _ = world.handle(:next_log)
+  world.advance(2, 0)
+  plate = enlarge(tab, edit world)
+  spots = whole_spots(Gallery()) + barked_spots
   expect look(tab, spots.map(at => plate.to_window(at))).all(is_wood)
 }
 

@@ -54,10 +54,10 @@ fn husk(inside: F32, spot: Vec2, pixel: F32) -> Rgba {
   (slate * (0.85 + 0.15 * sin(spot.x * 14))).opaque() * coverage(inside, pixel)
 }
 
-// It has shrunk, and curled up.
+// It has shrunk and curled, but stays within the room that it took up alive.
 fn dead_larva_at(spot: Vec2, radius: F32, pixel: F32) -> Rgba {
-  curled = spot - vec2(0, (spot.x + radius).powi(2) * 0.3 / radius)
-  husk(inside_stroke(curled, vec2(-radius * 2, 0), Vec2.zero(), radius * 0.8), spot, pixel)
+  curled = spot - vec2(0, (spot.x + radius).powi(2) * 0.25 / radius - radius * 0.2)
+  husk(inside_stroke(curled, vec2(-radius * 2, 0), Vec2.zero(), radius * 0.75), spot, pixel)
 }
 
 // A rounded body, which is brightest along its back.

@@ -1,5 +1,5 @@
 // A peeled log: pale wood, the tunnels that are cut into it, and the bark rolled back on both
-// sides.
+// sides, unless it's been stripped off.
 import gpu
 import graphics { Frame, RenderPass, Texture }
 import shading { Camera2d, Quad, Rgb, Rgba, Vec2, mix, noise, rgb, rgba, saturate }
@@ -59,7 +59,15 @@ pub fn map(edit frame: Frame, gallery: Gallery, picked: Int?) -> Texture {
 }
 
 // `opening` is how far the bark has been rolled back, from 0 to 1. `pixel` is in patches.
-pub data Engraving { plate: Plate, opening: F32, opacity: F32, seed: F32, pixel: F32, time: F32 }
+pub data Engraving {
+  plate: Plate,
+  is_stripped: Bool,
+  opening: F32,
+  opacity: F32,
+  seed: F32,
+  pixel: F32,
+  time: F32,
+}
 
 pub fn Engraving.draw(self, edit pass: RenderPass, gallery: Gallery, tunnels: Texture) {
   whole = gpu.Buffer.of([@plate.quad(sheet_size / 2, outer_size / 2 + 2)])
@@ -72,11 +80,13 @@ pub fn Engraving.draw(self, edit pass: RenderPass, gallery: Gallery, tunnels: Te
     },
   )
   pass.draw_quads(
-    gpu.Buffer.of(if @opening > 0 { Inmate.all(gallery) } else { [] }),
+    gpu.Buffer.of(if @opening > 0 or @is_stripped { Inmate.all(gallery) } else { [] }),
     :premultiplied,
     inmate => @plate.quad(inmate.at, vec2(3.2, 3.2)),
-    (pixel, inmate) => inmate.color_at(@plate.to_sheet(pixel.position_2d()), @pixel, @time),
+    (pixel, inmate) => inmate.color_at(@plate.to_sheet(pixel.position_2d()), @pixel, @time)
+      * (@opacity * @opacity),
   )
+  if @is_stripped { return }
   pass.draw_quads(
     whole,
     :premultiplied,

@@ -22,8 +22,10 @@ pub fn draw(world: World, canvas: HTMLCanvasElement) {
   soft = film.blur(edit frame, sharp)
   match (world.peel, world.plate()) {
     (some(peel), some(plate)) => {
+      tree = world.forest.stand.trees[peel.tree]
       log = Engraving {
         plate,
+        is_stripped: tree.is_stripped,
         opening: peel.opening(),
         opacity: min(peel.lift() * 12, 1),
         seed: F32(peel.tree % 50),
@@ -31,7 +33,7 @@ pub fn draw(world: World, canvas: HTMLCanvasElement) {
         time: world.time(),
       }
 
-      gallery = world.forest.stand.trees[peel.tree].gallery else Gallery()
+      gallery = tree.gallery else Gallery()
       tunnels = engraving.map(edit frame, gallery, world.occupant_under_pointer())
       frame.render_to_screen(black, (edit pass) => {
         fill_backdrop(edit pass, sharp, soft, peel.lift())

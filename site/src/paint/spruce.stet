@@ -1,4 +1,5 @@
-// How a tree looks: green, then gold and red as it dies, then bare, and at last a mossy log.
+// How a tree looks: green, then gold and red as it dies, then bare, and at last a mossy log, or
+// a pale one if it's stripped.
 import shading { Quad, Rgb, Rgba, Vec2, abs, direction, exp, fract, mix, noise, rgb, saturate, sin }
 import shading { clamp, smoothstep, sqrt, transparent, vec2 }
 import ../life/ground
@@ -19,6 +20,7 @@ pub data Spruce {
   wilt: F32,
   down: F32,
   rot: F32,
+  is_stripped: Bool,
   seed: F32,
   brightness: F32,
 }
@@ -34,6 +36,7 @@ pub fn Spruce.of(tree: Tree, is_picked: Bool) -> Spruce {
     wilt: saturate((tree.dead_for else 0) / time_to_topple),
     down: tree.breakage(),
     rot: (tree.fallen_for else 0) / time_to_rot,
+    is_stripped: tree.is_stripped,
     seed: fract(F32(tree.id % 1000) * 0.618) * 50,
     brightness: if is_picked { 1.7 } else { 1 },
   }
@@ -77,12 +80,14 @@ fn Spruce.trunk_at(self, at: Vec2, sun: F32, light: Light) -> Rgba {
   facing = clamp(across * mix(-1, -sin(@tilt), @down), -1, 1)
   under_boughs = smoothstep(0.45, 0.15, at.y * (1 - @wilt))
   exposure = smoothstep(-0.5, 1, facing) * mix(sun * under_boughs, 0.9, @down)
-  bark = @bark_at(vec2(across, at.y), facing) * (0.55 + 0.45 * bulge + 0.2 * facing)
+  spot = vec2(across, at.y)
+  surface = if @is_stripped { @sapwood_at(spot) } else { @bark_at(spot, facing) }
+  side = surface * (0.55 + 0.45 * bulge + 0.2 * facing)
 
   // A log shows its rings at the butt.
   ring = vec2(across, at.y / 0.022).length()
   wood = rgb(0.62, 0.42, 0.2) * ((0.85 + sin(ring * 17) * 0.15) * (1 - @rot * 0.8))
-  color = bark.mix(wood, smoothstep(0.9, 0.8, ring) * @down)
+  color = side.mix(wood, smoothstep(0.9, 0.8, ring) * @down)
   light.shade(color, exposure, @foot.y).opaque() * light.coverage(inside)
 }
 
@@ -92,6 +97,12 @@ fn Spruce.bark_at(self, spot: Vec2, facing: F32) -> Rgb {
   weathered = fresh.mix(rgb(0.4, 0.29, 0.2) * scales, @wilt * 0.6)
   moss = noise(spot * vec2(1, 14) + @seed) * 0.6 + scales * 0.25 + facing * 0.2 + @rot - 1.1
   weathered.mix(rgb(0.06, 0.15, 0.025) * (0.5 + scales), smoothstep(0, 0.15, moss))
+}
+
+// It grays a little as it rots, but takes no moss, so that it can always be told from other logs.
+fn Spruce.sapwood_at(self, spot: Vec2) -> Rgb {
+  grain = noise(spot * vec2(5, 7) + @seed)
+  rgb(0.85, 0.62, 0.33).mix(rgb(0.72, 0.58, 0.4), @rot) * (0.68 + grain * 0.5)
 }
 
 // The broken branches that stick out of a log.
