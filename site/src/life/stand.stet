@@ -3,6 +3,7 @@ import shading { Vec2, vec2 }
 import ./dice { Dice }
 import ./ground
 import ./shower
+import ./tally { Tally }
 import ./tree { Tree }
 import ./weather { Weather }
 
@@ -14,7 +15,9 @@ const root_reach: F32 = 22
 
 pub type Planting = planted | too_close | outside
 
-pub type Stand { pub trees: Map<Int, Tree> = Map(), next_id: Int = 0 }
+// `gone` is the tally of the logs that have rotted away.
+pub type Stand { pub trees: Map<Int, Tree> = Map(), next_id: Int = 0, gone: Tally = Tally() }
+  claim @gone.alive == 0 and @gone.growing == 0
 
 pub fn Stand.empty() -> Stand { Stand {} }
 
@@ -28,6 +31,13 @@ pub spec fn Stand.has_log(self, id: Int) -> Bool { @trees.get(id) is some(tree) 
 // Rotten logs have been cleared away, and no new tree will take the id of an old one.
 pub spec fn Stand.is_tidy(self) -> Bool {
   every id, tree in @trees { id <= @next_id and not tree.has_rotted() }
+}
+
+// Every tree that has ever stood here, and all of their young.
+pub fn Stand.tally(self) -> Tally {
+  var tally = @gone
+  for _, tree in @trees { tally = tally.plus(Tally.of(tree)) }
+  tally
 }
 
 pub fn Stand.grown(edit dice: Dice) -> Stand {
@@ -46,9 +56,15 @@ pub fn Stand.grown(edit dice: Dice) -> Stand {
 }
 
 // Returns the new tree's id.
-pub fn Stand.add(edit self, at: Vec2, growth: F32, edit dice: Dice) -> Int {
+pub fn Stand.add(
+  edit self,
+  at: Vec2,
+  growth: F32,
+  edit dice: Dice,
+  was_planted: Bool = false,
+) -> Int {
   @next_id += 1
-  @trees[@next_id] = Tree(@next_id, at, growth, edit dice)
+  @trees[@next_id] = Tree(@next_id, at, growth, edit dice, was_planted)
   @next_id
 }
 
@@ -65,7 +81,7 @@ fn Stand.check_spot(self, at: Vec2, gap: F32) -> Planting {
 pub fn Stand.plant(edit self, at: Vec2, edit dice: Dice) -> Planting {
   planting = @check_spot(at, planting_gap)
   if planting == :planted {
-    id = @add(at, 0.12, edit dice)
+    id = @add(at, 0.12, edit dice, was_planted: true)
     @trees[id].water()
   }
 
@@ -92,13 +108,21 @@ pub fn Stand.step(edit self, seconds: F32, weather: Weather, watched: Int?, edit
     tree.age(seconds, weather.wetness() * water_share(tree.at, drinkers), watched == id)
   }
 
-  @trees.retain((_, tree) => not tree.has_rotted())
+  @clear_rotten_logs()
 
   // Seeds fall everywhere, and come up in the gaps when the soil is moist.
   if dice.chance(seconds * 5 * weather.wetness()) {
     at = dice.point_between(Vec2.zero(), ground.size)
     if @check_spot(at, seeding_gap) == :planted { _ = @add(at, 0, edit dice) }
   }
+}
+
+fn Stand.clear_rotten_logs(edit self) {
+  for _, tree in @trees {
+    if tree.has_rotted() { @gone = @gone.plus(Tally.of(tree).once_rotten()) }
+  }
+
+  @trees.retain((_, tree) => not tree.has_rotted())
 }
 
 // Where the trees stand that are large enough to take much water.

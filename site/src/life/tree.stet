@@ -30,13 +30,15 @@ pub type Stripping = stripped | not_a_log | already_stripped
 // `growth` and `moisture` run from 0 to 1. `soil` scales the moisture that its roots find, and
 // `lean` is the angle from upright at which it will lie. `sap` is the part of a unit of resin that
 // it has made so far, and `pitch_tubes` are the spots on its trunk where it has flushed a beetle
-// out.
+// out. `was_felled` is whether it was an axe or the storm that killed it.
 pub type Tree {
   pub readonly id: Int,
   pub readonly at: Vec2,
   pub readonly growth: F32,
   pub readonly moisture: F32,
   pub readonly resin: Resin,
+  pub readonly was_planted: Bool,
+  pub readonly was_felled: Bool = false,
   pub readonly dead_for: F32? = none,
   pub readonly fallen_for: F32? = none,
   pub readonly is_stripped: Bool = false,
@@ -58,6 +60,10 @@ pub type Tree {
     @resin.spent == old @resin.spent and @resin.made >= old @resin.made
   }
   claim every method except [receive, fell] { @is_alive() == (old self).is_alive() }
+  // Where it came from never changes, and nor does what killed it.
+  claim every method { @was_planted == old @was_planted }
+  claim every method except [fell] { @was_felled == old @was_felled }
+  claim if @was_felled { @dead_for is not none }
   // It keeps the one gallery, which only ever grows.
   claim every method {
     if old @gallery is some(was) {
@@ -75,7 +81,13 @@ pub type Tree {
   claim if @is_stripped and @gallery is some(gallery) { gallery.is_still() }
   claim @fallen_for is none or @dead_for is not none
 
-pub fn Tree.new(id: Int, at: Vec2, growth: F32, edit dice: Dice) -> Tree {
+pub fn Tree.new(
+  id: Int,
+  at: Vec2,
+  growth: F32,
+  edit dice: Dice,
+  was_planted: Bool = false,
+) -> Tree {
   // Trees near the edge fall inward, so that their logs stay in sight.
   side: F32 = if dice.between(30, ground.size.x - 30) > at.x { 1 } else { -1 }
   soil = dice.between(0.7, 1.15)
@@ -85,6 +97,7 @@ pub fn Tree.new(id: Int, at: Vec2, growth: F32, edit dice: Dice) -> Tree {
     growth,
     moisture: soil / 2,
     resin: Resin(capacity(growth, soil / 2)),
+    was_planted,
     stature: dice.between(21, 28),
     soil,
     lean: side * (pi / 2 + dice.between(-0.2, 0.25)),
@@ -138,6 +151,9 @@ pub fn Tree.place_on_trunk(self, spot: Vec2) -> Vec3 {
 pub fn Tree.water(edit self) { @moisture = 1 }
 
 pub fn Tree.fell(edit self) {
+  claim @was_felled == (old @was_felled or (old self).is_alive())
+
+  if @is_alive() { @was_felled = true }
   @dead_for = @dead_for else 0
   @fallen_for = @fallen_for else 0
 }
