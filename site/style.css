@@ -29,7 +29,7 @@ canvas { position: fixed; inset: 0; width: 100%; height: 100%; max-width: none; 
 .dock .panel { padding: 0.3rem; pointer-events: auto; }
 .dock .row { gap: 0.15rem; flex-wrap: nowrap; }
 .dock .row + .row { margin-left: 0.25rem; padding-left: 0.4rem; border-left: 1px solid #ffffff24; }
-.dock button[aria-pressed="true"] { color: #24160a; background: #f0b356; }
+.panel button[aria-pressed="true"] { color: #24160a; background: #f0b356; }
 .hint { margin: 0; text-align: center; color: #f3ead9; padding: 0.15rem 0.75rem; border-radius: 0.8rem; background: #0b1412b0; }
 
 @media (max-width: 640px) {
@@ -45,6 +45,7 @@ h1, h2 { font-family: var(--font-heading); font-weight: 500; letter-spacing: 0; 
 h1 { font-size: 1.35rem; }
 .masthead { left: 0.75rem; padding-right: 3.4rem; }
 .masthead button { position: absolute; top: 0.55rem; right: 0.55rem; pointer-events: auto; }
+.masthead .record-button { top: auto; bottom: 0.4rem; }
 .tally span + span::before { content: "·"; margin: 0 0.5em; opacity: 0.5; }
 .resin { --tone: #ffe28a; }
 .invitation { --tone: #ffa63d; }
@@ -72,7 +73,32 @@ h1 { font-size: 1.35rem; }
 .bar span { display: block; height: 100%; background: var(--tone); }
 
 .caption { inset-inline: 0; width: fit-content; margin-inline: auto; padding-block: 0.4rem; text-align: center; }
+.caption h1 { padding-inline: 2.25rem; }
+.caption button { position: absolute; top: 0.15rem; right: 0.3rem; pointer-events: auto; }
 canvas.over-log { cursor: pointer; }
+
+/* The record hides what's behind it, so it lets no touch through. It stays clear of the dock. */
+.record {
+  position: fixed;
+  top: 7rem;
+  left: 0.75rem;
+  display: grid;
+  grid-template-columns: 5fr 6fr;
+  gap: 0.35rem 1rem;
+  width: 23rem;
+  max-height: calc(100dvh - 13.5rem);
+  overflow-y: auto;
+  font-size: 0.8rem;
+  font-variant-numeric: tabular-nums;
+  background: #0b1412f2;
+}
+.record :is(h2, h3, dl, dd) { margin: 0; }
+.record h2 { grid-column: 1 / -1; font-size: 1.05rem; }
+.record h3 { font-size: inherit; }
+.record dl { display: block; }
+.record dl > div { display: flex; justify-content: space-between; gap: 0.4rem; }
+/* What's above this line adds up to what's below it. */
+.record .fates { border-top: 1px solid #ffffff38; }
 
 /* The ring that the keys aim, which is light on dark so that it shows on both floor and wood. */
 .sight {
@@ -89,6 +115,7 @@ canvas.over-log { cursor: pointer; }
 @media (max-width: 640px) {
   .masthead { right: 0.75rem; padding-block: 0.5rem; }
   .tree-card { top: 7rem; width: 15.5rem; font-size: 0.8rem; }
+  .record { inset: auto 0.5rem 8rem; width: auto; max-height: calc(100dvh - 14.25rem); padding: 0.5rem 0.75rem; font-size: 0.75rem; }
   .caption { padding-inline: 0.6rem; }
   .caption .tally { font-size: 0.75rem; }
   .caption .tally span + span::before { margin: 0 0.3em; }

@@ -9,6 +9,8 @@ import ./controls
 import ./guide { Guide }
 import ./paint/picture
 import ./panels { LogCaption, Masthead, TreeCard }
+import ./record { Counts }
+import ./record_panel { RecordPanel }
 import ./report { Report }
 import ./toolbar { Toolbar }
 import ./world { World }
@@ -16,6 +18,9 @@ import ./world { World }
 var screen: HTMLCanvasElement? = none
 var has_gpu: Bool? = none
 var report: Report? = none
+
+// This is only worked out while the record is shown.
+var counts: Counts? = none
 
 // A browser may take its GPU away, as after a long sleep, and then have none for a while.
 task find_gpu {
@@ -53,6 +58,7 @@ task play {
     world.advance(seconds, controls.speed.factor)
     picture.draw(world, canvas)
     @report = Report.of(world)
+    @counts = if controls.shows_record { world.record.counts(world.forest) } else { none }
   }
 }
 
@@ -77,6 +83,7 @@ view Page() {
         none => <Masthead report={report}/>
       }
       if report.tree is some(tree) { <TreeCard tree={tree}/> }
+      if @counts is some(counts) { <RecordPanel counts={counts}/> }
       <Toolbar log={report.log}/>
       if controls.sight is some(pixel) {
         <div class="sight" style.left="{pixel.x}px" style.top="{pixel.y}px"></div>

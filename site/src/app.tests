@@ -624,6 +624,90 @@ test "the gold tree's card has its young, and it has to be felled before it can 
   expect tab.texts(css(".tree-card dd"))[1..3] == ["0", "0"]
 }
 
+// The record's counts of trees, and of young.
+fn record_on(tab: BrowserTab) -> (Text, Text) {
+  wait(100ms)
+  (tab.texts(css(".record .trees dd")).join(" "), tab.texts(css(".record .young dd")).join(" "))
+}
+
+test "the record opens with nothing counted, and follows a stripping in an open log" {
+  set_time_limit(480s)
+  tab = open_forest()
+  expect record_on(tab) == ("", "")
+  tab.press("r")
+  expect record_on(tab) == ("89 0 0 0 0 89", "910 0 0 0 0 0 910")
+  expect tab.texts(css(".record .trees dt"))
+    == ["Alive at the start", "Planted", "Self-seeded", "Killed by beetles", "Felled", "Alive now"]
+  expect tab.texts(css(".record .young dt")) == [
+    "Growing at the start",
+    "Eggs laid",
+    "Flown",
+    "Starved",
+    "Killed by stripping",
+    "Lost with a rotten log",
+    "Growing now",
+  ]
+
+  tab.press("l")
+  wait(100ms)
+  for _ in 0..2 {
+    tab.click("Strip this log")
+    expect record_on(tab) == ("89 0 0 0 0 89", "910 0 0 0 195 0 715")
+  }
+
+  tab.click(css(".record-button"))
+  expect record_on(tab) == ("", "")
+  tab.press("escape")
+  wait(1s)
+  tab.click(css(".record-button"))
+  expect record_on(tab) == ("89 0 0 0 0 89", "910 0 0 0 195 0 715")
+  tab.press("r")
+  expect record_on(tab) == ("", "")
+}
+
+test "each count has its own line as the forest runs on, and a new forest starts a new record" {
+  set_time_limit(480s)
+  tab = open_forest()
+  var world = twin()
+  grid = List.filled_by(400, k => vec2(F32(k % 20) + 30, F32(k / 20) + 20) * 10)
+  floor = grid.first_where(pixel => world.handle(:touch(pixel, :plant)) is none)
+    else panic("there's room for a seedling")
+  tab.press("2")
+  touch(tab, floor)
+  tab.press("4")
+  for tree in [gold_tree(world), quiet_tree(world)] { touch(tab, pixel_of(world, tree, 0.7)) }
+  tab.press("r")
+  expect record_on(tab) == ("89 1 0 0 1 89", "910 0 0 0 0 0 910")
+
+  // The page stops on some tick within a second of the twentieth.
+  play_for(tab, 20s)
+  for tree in [gold_tree(world), quiet_tree(world)] {
+    _ = world.handle(:touch(pixel_of(world, tree, 0.7), :fell))
+  }
+
+  world.advance(19, 1)
+  shown = record_on(tab)
+  var expected = List<(Text, Text)>()
+  for _ in 0..40 {
+    world.advance(0.05, 1)
+    now = world.record.counts(world.forest)
+    trees = [89, 1, now.seeded, now.overcome, 1, now.alive]
+    young = [910, now.laid, now.flown, now.starved, 0, 0, now.growing]
+    expected.push(
+      (trees.map(n => n.with_commas()).join(" "), young.map(n => n.with_commas()).join(" "))
+    )
+  }
+
+  expect expected.has(shown)
+
+  tab.press("?")
+  tab.click("Start a new forest")
+  trees = World(2).forest.stand.trees.values()
+  (alive, growing) =
+    (trees.count(tree => tree.is_alive()), trees.sum(tree => tree.growing()).with_commas())
+  expect record_on(tab) == ("{alive} 0 0 0 0 {alive}", "{growing} 0 0 0 0 0 {growing}")
+}
+
 test "the keys choose tools and speeds, and the guide can start a new forest" {
   set_time_limit(480s)
   tab = open_forest()
@@ -771,12 +855,17 @@ fn expect_to_fit_a_phone(tab: BrowserTab) {
   wait(100ms)
   for box in tab.bounding_boxes(css(".panel")) { expect box.x >= 0 and box.x + box.width <= 360 }
   expect not tab.overflows_horizontally(css(".dock .panel"))
+  expect not tab.overflows_horizontally(css(".record"))
+  (above, record) = (tab.bounding_box(css("header")), tab.bounding_box(css(".record")))
+  expect above.y + above.height <= record.y
+  expect record.y + record.height <= tab.bounding_box(css(".dock")).y
 }
 
 test "the panels fit a phone" {
   set_time_limit(480s)
   tab = open_forest()
   tab.resize(360, 740)
+  tab.press("r")
   expect_to_fit_a_phone(tab)
   tab.click("Peel")
   wait(100ms)

@@ -14,6 +14,7 @@ pub var speed = if Window.matches_media("(prefers-reduced-motion: reduce)") {
 }
 
 pub var shows_guide = false
+pub var shows_record = false
 
 // The pixel that the keys are aiming at. It stands in for the pointer until that's next used.
 pub var sight: Vec2? = none
@@ -29,7 +30,16 @@ pub fn choose_tool(chosen: Tool) { @tool = chosen }
 
 pub fn choose_speed(chosen: Speed) { @speed = chosen }
 
-pub type Shortcut = tool(Tool) | pause | hurry | next_log | close_log | guide | aim(Vec2) | touch
+pub type Shortcut =
+  | tool(Tool)
+  | pause
+  | hurry
+  | next_log
+  | close_log
+  | record
+  | guide
+  | aim(Vec2)
+  | touch
 
 pub live commands = Tool.all.map(one => Command {
   id: Shortcut.tool(one),
@@ -41,6 +51,7 @@ pub live commands = Tool.all.map(one => Command {
     Command { id: Shortcut.hurry, label: "Fast forward", keys: "f" },
     Command { id: Shortcut.next_log, label: "Peel the next log", keys: "l" },
     Command { id: Shortcut.close_log, label: "Put the log back", keys: "escape" },
+    Command { id: Shortcut.record, label: "Forester's record", keys: "r" },
     Command { id: Shortcut.guide, label: "Field guide", keys: "?" },
     Command { id: Shortcut.aim(vec2(-1, 0)), label: "Aim left", keys: "shift+left" },
     Command { id: Shortcut.aim(vec2(1, 0)), label: "Aim right", keys: "shift+right" },
@@ -56,6 +67,7 @@ pub fn run(shortcut: Shortcut) {
     :hurry => @speed = if @speed == :fast { :normal } else { :fast }
     :next_log => ask(:next_log)
     :close_log => ask(:close_log)
+    :record => @shows_record = not @shows_record
     :guide => @shows_guide = not @shows_guide
     :aim(way) => _ = move_sight(way * sight_step)
     :touch => touch_at_sight()

@@ -27,7 +27,8 @@ pub view Guide() {
     <p>
       "Felling a killed tree doesn't stop its young, who start to fly after about 25 seconds. So "
       "foresters also strip the log's bark. That kills every egg, larva and pupa in it, and no beetle "
-      "lands on it again. Point at the dead trees to see which have the most young growing."
+      "lands on it again. Point at the dead trees to see which have the most young growing, and "
+      "open the forester's record to see whether your tending helps."
     </p>
     <p>"Drag or press the arrows to look around, and scroll, pinch or press + and − to zoom."</p>
     <shortcuts.Sheet commands={controls.commands}/>

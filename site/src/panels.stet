@@ -15,6 +15,7 @@ pub view Masthead(report: Report) {
     >
       <Icon name={icons.book_open}/>
     </button>
+    <RecordButton/>
     <p class="tally">
       <span>{report.living.with_noun("tree", "trees")}</span>
       <span>{report.beetles.with_noun("beetle", "beetles")}</span>
@@ -25,6 +26,18 @@ pub view Masthead(report: Report) {
       <span class="crowding">"No room"</span>
     </p>
   </header>
+}
+
+view RecordButton() {
+  <button
+    class="ghost icon record-button"
+    aria-label="Forester's record"
+    aria-pressed={controls.shows_record}
+    data-tip="Forester's record"
+    on.click={controls.run(:record)}
+  >
+    <Icon name={icons.chart_line}/>
+  </button>
 }
 
 pub view TreeCard(tree: TreeReport) {
@@ -65,7 +78,7 @@ pub view TreeCard(tree: TreeReport) {
 }
 
 // A number, with a bar beside it if it's `out_of` something.
-view Figure(label: Str, amount: Int, out_of: Int? = none, ...div) {
+pub view Figure(label: Str, amount: Int, out_of: Int? = none, ...div) {
   <div ...>
     <dt>{label}</dt>
     <dd>
@@ -80,6 +93,7 @@ view Figure(label: Str, amount: Int, out_of: Int? = none, ...div) {
 pub view LogCaption(log: LogReport) {
   <header class="panel caption">
     <h1>"Under the bark"</h1>
+    <RecordButton/>
     <p class="tally">
       if log.mothers == 0 {
         <span>"No beetle has got into this log."</span>

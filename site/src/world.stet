@@ -8,6 +8,7 @@ import ./life/tree { log_length }
 import ./paint/undergrowth { Plant }
 import ./peel { Peel, Plate }
 import ./picking { occupant_at, point_on, spot_to_water, tree_at }
+import ./record { Record }
 import ./tools { Tool }
 
 // Places are pixels of the window. A shift is a step of a drag, a pinch or the wheel.
@@ -31,6 +32,7 @@ pub table Refusal  | text: Str {
 // `unspent` is the time that has passed since the forest's last tick, and `pointer` is a pixel.
 pub type World {
   pub readonly forest: Forest,
+  pub readonly record: Record,
   pub camera: Camera,
   pub readonly plants: List<Plant>,
   pub readonly peel: Peel? = none,
@@ -42,7 +44,8 @@ pub type World {
   claim if @peel is some(peel) { @forest.stand.has_log(peel.tree) }
 
 pub fn World.new(seed: u32) -> World {
-  World { forest: Forest(seed), camera: Camera(), plants: undergrowth.scatter(), seed }
+  forest = Forest(seed)
+  World { record: Record(forest), forest, camera: Camera(), plants: undergrowth.scatter(), seed }
 }
 
 pub fn World.handle(edit self, request: Request) -> Refusal? {
@@ -60,7 +63,10 @@ pub fn World.handle(edit self, request: Request) -> Refusal? {
     :next_log => return @open_next_log()
     :close_log => @close_log()
     :strip_open_log => if @peel?.tree is some(id) { return @strip(id) }
-    :new_forest => (@forest, @seed, @peel) = (Forest(@seed +% 1), @seed +% 1, none)
+    :new_forest => {
+      (@forest, @seed, @peel) = (Forest(@seed +% 1), @seed +% 1, none)
+      @record = Record(@forest)
+    }
   }
 
   none
