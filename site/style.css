@@ -74,7 +74,7 @@ h1 { font-size: 1.35rem; }
 
 .caption { inset-inline: 0; width: fit-content; margin-inline: auto; padding-block: 0.4rem; text-align: center; }
 .caption h1 { padding-inline: 2.25rem; }
-.caption button { position: absolute; top: 0.15rem; right: 0.3rem; pointer-events: auto; }
+.caption button { position: absolute; top: 0.25rem; right: 0.35rem; height: 1.7rem; min-height: 0; padding-block: 0; pointer-events: auto; }
 canvas.over-log { cursor: pointer; }
 
 /* The record hides what's behind it, so it lets no touch through. It stays clear of the dock. */
@@ -90,15 +90,39 @@ canvas.over-log { cursor: pointer; }
   overflow-y: auto;
   font-size: 0.8rem;
   font-variant-numeric: tabular-nums;
-  background: #0b1412f2;
+  background: #0d1715;
 }
 .record :is(h2, h3, dl, dd) { margin: 0; }
 .record h2 { grid-column: 1 / -1; font-size: 1.05rem; }
-.record h3 { font-size: inherit; }
+.record :is(h3, dt) { font-size: inherit; }
 .record dl { display: block; }
 .record dl > div { display: flex; justify-content: space-between; gap: 0.4rem; }
 /* What's above this line adds up to what's below it. */
 .record .fates { border-top: 1px solid #ffffff38; }
+
+.tree-line { --tone: #7fd69a; }
+.beetle-line { --tone: #ffa63d; }
+.chart { grid-column: 1 / -1; display: grid; grid-template-columns: 1.6rem 1fr 2.2rem; gap: 0.15rem 0.4rem; margin: 0; --drought: #e0c07030; }
+.chart :is(p, figcaption) { display: flex; justify-content: space-between; margin: 0; font-size: 0.72rem; color: inherit; }
+.chart figcaption { grid-column: 1 / -1; padding-bottom: 0.3rem; }
+.chart :is(figcaption, .scale) span { color: var(--tone); }
+.chart .scale { flex-direction: column; margin-block: -0.5em; line-height: 1; }
+.chart .scale.tree-line { text-align: right; }
+.chart :is(.times, .key) { grid-column: 2; }
+.chart .key { justify-content: center; gap: 1rem; }
+.chart .key span::before { content: ""; display: inline-block; margin-right: 0.4em; }
+.chart .drought::before { width: 1.2em; height: 0.75em; background: var(--drought); }
+.chart .stripping::before { width: 5px; height: 5px; border-radius: 50%; vertical-align: middle; background: #fff; }
+.chart svg { width: 100%; height: 5.5rem; overflow: visible; border-bottom: 1px solid #ffffff38; background: #ffffff0a; }
+.chart rect { fill: var(--drought); }
+.chart :is(polyline, path) { fill: none; stroke: var(--tone, #fff); stroke-width: 1.5; stroke-linejoin: round; vector-effect: non-scaling-stroke; }
+.chart .dot { stroke-width: 5; stroke-linecap: round; }
+
+/* In a low window the chart goes beside the counts, if that leaves room for a tree's card. */
+@media (min-width: 1000px) and (max-height: 620px) {
+  .record { grid-template-columns: 5fr 6fr 9fr; width: 42rem; }
+  .chart { grid-column: 3; align-self: start; }
+}
 
 /* The ring that the keys aim, which is light on dark so that it shows on both floor and wood. */
 .sight {

@@ -5,6 +5,7 @@ import graphics
 import shading { vec2 }
 import widgets/toasts
 import widgets/tooltips
+import ./chart { Chart }
 import ./controls
 import ./guide { Guide }
 import ./paint/picture
@@ -20,7 +21,7 @@ var has_gpu: Bool? = none
 var report: Report? = none
 
 // This is only worked out while the record is shown.
-var counts: Counts? = none
+var record_shown: (Counts, Chart)? = none
 
 // A browser may take its GPU away, as after a long sleep, and then have none for a while.
 task find_gpu {
@@ -58,7 +59,11 @@ task play {
     world.advance(seconds, controls.speed.factor)
     picture.draw(world, canvas)
     @report = Report.of(world)
-    @counts = if controls.shows_record { world.record.counts(world.forest) } else { none }
+    @record_shown = if controls.shows_record {
+      (world.record.counts(world.forest), Chart.of(world.record, world.forest))
+    } else {
+      none
+    }
   }
 }
 
@@ -83,7 +88,7 @@ view Page() {
         none => <Masthead report={report}/>
       }
       if report.tree is some(tree) { <TreeCard tree={tree}/> }
-      if @counts is some(counts) { <RecordPanel counts={counts}/> }
+      if @record_shown is some((counts, chart)) { <RecordPanel counts={counts} chart={chart}/> }
       <Toolbar log={report.log}/>
       if controls.sight is some(pixel) {
         <div class="sight" style.left="{pixel.x}px" style.top="{pixel.y}px"></div>

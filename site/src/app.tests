@@ -1,5 +1,5 @@
 import shading { Vec2, Vec3 }
-import test_tabs { BrowserTab, TestColor, css, open_blank_tab, open_tab, wait }
+import test_tabs { BrowserTab, TestColor, becomes_true, css, open_blank_tab, open_tab, wait }
 import ./life/cut { Cut }
 import ./life/gallery { Gallery, Occupant, Stage }
 import ./life/ground
@@ -653,6 +653,7 @@ test "the record opens with nothing counted, and follows a stripping in an open 
   for _ in 0..2 {
     tab.click("Strip this log")
     expect record_on(tab) == ("89 0 0 0 0 89", "910 0 0 0 195 0 715")
+    expect tab.count(css(".chart .mark")) == 1
   }
 
   tab.click(css(".record-button"))
@@ -663,6 +664,47 @@ test "the record opens with nothing counted, and follows a stripping in an open 
   expect record_on(tab) == ("89 0 0 0 0 89", "910 0 0 0 195 0 715")
   tab.press("r")
   expect record_on(tab) == ("", "")
+}
+
+// Where the middle of each of these is on the chart, in percent from its left and its bottom.
+fn on_chart(tab: BrowserTab, selector: Literal) -> List<(F64, F64)> {
+  plot = tab.bounding_box(css(".chart svg"))
+  tab.bounding_boxes(css(selector)).map(box => {
+    (x, y) = (box.x + box.width / 2 - plot.x, plot.y + plot.height - box.y - box.height / 2)
+    (x * 100 / plot.width, y * 100 / plot.height)
+  })
+}
+
+fn is_at(places: [(F64, F64)], x: F64, y: F64) -> Bool {
+  places.size == 1 and (places[0].0 - x).abs() < 1 and (places[0].1 - y).abs() < 1.5
+}
+
+test "the chart has each line on its own scale, a drought and a stripping, until a new forest" {
+  set_time_limit(480s)
+  tab = open_forest()
+  for key in ["r", "l"] { tab.press(key) }
+  wait(100ms)
+  expect tab.texts(css(".chart figcaption span")) == ["Living trees", "Beetles in the open"]
+  expect tab.texts(css(".scale.tree-line span")) == ["100", "50", "0"]
+  expect tab.texts(css(".scale.beetle-line span")) == ["3,000", "1,500", "0"]
+  expect is_at(on_chart(tab, ".tree-line .dot"), 100, 89)
+  expect is_at(on_chart(tab, ".beetle-line .dot"), 100, 2362.0 / 30)
+
+  // In 150 seconds of the forest's time, the drought is from the 48th to the 122nd.
+  tab.click("Strip this log")
+  for key in ["escape", "f"] { tab.press(key) }
+  wait(37.5s)
+  tab.press("p")
+  expect is_at(on_chart(tab, ".chart .mark"), 75, 0)
+  expect is_at(on_chart(tab, ".chart rect"), 75 + 85.0 / 6, 50)
+  expect on_chart(tab, ".chart polyline").map(place => place.0.floor()) == [87.0, 87.0]
+  expect tab.texts(css(".chart .key span")) == ["Drought", "1 stripping"]
+
+  tab.press("?")
+  tab.click("Start a new forest")
+  wait(100ms)
+  expect tab.count(css(".chart .mark")) == 0 and tab.count(css(".chart rect")) == 0
+  expect on_chart(tab, ".chart polyline").map(place => place.0.round()) == [100.0, 100.0]
 }
 
 test "each count has its own line as the forest runs on, and a new forest starts a new record" {
@@ -871,6 +913,20 @@ test "the panels fit a phone" {
   wait(100ms)
   tab.click("Strip this log")
   expect_to_fit_a_phone(tab)
+}
+
+test "in a low window, the keys can reach the record and scroll to its chart" {
+  set_time_limit(480s)
+  tab = open_forest()
+  tab.focus("Field guide")
+  for key in ["tab", "enter"] { tab.press(key) }
+  wait(100ms)
+  record = tab.bounding_box(css(".record"))
+  expect tab.bounding_box(css(".chart .key")).y > record.y + record.height
+  tab.press("tab")
+  expect tab.is_focused(css(".record"))
+  tab.press("end")
+  expect becomes_true(5s, () => tab.bounding_box(css(".chart .key")).y < record.y + record.height)
 }
 
 test "the forest comes back after the browser takes its GPU away" {

@@ -1,10 +1,41 @@
 // The forester's record, which counts from when a forest was first shown.
 import ./life/forest { Forest }
+import ./life/pace { ticks_a_second }
 import ./life/tally { Tally }
 
-pub type Record { start: Tally }
+// Readings and strippings are kept for this many of the forest's ticks.
+pub const span = 10 * 60 * ticks_a_second
 
-pub fn Record.new(forest: Forest) -> Record { Record { start: forest.stand.tally() } }
+// `trees` is the living ones, and `beetles` is those in the open.
+pub data Reading { ticks: Int, trees: Int, beetles: Int, is_drought: Bool }
+
+pub fn Reading.of(forest: Forest) -> Reading {
+  Reading {
+    ticks: forest.ticks,
+    trees: forest.stand.trees.count((_, tree) => tree.is_alive()),
+    beetles: forest.swarm.beetles.size,
+    is_drought: forest.weather().spell() == :drought,
+  }
+}
+
+// There's a reading for each second, and `strippings` has the tick of each one.
+pub type Record {
+  start: Tally,
+  pub readonly readings: List<Reading>,
+  pub readonly strippings: List<Int> = [],
+}
+
+pub fn Record.new(forest: Forest) -> Record {
+  Record { start: forest.stand.tally(), readings: [Reading.of(forest)] }
+}
+
+pub fn Record.note_tick(edit self, forest: Forest) {
+  if forest.ticks % ticks_a_second == 0 { @readings.push(Reading.of(forest)) }
+  @readings.retain(reading => reading.ticks >= forest.ticks - span)
+  @strippings.retain(ticks => ticks >= forest.ticks - span)
+}
+
+pub fn Record.note_stripping(edit self, forest: Forest) { @strippings.push(forest.ticks) }
 
 // The names are those of a Tally.
 pub type Counts {

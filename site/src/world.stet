@@ -109,10 +109,12 @@ fn World.touch(edit self, point: Vec2, tool: Tool) -> Refusal? {
 
 fn World.strip(edit self, id: Int) -> Refusal? {
   match @forest.strip(id) {
-    :stripped => none
-    :not_a_log => Refusal.not_a_log
-    :already_stripped => Refusal.already_stripped
+    :stripped => @record.note_stripping(@forest)
+    :not_a_log => return :not_a_log
+    :already_stripped => return :already_stripped
   }
+
+  none
 }
 
 // Goes round the logs in the order that their trees came up.
@@ -155,6 +157,7 @@ pub fn World.advance(edit self, seconds: F32, speed: F32) {
   @unspent += seconds * speed
   while @unspent >= tick {
     @forest.step(watched: @peel?.tree)
+    @record.note_tick(@forest)
     @unspent -= tick
   }
 }
