@@ -23,6 +23,10 @@ pub type Forest {
   dice: Dice,
 }
   claim @stand.is_tidy()
+  // No beetle is ever on a stripped log.
+  claim @swarm.keeps_off_the_stripped(@stand)
+  // Once a log is stripped, nothing gets into it, is chewed in it or flies out of it, ever.
+  claim every method except [strip] { @stand.has_the_stripped_of(old @stand) }
 
 // The forest is first seen some while after a storm, so that it already has a story to show. Even
 // the first logs' galleries were chewed by beetles that found their own way there.
@@ -57,6 +61,8 @@ pub fn Forest.fell(edit self, id: Int) { @stand.fell(id) }
 pub fn Forest.strip(edit self, id: Int) -> Stripping {
   require @stand.trees.has(id)
   claim if result != :stripped { identical(self, old self) }
+  claim if old @stand.has_stripped(id) { result != :stripped }
+  claim every other, was in old @stand.trees { other == id or identical(@stand.trees[other], was) }
 
   stripping = @stand.trees[id].strip()
   if stripping == :stripped { @swarm.drop_off(id) }
@@ -80,6 +86,7 @@ pub fn Forest.step(edit self, watched: Int? = none) {
 fn Forest.raise_broods(edit self) {
   // The swarm gains one beetle for each that leaves a tree.
   claim @swarm.issued - old @swarm.issued == @stand.flown() - old @stand.flown()
+  claim every id: Int { @stand.has_log(id) == old @stand.has_log(id) }
 
   for _, edit tree in @stand.trees {
     if tree.is_alive() { continue }

@@ -28,6 +28,18 @@ pub spec fn Stand.flown(self) -> Int { @trees.values().sum(tree => tree.flown())
 
 pub spec fn Stand.has_log(self, id: Int) -> Bool { @trees.get(id) is some(tree) and tree.is_log() }
 
+pub spec fn Stand.has_stripped(self, id: Int) -> Bool {
+  @trees.get(id) is some(tree) and tree.is_stripped
+}
+
+// The trees that are here now are stripped only if they were then, and those are the same inside.
+pub spec fn Stand.has_the_stripped_of(self, earlier: Stand) -> Bool {
+  every id, tree in @trees {
+    tree.is_stripped == earlier.has_stripped(id)
+      and (if tree.is_stripped { identical(tree.gallery, earlier.trees[id].gallery) })
+  }
+}
+
 // Rotten logs have been cleared away, and no new tree will take the id of an old one.
 pub spec fn Stand.is_tidy(self) -> Bool {
   every id, tree in @trees { id <= @next_id and not tree.has_rotted() }
@@ -102,6 +114,7 @@ pub fn Stand.fell(edit self, id: Int) {
 pub fn Stand.step(edit self, seconds: F32, weather: Weather, watched: Int?, edit dice: Dice) {
   claim if (old self).is_tidy() { @is_tidy() }
   claim if watched is some(id) and (old self).is_tidy() and (old self).has_log(id) { @has_log(id) }
+  claim if (old self).is_tidy() { @has_the_stripped_of(old self) }
 
   drinkers = @drinkers()
   for id, edit tree in @trees {

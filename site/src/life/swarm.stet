@@ -64,6 +64,12 @@ pub fn Swarm.scattered(edit dice: Dice) -> Swarm {
   swarm
 }
 
+pub spec fn Swarm.keeps_off_the_stripped(self, stand: Stand) -> Bool {
+  every beetle in @beetles {
+    if beetle.hole is some(hole) { not stand.has_stripped(hole.tree) }
+  }
+}
+
 pub fn Swarm.room(self) -> Int { most_beetles - @beetles.size }
 
 pub fn Swarm.add(edit self, at: Vec3, edit dice: Dice) {
@@ -111,6 +117,10 @@ pub fn Swarm.drop_off(edit self, tree: Int) {
 pub fn Swarm.step(edit self, edit stand: Stand, edit air: Air, wind: Vec2, edit dice: Dice) {
   // A beetle is counted as settled exactly when some tree gains a mother.
   claim @settled - old @settled == stand.mothers() - (old stand).mothers()
+
+  // It changes nothing in a stripped log, and lands no beetle on one.
+  claim stand.has_the_stripped_of(old stand)
+  claim if (old self).keeps_off_the_stripped(old stand) { @keeps_off_the_stripped(stand) }
 
   // None is lost in the air while it has any flight left, and none comes back.
   claim every was in old @beetles {
