@@ -49,20 +49,36 @@ pub fn Forest.time(self) -> F32 { F32(@ticks) * tick }
 
 pub fn Forest.weather(self) -> Weather { Weather.at(@time()) }
 
-pub fn Forest.plant(edit self, at: Vec2) -> Planting { @stand.plant(at, edit @dice) }
+pub fn Forest.plant(edit self, at: Vec2) -> Planting {
+  claim @stand.total(one => one.planted) - old @stand.total(one => one.planted)
+    == Int(result == :planted)
+
+  @stand.plant(at, edit @dice)
+}
 
 pub fn Forest.water(edit self, at: Vec2) {
   @stand.water(at)
   @showers.push(Shower { at })
 }
 
-pub fn Forest.fell(edit self, id: Int) { @stand.fell(id) }
+pub fn Forest.fell(edit self, id: Int) {
+  // Felling a tree that's already dead counts for nothing.
+  spec was_alive = old @stand.trees.get(id)?.is_alive() == true
+  claim @stand.total(one => one.felled) - old @stand.total(one => one.felled) == Int(was_alive)
+  claim @stand.total(one => one.overcome) == old @stand.total(one => one.overcome)
+
+  @stand.fell(id)
+}
 
 pub fn Forest.strip(edit self, id: Int) -> Stripping {
   require @stand.trees.has(id)
   claim if result != :stripped { identical(self, old self) }
   claim if old @stand.has_stripped(id) { result != :stripped }
   claim every other, was in old @stand.trees { other == id or identical(@stand.trees[other], was) }
+  claim if result == :stripped {
+    @stand.total(one => one.killed) - old @stand.total(one => one.killed)
+      == old @stand.trees[id].growing()
+  }
 
   stripping = @stand.trees[id].strip()
   if stripping == :stripped { @swarm.drop_off(id) }

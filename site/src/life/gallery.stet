@@ -119,6 +119,7 @@ pub spec fn Gallery.is_still(self) -> Bool {
 pub fn Gallery.strip(edit self) {
   claim @is_still() and identical(@tunnels, old @tunnels)
   claim @occupants.size == old @occupants.size
+  claim @killed() == (old self).killed() + (old self).growing()
   claim every number, was in old @occupants {
     now = @occupants[number]
     identical(now, Occupant { ..was, stage: now.stage })

@@ -45,8 +45,22 @@ pub spec fn Stand.is_tidy(self) -> Bool {
   every id, tree in @trees { id <= @next_id and not tree.has_rotted() }
 }
 
+// One count, added up over the trees that are here and the logs that have gone.
+pub spec fn Stand.total(self, count: fn(Tally) -> Int) -> Int {
+  count(@gone) + @trees.values().sum(tree => count(Tally.of(tree)))
+}
+
 // Every tree that has ever stood here, and all of their young.
 pub fn Stand.tally(self) -> Tally {
+  claim result.planted == @total(one => one.planted) and result.seeded == @total(one => one.seeded)
+  claim result.overcome == @total(one => one.overcome)
+    and result.felled == @total(one => one.felled)
+  claim result.laid == @total(one => one.laid) and result.flown == @total(one => one.flown)
+  claim result.starved == @total(one => one.starved) and result.killed == @total(one => one.killed)
+  claim result.lost == @total(one => one.lost)
+  claim result.alive == @trees.values().count(tree => tree.is_alive())
+  claim result.growing == @trees.values().sum(tree => tree.growing())
+
   var tally = @gone
   for _, tree in @trees { tally = tally.plus(Tally.of(tree)) }
   tally
@@ -131,6 +145,19 @@ pub fn Stand.step(edit self, seconds: F32, weather: Weather, watched: Int?, edit
 }
 
 fn Stand.clear_rotten_logs(edit self) {
+  // What happened in a log stays counted after it's gone, and the young still inside it are lost.
+  spec was = old self
+  claim @total(one => one.planted) == was.total(one => one.planted)
+  claim @total(one => one.seeded) == was.total(one => one.seeded)
+  claim @total(one => one.overcome) == was.total(one => one.overcome)
+  claim @total(one => one.felled) == was.total(one => one.felled)
+  claim @total(one => one.laid) == was.total(one => one.laid)
+  claim @total(one => one.flown) == was.total(one => one.flown)
+  claim @total(one => one.starved) == was.total(one => one.starved)
+  claim @total(one => one.killed) == was.total(one => one.killed)
+  claim @total(one => one.lost) - was.total(one => one.lost)
+    == was.trees.values().sum(tree => if tree.has_rotted() { tree.growing() } else { 0 })
+
   for _, tree in @trees {
     if tree.has_rotted() { @gone = @gone.plus(Tally.of(tree).once_rotten()) }
   }

@@ -23,6 +23,19 @@ pub type Tally {
 pub fn Tally.new() -> Tally { Tally {} }
 
 pub fn Tally.of(tree: Tree) -> Tally {
+  // A tree counts once, and each of its young by the stage that it has come to.
+  claim result.overcome + result.felled + result.alive == 1 and result.lost == 0
+  claim if tree.gallery is some(gallery) {
+    stages = gallery.occupants.map(one => one.stage)
+    result.flown == stages.count(stage => stage == :flown)
+      and result.starved == stages.count(stage => stage == :starved)
+      and result.killed
+        == stages.count(stage => stage is :killed_egg | :killed_larva | :killed_pupa)
+      and result.growing == stages.count(stage => stage is :egg | :feeding | :pupa)
+  } else {
+    result.laid == 0
+  }
+
   own = Tally {
     planted: Int(tree.was_planted),
     seeded: Int(not tree.was_planted),
