@@ -73,7 +73,13 @@ pub fn Forest.fell(edit self, id: Int) {
 pub fn Forest.strip(edit self, id: Int) -> Stripping {
   require @stand.trees.has(id)
   claim if result != :stripped { identical(self, old self) }
-  claim if old @stand.has_stripped(id) { result != :stripped }
+  claim (result == :stripped) == (old @stand.has_log(id) and not old @stand.has_stripped(id))
+  claim identical(@air, old @air) and identical(@dice, old @dice)
+  claim every number, was in old @swarm.beetles {
+    identical(@swarm.beetles[number], was)
+      or (was.hole?.tree == id and @swarm.beetles[number].has_let_go(was))
+  }
+
   claim every other, was in old @stand.trees { other == id or identical(@stand.trees[other], was) }
   claim if result == :stripped {
     @stand.total(one => one.killed) - old @stand.total(one => one.killed)

@@ -162,6 +162,7 @@ pub fn Tree.strip(edit self) -> Stripping {
   claim (result == :stripped) == ((old self).is_log() and not old @is_stripped)
   claim if result != :stripped { identical(self, old self) }
   claim if result == :stripped { @is_stripped and @growing() == 0 }
+  claim identical(@gallery?.tunnels, old @gallery?.tunnels)
 
   // It lies where it did, and rots at the usual time.
   claim identical(self, Tree { ..old self, is_stripped: @is_stripped, gallery: @gallery })
