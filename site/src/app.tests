@@ -806,7 +806,8 @@ test "every key that pans or zooms does the same, whichever button has the focus
   changed = List.filled_by(keys.size - 1, k => k + 1).filter(k => cards[k] != cards[k - 1])
   expect Set.of(changed.map(k => keys[k])) == Set.of(keys)
 
-  for label in Tool.all.map(tool => tool.label) + ["Field guide", "Peel", "Pause", "Fast forward"] {
+  others: List<Str> = ["Field guide", "Forester's record", "Peel", "Pause", "Fast forward"]
+  for label in Tool.all.map(tool => tool.label) + others {
     tab.focus(label)
     expect keys.map(key => card_after(tab, key)) == cards
   }
