@@ -135,6 +135,10 @@ pub fn Stand.step(edit self, seconds: F32, weather: Weather, watched: Int?, edit
     tree.age(seconds, weather.wetness() * water_share(tree.at, drinkers), watched == id)
   }
 
+  prove if watched is some(id) and (old self).is_tidy() and (old self).has_log(id) {
+    @has_log(id) and not @trees[id].has_rotted()
+  }
+
   @clear_rotten_logs()
 
   // Seeds fall everywhere, and come up in the gaps when the soil is moist.
@@ -145,6 +149,14 @@ pub fn Stand.step(edit self, seconds: F32, weather: Weather, watched: Int?, edit
 }
 
 fn Stand.clear_rotten_logs(edit self) {
+  // It takes the rotten logs, and leaves every other tree as it was.
+  claim @next_id == old @next_id
+  claim every id, tree in @trees {
+    not tree.has_rotted() and identical(old @trees.get(id), some(tree))
+  }
+
+  claim every id, tree in old @trees { tree.has_rotted() or @trees.has(id) }
+
   // What happened in a log stays counted after it's gone, and the young still inside it are lost.
   spec was = old self
   claim @total(one => one.planted) == was.total(one => one.planted)

@@ -118,6 +118,9 @@ pub fn Swarm.step(edit self, edit stand: Stand, edit air: Air, wind: Vec2, edit 
   // A beetle is counted as settled exactly when some tree gains a mother.
   claim @settled - old @settled == stand.mothers() - (old stand).mothers()
 
+  // A log stays a log.
+  claim every id: Int { stand.has_log(id) == (old stand).has_log(id) }
+
   // It changes nothing in a stripped log, and lands no beetle on one.
   claim stand.has_the_stripped_of(old stand)
   claim if (old self).keeps_off_the_stripped(old stand) { @keeps_off_the_stripped(stand) }
