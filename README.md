@@ -5,7 +5,7 @@ A spruce forest at dusk, with a few thousand bark beetles in it, drawn in the br
 - **Look** at a tree to see its resin and the two scents at its trunk.
 - **Plant** spruces. Close neighbors compete for water, and so make less resin.
 - **Water** a tree to quicken its resin, and to wash off beetles and scent.
-- **Fell** a tree. It has no defense then, and draws beetles.
+- **Fell** a tree. It has no defense then, and draws beetles. After a slip of the axe, press "Undo felling" or U.
 - **Strip** a fallen log's bark to kill the young under it. A dead tree's card says how many are growing.
 - **Touch a fallen log** with any other tool to peel it open. Its occupants go on chewing as you watch, and pointing at a tunnel tells you whose it is.
 - **Press R,** or the chart button at the top, for the forester's record, which shows whether your tending helps.
@@ -15,6 +15,20 @@ Drag or press the arrows to pan, and scroll, pinch or press + and − to zoom. S
     stet run      # serves it at http://127.0.0.1:8080
     stet prove    # proves the claims
     stet test     # runs the tests, some of them in Chromium
+
+## Questions for the owner
+
+- **Is it right that the offer to undo a felling ends once a beetle gets into the tree, or it's stripped?** The ticket doesn't name either case, and each clashes with a rule below. Nothing breeds in a living tree, and no tunnel or meal is ever struck out. Nothing ever gets into a stripped log, as it could if that were a tree again. Those rules are kept.
+- **Should a seedling that's planted right by the stump, before any time has passed, end the offer?** It does if the standing tree would have left it no room, since that felling couldn't be undone without a trace. Once time has passed, both may stand.
+
+## Undoing a felling
+
+- The last living tree that you felled can be stood up for ten seconds of the forest's own time, unless a beetle gets in, it's stripped or a seedling takes its room, as above. There's no going further back, and a new forest ends the offer. Felling a dead tree is never undone, and leaves the offer as it was.
+- It acts at once, with any tool and even while paused. The tree stands where it stood, with the size and the resin that it had, and goes on growing. It stops smelling of fresh wood, and what's in the air fades as usual.
+- Beetles that are still boring into it stay on, and meet its resin. Whatever else you did meanwhile stays done. If its log is open, that closes at once, and any other log stays open.
+- The record counts it as alive again, and no longer as felled. The chart's earlier readings stay as they were.
+- When nothing can be undone there's no button, and U says so and changes nothing. Showing the button moves no other.
+- A felling that's undone before any time has passed leaves no trace, and a forest in which nothing is undone plays out just as it did before there was undoing.
 
 ## Stripping
 
