@@ -14,6 +14,11 @@ import ./weather { Weather }
 const windthrow: [Vec2; _] = [vec2(92, 120), vec2(55, 60), vec2(160, 60)]
 const ticks_since_storm = 42 * ticks_a_second
 
+const ticks_to_undo = 10 * ticks_a_second
+
+// A living tree that the forester felled, and the tick on which they did.
+data Felling { tree: Int, ticks: Int }
+
 pub type Forest {
   pub readonly stand: Stand,
   pub readonly swarm: Swarm,
@@ -21,6 +26,7 @@ pub type Forest {
   pub readonly showers: List<Shower> = [],
   pub readonly ticks: Int = 0,
   dice: Dice,
+  last_felling: Felling? = none,
 }
   claim @stand.is_tidy()
   // No beetle is ever on a stripped log.
@@ -67,7 +73,27 @@ pub fn Forest.fell(edit self, id: Int) {
   claim @stand.total(one => one.felled) - old @stand.total(one => one.felled) == Int(was_alive)
   claim @stand.total(one => one.overcome) == old @stand.total(one => one.overcome)
 
+  if @stand.trees.get(id)?.is_alive() == true {
+    @last_felling = Felling { tree: id, ticks: @ticks }
+  }
+
   @stand.fell(id)
+}
+
+// The tree whose felling can be undone now, if there is one.
+pub fn Forest.undoable(self) -> Int? {
+  felling = try @last_felling
+  if @ticks - felling.ticks >= ticks_to_undo { return none }
+  tree = try @stand.trees.get(felling.tree)
+  if tree.can_stand_up() { felling.tree } else { none }
+}
+
+// Returns the tree that it stood up.
+pub fn Forest.undo_felling(edit self) -> Int? {
+  id = try @undoable()
+  @stand.trees[id].stand_up()
+  @last_felling = none
+  id
 }
 
 pub fn Forest.strip(edit self, id: Int) -> Stripping {

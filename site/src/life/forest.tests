@@ -194,3 +194,131 @@ test "a healthy tree that's felled and stripped never gets a mother, and is gone
 
   expect forest.ticks - felled_at == 115 * 20
 }
+
+// ## Undoing a felling
+
+fn pass(edit forest: Forest, ticks: Int) {
+  for _ in 0..ticks { forest.step() }
+}
+
+// The grown, living trees that no beetle is boring into.
+fn quiet_spruces(forest: Forest) -> List<Int> {
+  grown = forest.stand.trees.values().filter(tree => tree.is_alive() and tree.growth == 1)
+  grown.map(tree => tree.id).filter(id => borers(forest, id) == 0)
+}
+
+fn sapling(forest: Forest) -> Int {
+  forest.stand.trees.values().first_where(tree => tree.is_alive() and tree.growth < 0.5)?.id
+    else panic("the forest opens with saplings")
+}
+
+fn gold_tree(forest: Forest) -> Int {
+  forest.stand.trees.values().first_where(tree => not tree.is_alive() and not tree.is_fallen())?.id
+    else panic("the forest opens with a tree turning gold")
+}
+
+fn expect_no_undoing(before: Forest) {
+  var forest = copy before
+  expect forest.undoable() is none and forest.undo_felling() is none
+  expect forest == before
+}
+
+test "any living tree that's felled and stood up at once leaves the forest just as it was" {
+  set_time_limit(120s)
+  opening = Forest(1)
+  expect_no_undoing(opening)
+  for id, tree in opening.stand.trees {
+    var forest = copy opening
+    forest.fell(id)
+    if tree.is_alive() {
+      expect forest.undo_felling() == id and forest == opening
+    } else {
+      expect_no_undoing(forest)
+    }
+  }
+}
+
+test "a tree stands up as it was, falling or landed, and its scent fades from the air" {
+  set_time_limit(120s)
+  var forest = Forest(1)
+  id = quiet_spruces(forest)[0]
+  was = copy forest.stand.trees[id]
+  forest.fell(id)
+  pass(edit forest, each(20, 60))
+  down = copy forest
+  expect down.stand.trees[id].tilt() != 0 and down.stand.trees[id].odor().invitation > 0
+
+  expect forest.undo_felling() == id
+  tree = forest.stand.trees[id]
+  expect tree.is_alive() and tree.tilt() == 0 and tree.odor().invitation == 0
+  expect (tree.at, tree.height(), tree.radius()) == (was.at, was.height(), was.radius())
+  expect tree.resin == was.resin
+  expect forest.air == down.air and forest.swarm == down.swarm
+
+  pass(edit forest, 100)
+  heart = down.stand.trees[id].heart()
+  expect forest.air.smell(heart).invitation < down.air.smell(heart).invitation / 2
+}
+
+test "only the last living tree can be stood up, and felling the dead doesn't change that" {
+  set_time_limit(120s)
+  var forest = Forest(1)
+  (first, second, gold) = (quiet_spruces(forest)[0], quiet_spruces(forest)[1], gold_tree(forest))
+  for id in [first, second, gold, first] { forest.fell(id) }
+  expect forest.undo_felling() == second
+  expect_no_undoing(forest)
+
+  pass(edit forest, 40)
+  expect [first, second, gold].map(id => forest.stand.trees[id].is_log()) == [true, false, true]
+}
+
+test "the offer lasts ten seconds, even if the log is watched or the axe is swung again" {
+  set_time_limit(120s)
+  var forest = Forest(1)
+  id = sapling(forest)
+  growth = forest.stand.trees[id].growth
+  forest.fell(id)
+  for _ in 0..199 {
+    forest.step(watched: id)
+    forest.fell(id)
+  }
+
+  var late = copy forest
+  late.step()
+  expect_no_undoing(late)
+
+  expect forest.undo_felling() == id and forest.stand.trees[id].growth == growth
+  pass(edit forest, 20)
+  expect forest.stand.trees[id].growth > growth
+}
+
+test "the offer ends on the tick that a beetle gets in, and until then its borers meet resin" {
+  set_time_limit(120s)
+  var forest = Forest(1)
+  living = forest.stand.trees.values().filter(tree => tree.is_alive() and tree.resin.units > 90)
+  tree = living.max_by(one => borers(forest, one.id)) else panic("there are trees")
+  forest.fell(tree.id)
+  var in_time = copy forest
+  while forest.stand.trees[tree.id].mothers() == 0 {
+    in_time = copy forest
+    forest.step()
+  }
+
+  expect_no_undoing(forest)
+  expect in_time.undo_felling() == tree.id
+  in_time.step()
+  stood = in_time.stand.trees[tree.id]
+  expect stood.is_alive() and stood.repelled > tree.repelled
+}
+
+test "a stripped log can't be stood up, but stripping another leaves the offer" {
+  set_time_limit(120s)
+  var forest = Forest(1)
+  fell_and_strip(edit forest, sapling(forest))
+  expect_no_undoing(forest)
+
+  id = sapling(forest)
+  forest.fell(id)
+  fell_and_strip(edit forest, gold_tree(forest))
+  expect forest.undo_felling() == id
+}

@@ -59,10 +59,10 @@ pub type Tree {
   claim every method except [receive] {
     @resin.spent == old @resin.spent and @resin.made >= old @resin.made
   }
-  claim every method except [receive, fell] { @is_alive() == (old self).is_alive() }
-  // Where it came from never changes, and nor does what killed it.
+  claim every method except [receive, fell, stand_up] { @is_alive() == (old self).is_alive() }
+  // Where it came from never changes, and nor does what killed it, unless a felling is undone.
   claim every method { @was_planted == old @was_planted }
-  claim every method except [fell] { @was_felled == old @was_felled }
+  claim every method except [fell, stand_up] { @was_felled == old @was_felled }
   claim if @was_felled { @dead_for is not none }
   // It keeps the one gallery, which only ever grows.
   claim every method {
@@ -156,6 +156,18 @@ pub fn Tree.fell(edit self) {
   if @is_alive() { @was_felled = true }
   @dead_for = @dead_for else 0
   @fallen_for = @fallen_for else 0
+}
+
+// It's too late once a beetle has got in, since nothing breeds in a living tree and no tunnel is
+// ever struck out. A stripped log has to stay closed to beetles for good.
+pub fn Tree.can_stand_up(self) -> Bool { @was_felled and @gallery is none and not @is_stripped }
+
+pub fn Tree.stand_up(edit self) {
+  proved require @can_stand_up()
+  claim old @was_felled
+  claim identical(self, Tree { ..old self, was_felled: false, dead_for: none, fallen_for: none })
+
+  (@was_felled, @dead_for, @fallen_for) = (false, none, none)
 }
 
 pub fn Tree.strip(edit self) -> Stripping {
