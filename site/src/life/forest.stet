@@ -59,7 +59,14 @@ pub fn Forest.plant(edit self, at: Vec2) -> Planting {
   claim @stand.total(one => one.planted) - old @stand.total(one => one.planted)
     == Int(result == :planted)
 
-  @stand.plant(at, edit @dice)
+  // A felling that's undone before any time has passed must leave no trace, and a seedling that
+  // only had room because of it would be one.
+  takes_its_room = @last_felling is some(felling)
+    and felling.ticks == @ticks
+    and @stand.would_crowd(felling.tree, at)
+  planting = @stand.plant(at, edit @dice)
+  if planting == :planted and takes_its_room { @last_felling = none }
+  planting
 }
 
 pub fn Forest.water(edit self, at: Vec2) {

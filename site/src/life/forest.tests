@@ -322,3 +322,62 @@ test "a stripped log can't be stood up, but stripping another leaves the offer" 
   fell_and_strip(edit forest, gold_tree(forest))
   expect forest.undo_felling() == id
 }
+
+type Deed = plant(u8, u8) | water(u8, u8) | strip(u8) | fell_dead(u8)
+
+// Planting and watering are done close to `near`, where a felling is likeliest to matter to them.
+fn carry_out(deed: Deed, near: Vec2, dead: [Int], edit forest: Forest) {
+  match deed {
+    :plant(x, y) => _ = forest.plant(near + vec2(F32(x) - 128, F32(y) - 128) / 12)
+    :water(x, y) => forest.water(near + vec2(F32(x) - 128, F32(y) - 128) / 12)
+    :strip(k) => _ = forest.strip(dead[Int(k) % dead.size])
+    :fell_dead(k) => forest.fell(dead[Int(k) % dead.size])
+  }
+}
+
+test "whatever is done while paused, a felling can be undone exactly when that leaves no trace" {
+  set_time_limit(120s)
+  opening = Forest(1)
+  dead = opening.stand.trees.keys().filter(id => not opening.stand.trees[id].is_alive())
+  var dice = Dice(1), (undone, refused) = (0, 0)
+  for id, tree in opening.stand.trees {
+    if not tree.is_alive() { continue }
+    var slipped = copy opening, careful = copy opening
+    slipped.fell(id)
+    for _ in 0..8 {
+      (a, b) = (u8(dice.below(256)), u8(dice.below(256)))
+      deed = [Deed.plant(a, b), :water(a, b), :strip(a), :fell_dead(a)][dice.below(4)]
+      carry_out(deed, tree.at, dead, edit slipped)
+      carry_out(deed, tree.at, dead, edit careful)
+    }
+
+    if slipped.undo_felling() == id {
+      undone += 1
+      expect slipped == careful
+    } else {
+      refused += 1
+      expect slipped.stand.trees.any((other, one) => {
+        other != id and one.was_planted and (one.at - tree.at).length() < 7
+      })
+    }
+  }
+
+  expect undone > 20 and refused > 20
+}
+
+test "a seedling by the stump only ends the offer if it's planted before any time has passed" {
+  var dice = Dice(1), stand = Stand.empty()
+  id = stand.add(vec2(100, 60), 1, edit dice)
+  var forest = Forest { stand, swarm: Swarm.empty(), air: Air(), dice }
+  forest.fell(id)
+  expect forest.plant(vec2(103, 60)) == :too_close and forest.plant(vec2(93, 60)) == :planted
+  expect forest.undoable() == id
+
+  var later = copy forest
+  expect forest.plant(vec2(105, 60)) == :planted
+  expect_no_undoing(forest)
+
+  later.step()
+  expect later.plant(vec2(105, 60)) == :planted and later.undo_felling() == id
+  expect later.stand.trees.count((_, tree) => tree.was_planted) == 2
+}

@@ -103,6 +103,11 @@ fn Stand.check_spot(self, at: Vec2, gap: F32) -> Planting {
   if is_taken { :too_close } else { :planted }
 }
 
+// Whether this tree, standing, would leave no room to plant at a spot.
+pub fn Stand.would_crowd(self, id: Int, at: Vec2) -> Bool {
+  @trees.get(id) is some(tree) and (tree.at - at).length() < planting_gap
+}
+
 // A planted seedling is watered in.
 pub fn Stand.plant(edit self, at: Vec2, edit dice: Dice) -> Planting {
   planting = @check_spot(at, planting_gap)
