@@ -750,6 +750,30 @@ test "each count has its own line as the forest runs on, and a new forest starts
   expect record_on(tab) == ("{alive} 0 0 0 0 {alive}", "{growing} 0 0 0 0 0 {growing}")
 }
 
+const nothing_to_undo = "No felling can be undone now."
+
+test "U is refused at the start, undoes a felling once however long it's held, and is in the guide" {
+  set_time_limit(480s)
+  (tab, world) = (open_forest(), twin())
+  tab.press("u")
+  wait(100ms)
+  expect tab.is_visible(nothing_to_undo) and tab.is_visible("89 trees")
+  wait(4s)
+
+  tab.click("Fell")
+  touch(tab, pixel_of(world, quiet_tree(world), 0.6))
+  expect tab.is_visible("88 trees")
+  tab.key_down("u")
+  tab.key_repeat("u")
+  tab.key_up("u")
+  wait(100ms)
+  expect tab.is_visible("89 trees") and not tab.is_visible(nothing_to_undo)
+
+  tab.press("?")
+  (labels, keys) = (tab.texts(css(".guide dt")), tab.texts(css(".guide dd")))
+  expect labels.find("Undo felling").map(row => keys[row]) == "U"
+}
+
 test "the keys choose tools and speeds, and the guide can start a new forest" {
   set_time_limit(480s)
   tab = open_forest()

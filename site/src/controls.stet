@@ -36,6 +36,7 @@ pub type Shortcut =
   | hurry
   | next_log
   | close_log
+  | undo_felling
   | record
   | guide
   | aim(Vec2)
@@ -47,6 +48,7 @@ pub live commands = Tool.all.map(one => Command {
   keys: one.key,
 })
   + [
+    Command { id: Shortcut.undo_felling, label: "Undo felling", keys: "u" },
     Command { id: Shortcut.pause, label: "Pause or play", keys: "p" },
     Command { id: Shortcut.hurry, label: "Fast forward", keys: "f" },
     Command { id: Shortcut.next_log, label: "Peel the next log", keys: "l" },
@@ -67,6 +69,7 @@ pub fn run(shortcut: Shortcut) {
     :hurry => @speed = if @speed == :fast { :normal } else { :fast }
     :next_log => ask(:next_log)
     :close_log => ask(:close_log)
+    :undo_felling => ask(:undo_felling)
     :record => @shows_record = not @shows_record
     :guide => @shows_guide = not @shows_guide
     :aim(way) => _ = move_sight(way * sight_step)
@@ -84,7 +87,7 @@ fn move_sight(by: Vec2) -> Vec2 {
   pixel
 }
 
-// A felling can't be undone, so a sight that wasn't in view is only brought into it.
+// Not every touch can be undone, so a sight that wasn't in view is only brought into it.
 fn touch_at_sight() {
   before = @sight
   pixel = move_sight(Vec2.zero())
@@ -98,8 +101,8 @@ pub fn press_key(event: KeyEvent) {
   // No button has a use for those keys, so they're the page's own wherever the focus is.
   on_page = KeyEvent { ..event, target_is_self: true }
   if @listener.press(event, @commands) is some(shortcut) {
-    // A key that's held goes on aiming, but only touches once, as a mouse's button does.
-    if shortcut != :touch or not event.repeat { run(shortcut) }
+    // A key that's held goes on aiming, but only touches or undoes once, as a mouse's button does.
+    if shortcut is not :touch | :undo_felling or not event.repeat { run(shortcut) }
   } else if gestures.key(on_page, F64(width), F64(height)) is some(motion) {
     follow(motion)
   }

@@ -30,6 +30,10 @@ pub view Guide() {
       "lands on it again. Point at the dead trees to see which have the most young growing, and "
       "open the forester's record to see whether your tending helps."
     </p>
+    <p>
+      "If you fell a living tree by mistake, you have ten seconds to undo that. It's too late once a "
+      "beetle has got into it, or you've stripped it."
+    </p>
     <p>"Drag or press the arrows to look around, and scroll, pinch or press + and − to zoom."</p>
     <shortcuts.Sheet commands={controls.commands}/>
     <footer>

@@ -106,6 +106,7 @@ fn Notebook.look_round(edit self, forest: Forest, birth: Cause, death: Cause) {
   for id, tree in forest.stand.trees {
     if not @born.has(id) { @born[id] = birth }
     if tree.dead_for is not none and not @dead.has(id) { @dead[id] = death }
+    if tree.dead_for is none and @dead.get(id) == :axe { _ = @dead.swap_remove(id) }
     if tree.gallery is some(gallery) { @young[id] = gallery.occupants.map(one => one.stage) }
   }
 }
@@ -131,7 +132,7 @@ fn Notebook.totals(self, forest: Forest) -> List<Int> {
   ]
 }
 
-type Deed = plant(u8, u8) | water(u8, u8) | fell(u8) | strip(u8) | clear_cut
+type Deed = plant(u8, u8) | water(u8, u8) | fell(u8) | strip(u8) | clear_cut | undo
 
 fn place(x: u8, y: u8) -> Vec2 { vec2(F32(x), F32(y) / 2) }
 
@@ -143,6 +144,7 @@ fn carry_out(deed: Deed, edit forest: Forest) {
     :fell(k) => if not ids.is_empty() { forest.fell(ids[Int(k) % ids.size]) }
     :strip(k) => if not dead.is_empty() { _ = forest.strip(dead[Int(k) % dead.size]) }
     :clear_cut => for id in ids { forest.fell(id) }
+    :undo => _ = forest.undo_felling()
   }
 }
 
@@ -181,6 +183,12 @@ test "the record agrees with a notebook through a clear-cut, until those logs ha
 
   counts = expect_to_match_a_notebook(deeds, seed)
   expect (trees_in(counts) + young_in(counts)[..6]).find(0) is none
+}
+
+test "the record agrees with a notebook when fellings are undone" {
+  set_time_limit(120s)
+  deeds = [Deed.fell(3), :undo, :fell(3), :fell(7), :undo, :undo, :fell(9), :water(0, 0), :undo]
+  expect expect_to_match_a_notebook(deeds, 1).felled == 1
 }
 
 type Deeds = List<Deed> where it.size <= 8

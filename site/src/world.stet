@@ -19,6 +19,7 @@ pub type Request =
   | next_log
   | close_log
   | strip_open_log
+  | undo_felling
   | new_forest
 
 pub table Refusal  | text: Str {
@@ -27,6 +28,7 @@ pub table Refusal  | text: Str {
   no_logs          | "There are no logs just now. Fell a tree, or wait for one to fall."
   not_a_log        | "Only a fallen log can be stripped."
   already_stripped | "That log is already stripped."
+  nothing_to_undo  | "No felling can be undone now."
 }
 
 // `unspent` is the time that has passed since the forest's last tick, and `pointer` is a pixel.
@@ -63,6 +65,7 @@ pub fn World.handle(edit self, request: Request) -> Refusal? {
     :next_log => return @open_next_log()
     :close_log => @close_log()
     :strip_open_log => if @peel?.tree is some(id) { return @strip(id) }
+    :undo_felling => return @undo_felling()
     :new_forest => {
       (@forest, @seed, @peel) = (Forest(@seed +% 1), @seed +% 1, none)
       @record = Record(@forest)
@@ -114,6 +117,13 @@ fn World.strip(edit self, id: Int) -> Refusal? {
     :already_stripped => return :already_stripped
   }
 
+  none
+}
+
+// Only a log can be open, so there's no time to roll this one's bark back.
+fn World.undo_felling(edit self) -> Refusal? {
+  id = @forest.undo_felling() else return :nothing_to_undo
+  if @peel?.tree == id { @peel = none }
   none
 }
 

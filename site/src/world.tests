@@ -175,3 +175,88 @@ test "anywhere on an open log, the pointer tells of a tunnel that's drawn there,
     }
   }
 }
+
+// ## Undoing a felling
+
+// Fells the first tree in view that passes this test, by touching it.
+fn fell_one(edit world: World, is_so: fn(Tree) -> Bool) -> Int {
+  stand = world.forest.stand
+  tree = stand.trees.values()
+      .first_where(one => is_so(one) and tree_at(stand, point_on(one, 0.7)) == one.id)
+    else panic("there's such a tree in view")
+  (id, pixel) = (tree.id, world.camera.to_window(point_on(tree, 0.7)))
+  expect world.handle(:touch(pixel, :fell)) is none and world.forest.stand.trees[id].is_fallen()
+  id
+}
+
+fn is_sapling(tree: Tree) -> Bool { tree.is_alive() and not tree.is_host() }
+
+fn expect_no_undoing(before: World) {
+  var world = copy before
+  expect world.handle(:undo_felling) == :nothing_to_undo
+  expect world == before
+}
+
+test "after a felling that's undone at once, seven minutes go as they do with no felling" {
+  set_time_limit(240s)
+  var world = World(1)
+  expect_no_undoing(world)
+  _ = fell_one(edit world, tree => tree.is_alive() and tree.growth == 1 and tree.resin.units > 90)
+  expect world.handle(:undo_felling) is none and world == World(1)
+
+  for _ in 0..7 * 60 * 20 { world.advance(tick, 1) }
+  counts = world.record.counts(world.forest)
+  expect (counts.overcome, counts.felled, counts.alive) == (83, 0, 65)
+}
+
+test "undoing changes the record's counts, but none of the chart's readings" {
+  var world = World(1)
+  _ = fell_one(edit world, is_sapling)
+  world.advance(3, 1)
+  down = copy world
+  expect world.handle(:undo_felling) is none
+  (was, now) = (down.record.counts(down.forest), world.record.counts(world.forest))
+  expect (was.felled, now.felled, now.alive) == (1, 0, was.alive + 1)
+  expect world.record.readings == down.record.readings
+
+  // Beetles kill another tree in the first second.
+  expect world.record.readings[..3].map(reading => reading.trees) == [89, 87, 87]
+}
+
+test "undoing puts away the tree's own log if that's open or closing, and leaves any other open" {
+  set_time_limit(120s)
+  var opening = World(1)
+  id = fell_one(edit opening, is_sapling)
+  opening.advance(2, 1)
+  is_closing = each(false, true)
+  var opened = List<Int>()
+  for _ in 0..4 {
+    _ = opening.handle(:next_log)
+    opening.advance(2, 0)
+    open = opening.peel?.tree else panic("a log is open")
+    opened.push(open)
+
+    var world = copy opening
+    if is_closing { _ = world.handle(:close_log) }
+    peel = copy world.peel
+    expect world.handle(:undo_felling) is none and world.forest.stand.trees[id].is_alive()
+    expect world.peel == if open == id { none } else { peel }
+  }
+
+  expect opened.count(open => open == id) == 1
+}
+
+test "the ten seconds are the forest's own, and a new forest ends the offer" {
+  set_time_limit(120s)
+  var world = World(1)
+  id = fell_one(edit world, is_sapling)
+  world.advance(2.25, 4)
+  world.advance(60, 0)
+  expect world.forest.undoable() == id
+
+  var late = copy world
+  late.advance(0.5, 4)
+  expect_no_undoing(late)
+  _ = world.handle(:new_forest)
+  expect_no_undoing(world)
+}
