@@ -31,6 +31,9 @@ canvas { position: fixed; inset: 0; width: 100%; height: 100%; max-width: none; 
 .dock .row + .row { margin-left: 0.25rem; padding-left: 0.4rem; border-left: 1px solid #ffffff24; }
 .panel button[aria-pressed="true"] { color: #24160a; background: #f0b356; }
 .hint { margin: 0; text-align: center; color: #f3ead9; padding: 0.15rem 0.75rem; border-radius: 0.8rem; background: #0b1412b0; }
+/* The dock grows upward, so a button beside the hint moves none of those below. */
+.hint-line { display: flex; align-items: end; gap: 0.4rem; }
+.undo { flex: none; pointer-events: auto; }
 
 @media (max-width: 640px) {
   .dock button { flex-direction: column; gap: 0; height: 2.9rem; min-width: 0; padding: 0 0.25rem; font-size: 0.7rem; }

@@ -89,7 +89,7 @@ view Page() {
       }
       if report.tree is some(tree) { <TreeCard tree={tree}/> }
       if @record_shown is some((counts, chart)) { <RecordPanel counts={counts} chart={chart}/> }
-      <Toolbar log={report.log}/>
+      <Toolbar log={report.log} can_undo={report.can_undo}/>
       if controls.sight is some(pixel) {
         <div class="sight" style.left="{pixel.x}px" style.top="{pixel.y}px"></div>
       }

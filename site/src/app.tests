@@ -1,5 +1,5 @@
 import shading { Vec2, Vec3 }
-import test_tabs { BrowserTab, TestColor, becomes_true, css, open_blank_tab, open_tab, wait }
+import test_tabs { BrowserTab, TestColor, becomes_true, css, open_blank_tab, open_tab, role, wait }
 import ./life/cut { Cut }
 import ./life/gallery { Gallery, Occupant, Stage }
 import ./life/ground
@@ -774,6 +774,156 @@ test "U is refused at the start, undoes a felling once however long it's held, a
   expect labels.find("Undo felling").map(row => keys[row]) == "U"
 }
 
+fn offers_undo(tab: BrowserTab) -> Bool { tab.count(role(:button, "Undo felling")) == 1 }
+
+// The record's last two counts of trees, which are the felled and those alive now.
+fn felled_and_alive(tab: BrowserTab) -> List<Text> {
+  wait(100ms)
+  tab.texts(css(".record .trees dd"))[4..]
+}
+
+// The toast covers some of the trees, so this points at the sky and waits for it to go.
+fn expect_no_undoing(tab: BrowserTab) {
+  expect not offers_undo(tab) and not tab.is_visible(nothing_to_undo)
+  before = record_on(tab)
+  tab.press("u")
+  expect record_on(tab) == before and tab.is_visible(nothing_to_undo)
+  hover(tab, vec2(400, 20))
+  wait(3s)
+}
+
+fn card_at(tab: BrowserTab, pixel: Vec2) -> List<Text> {
+  hover(tab, pixel)
+  tab.texts(css(".tree-card :is(h2, dd)"))
+}
+
+// The forest with Fell chosen and the record shown, which covers the left of the window.
+fn open_with_axe() -> BrowserTab {
+  tab = open_forest()
+  for key in ["4", "r"] { tab.press(key) }
+  tab
+}
+
+// The crowns to the right of the record, nearest first, of the trees that pass this test and have
+// no beetle boring in.
+fn crowns_in_reach(world: World, is_so: fn(Tree) -> Bool) -> List<Vec2> {
+  (stand, beetles) = (world.forest.stand, world.forest.swarm.beetles)
+  stand.trees.values()
+    .filter(tree => is_so(tree) and tree_at(stand, point_on(tree, 0.6)) == tree.id)
+    .filter(tree => beetles.all(beetle => beetle.hole?.tree != tree.id))
+    .sorted_by(tree => -tree.at.y)
+    .map(tree => pixel_of(world, tree, 0.6))
+    .filter(pixel => 400 < pixel.x < 780 and 180 < pixel.y < 370)
+}
+
+fn healthy_crowns(world: World) -> List<Vec2> {
+  crowns_in_reach(world, tree => tree.is_alive() and tree.growth == 1 and tree.resin.units > 90)
+}
+
+test "the button shows after a felling, undoes it and goes, and the keys still work" {
+  set_time_limit(480s)
+  (tab, crown) = (open_with_axe(), healthy_crowns(twin())[0])
+  card = card_at(tab, crown)
+  expect card[0] == "A healthy spruce"
+  expect_no_undoing(tab)
+
+  touch(tab, crown)
+  expect felled_and_alive(tab) == ["1", "88"] and offers_undo(tab)
+  tab.click("Undo felling")
+  expect felled_and_alive(tab) == ["0", "89"] and not offers_undo(tab)
+  expect card_at(tab, crown) == card
+  tab.press("3")
+  expect tab.attribute("Water", "aria-pressed") == "true"
+}
+
+test "a tree that has landed stands up green with its resin, whatever the tool, and can fall again" {
+  set_time_limit(480s)
+  (tab, world) = (open_forest(), twin())
+  (trunk, crown) =
+    (pixel_of(world, quiet_tree(world), 0.15), pixel_of(world, quiet_tree(world), 0.6))
+  card = card_at(tab, crown)
+  expect card[0] == "A healthy spruce" and card[2] == "0"
+  tab.click("Fell")
+  touch(tab, crown)
+  play_for(tab, 3s)
+  tab.click("Water")
+  down = look(tab, [trunk])
+  expect card_at(tab, crown).get(1) != card[1]
+
+  tab.press("u")
+  expect card_at(tab, crown)[..2] == card[..2]
+  up = look(tab, [trunk, crown])
+  expect is_warm(up[0]) and up[0].r > down[0].r + 30 and is_green(up[1])
+
+  tab.click("Fell")
+  touch(tab, crown)
+  tab.press("r")
+  expect felled_and_alive(tab)[0] == "1"
+  tab.click("Undo felling")
+  expect felled_and_alive(tab)[0] == "0"
+}
+
+test "of two fellings only the second can be undone" {
+  set_time_limit(480s)
+  (tab, crowns) = (open_with_axe(), healthy_crowns(twin()))
+  for crown in crowns[..2] { touch(tab, crown) }
+  tab.press("u")
+  expect crowns[..2].map(crown => card_at(tab, crown)[0]) == ["Falling", "A healthy spruce"]
+  expect_no_undoing(tab)
+  expect felled_and_alive(tab) == ["1", "88"]
+}
+
+test "felling the gold tree is never undone, and leaves the offer as it was" {
+  set_time_limit(480s)
+  (tab, world) = (open_forest(), twin())
+  (healthy, gold) = (healthy_crowns(world)[0], pixel_of(world, gold_tree(world), 0.7))
+  is_alone = each(false, true)
+  tab.click("Fell")
+  if not is_alone { touch(tab, healthy) }
+  touch(tab, gold)
+  tab.press("r")
+  if is_alone { expect_no_undoing(tab) } else { tab.press("u") }
+  expect felled_and_alive(tab) == ["0", "89"]
+  expect card_at(tab, healthy)[0] == "A healthy spruce"
+
+  tab.press("r")
+  play_for(tab, 2s)
+  var log = copy gold_tree(world)
+  log.fell()
+  log.age(2, 0.5, false)
+  expect card_at(tab, pixel_of(world, log, 0.5))[0] == "A fallen log"
+}
+
+test "the offer outlasts nine seconds of play and a minute's pause, but not eleven seconds" {
+  set_time_limit(480s)
+  tab = open_with_axe()
+  crown = crowns_in_reach(twin(), tree => tree.is_alive() and not tree.is_host())[0]
+  card = card_at(tab, crown)
+  expect card[0] == "A sapling, too thin for beetles"
+  played = each(9s, 11s)
+  touch(tab, crown)
+  play_for(tab, played)
+  wait(1m)
+  if played == 9s {
+    tab.click("Undo felling")
+    expect felled_and_alive(tab)[0] == "0" and card_at(tab, crown)[..2] == card[..2]
+  } else {
+    expect_no_undoing(tab)
+    expect felled_and_alive(tab)[0] == "1"
+  }
+}
+
+test "a new forest ends the offer" {
+  set_time_limit(480s)
+  tab = open_with_axe()
+  touch(tab, healthy_crowns(twin())[0])
+  expect offers_undo(tab)
+  tab.press("?")
+  tab.click("Start a new forest")
+  expect felled_and_alive(tab)[0] == "0"
+  expect_no_undoing(tab)
+}
+
 test "the keys choose tools and speeds, and the guide can start a new forest" {
   set_time_limit(480s)
   tab = open_forest()
@@ -938,6 +1088,31 @@ test "the panels fit a phone" {
   wait(100ms)
   tab.click("Strip this log")
   expect_to_fit_a_phone(tab)
+}
+
+test "the button to undo moves no other, and fits a phone with each tool and over an open log" {
+  set_time_limit(480s)
+  tab = open_forest()
+  var world = twin()
+  across = each(800, 360)
+  tab.resize(across, 740)
+  world.camera.resize(vec2(F32(across), 740))
+  tab.press("4")
+  wait(100ms)
+  others = tab.bounding_boxes(css("button"))
+  crowns = world.forest.stand.trees.values().map(tree => pixel_of(world, tree, 0.6))
+  touch(tab, crowns.min_by(at => (at - vec2(180, 300)).length()) else panic("there are trees"))
+  expect offers_undo(tab) and tab.bounding_boxes(css("button:not(.undo)")) == others
+
+  tab.resize(360, 740)
+  tab.press("r")
+  for key in ["1", "2", "3", "4", "5", "l"] {
+    tab.press(key)
+    expect_to_fit_a_phone(tab)
+    button = tab.bounding_box(css(".undo"))
+    expect button.x >= 0 and button.x + button.width <= 360
+    expect not tab.overflows_horizontally(css(".undo"))
+  }
 }
 
 test "in a low window, the keys can reach the record and scroll to its chart" {

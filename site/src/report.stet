@@ -7,7 +7,14 @@ import ./rules/resin { most_vigor }
 import ./world { World }
 
 // `tree` is the one under the pointer, and `log` is the one that's been peeled open.
-pub data Report { living: Int, beetles: Int, spell: Spell, tree: TreeReport?, log: LogReport? }
+pub data Report {
+  living: Int,
+  beetles: Int,
+  spell: Spell,
+  tree: TreeReport?,
+  log: LogReport?,
+  can_undo: Bool,
+}
 
 pub table Condition | label: Str {
   sapling           | "A sapling, too thin for beetles"
@@ -51,6 +58,7 @@ pub fn Report.of(world: World) -> Report {
     spell: world.forest.weather().spell(),
     tree: world.tree_under_pointer().map(id => TreeReport.of(trees[id], world)),
     log: world.peel.map(peel => LogReport.of(trees[peel.tree], world.occupant_under_pointer())),
+    can_undo: world.forest.undoable() is not none,
   }
 }
 

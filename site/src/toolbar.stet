@@ -5,14 +5,22 @@ import ./report { LogReport }
 import ./tools { Speed, Tool }
 
 // While a log is open, its buttons take the place of the tools.
-pub view Toolbar(log: LogReport?) {
+pub view Toolbar(log: LogReport?, can_undo: Bool) {
   live hint = match log {
     some(open) => open.story else "Point at a tunnel to learn who chewed it, or zoom in."
     none => controls.tool.hint
   }
 
   <footer class="dock">
-    <p class="hint">{@hint}</p>
+    <div class="hint-line">
+      <p class="hint">{@hint}</p>
+      if can_undo {
+        <button class="primary undo" on.click={controls.ask(:undo_felling)}>
+          <Icon name={icons.undo_2}/>
+          <span>"Undo felling"</span>
+        </button>
+      }
+    </div>
     <div class="panel row">
       if log is none { <Tools/> }
       <div class="row" role="group" aria-label="Logs">
