@@ -122,6 +122,16 @@ fn World.strip(edit self, id: Int) -> Refusal? {
 
 // Only a log can be open, so there's no time to roll this one's bark back.
 fn World.undo_felling(edit self) -> Refusal? {
+  spec offered = old @forest.undoable()
+  claim if offered is some(id) {
+    result is none and @forest.stand.trees[id].is_alive()
+  } else {
+    result == :nothing_to_undo and identical(self, old self)
+  }
+
+  claim identical(@record, old @record)
+  claim identical(@peel, if old @peel?.tree == offered { none } else { old @peel })
+
   id = @forest.undo_felling() else return :nothing_to_undo
   if @peel?.tree == id { @peel = none }
   none

@@ -33,6 +33,11 @@ pub type Forest {
   claim @swarm.keeps_off_the_stripped(@stand)
   // Once a log is stripped, nothing gets into it, is chewed in it or flies out of it, ever.
   claim every method except [strip] { @stand.has_the_stripped_of(old @stand) }
+  // The last felling is in the past.
+  claim @ticks >= 0 and (if @last_felling is some(felling) { 0 <= felling.ticks <= @ticks })
+  // Only a felling offers an undo, and nothing but that, undoing or planting forgets the last one.
+  claim every method except [fell] { @last_felling is none or @last_felling == old @last_felling }
+  claim every method except [fell, undo_felling, plant] { @last_felling == old @last_felling }
 
 // The forest is first seen some while after a storm, so that it already has a story to show. Even
 // the first logs' galleries were chewed by beetles that found their own way there.
@@ -58,6 +63,11 @@ pub fn Forest.weather(self) -> Weather { Weather.at(@time()) }
 pub fn Forest.plant(edit self, at: Vec2) -> Planting {
   claim @stand.total(one => one.planted) - old @stand.total(one => one.planted)
     == Int(result == :planted)
+  claim if old @last_felling is some(felling) {
+    spec is_by_stump =
+      old @stand.trees.get(felling.tree) is some(tree) and (tree.at - at).length() < 7
+    (@last_felling is none) == (result == :planted and felling.ticks == @ticks and is_by_stump)
+  }
 
   // A felling that's undone before any time has passed must leave no trace, and a seedling that
   // only had room because of it would be one.
@@ -80,6 +90,13 @@ pub fn Forest.fell(edit self, id: Int) {
   claim @stand.total(one => one.felled) - old @stand.total(one => one.felled) == Int(was_alive)
   claim @stand.total(one => one.overcome) == old @stand.total(one => one.overcome)
 
+  // Felling a living tree can be undone, and felling a dead one leaves the offer as it was.
+  claim if was_alive {
+    @undoable() == id and @last_felling == Felling { tree: id, ticks: @ticks }
+  } else {
+    @undoable() == (old self).undoable() and @last_felling == old @last_felling
+  }
+
   if @stand.trees.get(id)?.is_alive() == true {
     @last_felling = Felling { tree: id, ticks: @ticks }
   }
@@ -89,6 +106,17 @@ pub fn Forest.fell(edit self, id: Int) {
 
 // The tree whose felling can be undone now, if there is one.
 pub fn Forest.undoable(self) -> Int? {
+  claim every id: Int {
+    (result == id)
+      == (@last_felling is some(felling)
+        and felling.tree == id
+        and @ticks - felling.ticks < 10 * ticks_a_second
+        and @stand.trees.get(id) is some(tree)
+        and tree.was_felled
+        and tree.gallery is none
+        and not tree.is_stripped)
+  }
+
   felling = try @last_felling
   if @ticks - felling.ticks >= ticks_to_undo { return none }
   tree = try @stand.trees.get(felling.tree)
@@ -97,10 +125,42 @@ pub fn Forest.undoable(self) -> Int? {
 
 // Returns the tree that it stood up.
 pub fn Forest.undo_felling(edit self) -> Int? {
+  claim result == (old self).undoable() and @undoable() is none
+  claim if result is none { identical(self, old self) }
+  claim if result is some(id) {
+    (was, now) = (old @stand.trees[id], @stand.trees[id])
+    now.is_alive()
+      and not now.is_fallen()
+      and identical((now.growth, now.resin), (was.growth, was.resin))
+  }
+
+  // It touches no other tree, no beetle and no scent.
+  claim identical(self, Forest { ..old self, stand: @stand, last_felling: @last_felling })
+  claim every id, was in old @stand.trees { result == id or identical(@stand.trees[id], was) }
+
+  // It brings back no tree that beetles killed, and takes away nothing that they did.
+  claim @stand.total(one => one.overcome) == old @stand.total(one => one.overcome)
+  claim every id, was in old @stand.trees { identical(@stand.trees[id].gallery, was.gallery) }
+  claim old @stand.total(one => one.felled) - @stand.total(one => one.felled)
+    == Int(result is not none)
+
   id = try @undoable()
   @stand.trees[id].stand_up()
   @last_felling = none
   id
+}
+
+spec fn after_a_slip(before: Forest, id: Int) -> Forest {
+  var forest = before
+  forest.fell(id)
+  _ = forest.undo_felling()
+  forest
+}
+
+// All that's lost is the offer to undo an earlier felling.
+pub proof fn a_felling_undone_at_once_leaves_no_trace(forest: Forest, id: Int) {
+  require forest.stand.trees.get(id)?.is_alive() == true
+  claim identical(after_a_slip(forest, id), Forest { ..forest, last_felling: none })
 }
 
 pub fn Forest.strip(edit self, id: Int) -> Stripping {

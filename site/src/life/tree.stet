@@ -64,6 +64,13 @@ pub type Tree {
   claim every method { @was_planted == old @was_planted }
   claim every method except [fell, stand_up] { @was_felled == old @was_felled }
   claim if @was_felled { @dead_for is not none }
+  // One that beetles killed never comes back.
+  claim every method { (old self).is_alive() or old @was_felled or not @is_alive() }
+  // It never moves, and while it's down it keeps the size and the resin that it had.
+  claim every method { identical((@at, @stature), old (@at, @stature)) }
+  claim every method {
+    if not (old self).is_alive() { identical((@growth, @resin), old (@growth, @resin)) }
+  }
   // It keeps the one gallery, which only ever grows.
   claim every method {
     if old @gallery is some(was) {
@@ -164,7 +171,6 @@ pub fn Tree.can_stand_up(self) -> Bool { @was_felled and @gallery is none and no
 
 pub fn Tree.stand_up(edit self) {
   proved require @can_stand_up()
-  claim old @was_felled
   claim identical(self, Tree { ..old self, was_felled: false, dead_for: none, fallen_for: none })
 
   (@was_felled, @dead_for, @fallen_for) = (false, none, none)
@@ -208,6 +214,8 @@ pub fn Tree.age(edit self, seconds: F32, wetness: F32, is_watched: Bool) {
 
 // A thirsty tree makes a unit every few seconds, and a freshly watered one makes a dozen a second.
 fn Tree.make_resin(edit self, seconds: F32) {
+  proved require @is_alive()
+
   @sap += (0.3 + 12 * @moisture.powi(3)) * seconds
   while @sap >= 1 {
     @sap -= 1
@@ -239,7 +247,7 @@ pub fn Tree.growing(self) -> Int { @gallery?.growing() else 0 }
 // The scent that it gives off in a second. Freshly dead wood is inviting by itself. The mothers
 // inside call for a while too, but the more of them there are, the more they signal that it's full.
 pub fn Tree.odor(self) -> Odor {
-  claim if @is_stripped { result == Odor {} }
+  claim if @is_stripped or @is_alive() { result == Odor {} }
 
   dead_for = @dead_for else return Odor {}
   if not @is_host() { return Odor {} }
