@@ -18,7 +18,7 @@ Drag or press the arrows to pan, and scroll, pinch or press + and − to zoom. S
 
 ## Questions for the owner
 
-- **Is it right that the offer to undo a felling ends once a beetle gets into the tree, or it's stripped?** The ticket doesn't name either case, and each clashes with a rule below. Nothing breeds in a living tree, and no tunnel or meal is ever struck out. Nothing ever gets into a stripped log, as it could if that were a tree again. Those rules are kept.
+- **Is it right that the offer to undo a felling ends once a beetle gets into the tree, or it's stripped?** The ticket doesn't name either case, and each clashes with a rule below. Nothing breeds in a living tree, and no tunnel or meal is ever struck out. Nothing ever gets into a stripped log, as it could if that were a tree again. Those rules are kept. It's often felt: of the 79 grown trees at the start, each felled alone, 42 get a beetle within the ten seconds, and 11 within three.
 - **Should a seedling that's planted right by the stump, before any time has passed, end the offer?** It does if the standing tree would have left it no room, since that felling couldn't be undone without a trace. Once time has passed, both may stand.
 
 ## Undoing a felling
@@ -60,6 +60,7 @@ These are proved:
 - **A beetle that considers a trunk rejects it exactly when the crowding outweighs the invitation and it isn't too tired to fly on.** The scents are rounded down to whole numbers, and a tie is a landing. That choice is the only way onto a trunk. The swarm only offers it for a trunk that the beetle is passing and could live in, and with the scents at that very trunk. It only looks at the nearest trunk, and whether it stops there is a matter of chance. That is only tested, as are how scent spreads and is smelled, and that the air in which each beetle looks around is the forest's own.
 - **Every beetle is accounted for.** Each one that has ever been out in the open is still out, or got under some bark, or died. None is out twice, and no more than 5,000 are out at once. As the swarm moves, the trees gain exactly as many mothers as it counts in, and it loses no flier that has any flight left. As the broods are raised, it gains one beetle for each that leaves a tree. Those still under the bark when a log rots go with it, and the record counts them.
 - **Once a log is stripped, nothing gets into it, is chewed in it or flies out of it, ever.** A log can always be stripped once, and nothing else can. That kills exactly the young that were growing, stops the mothers, and leaves every tunnel and every other fate as it was. Its borers drop off, changed in no other way, and no beetle is ever on it again. It has no scent to give off. That it's gone after the usual 115 seconds is only tested.
+- **Only the last living tree that you felled can be stood up, and only once.** That's possible exactly while fewer than ten seconds of ticks have passed, no beetle has got in, it isn't stripped, and no seedling took its room before any time had passed. Felling a dead tree leaves the offer as it was, and a tree that beetles killed never comes back. Nothing moves a tree, or changes its growth or its resin while it's down. Undoing leaves it alive and upright with no scent to give off, takes one from the felled, and touches no other tree, tunnel, beetle, scent or reading of the chart. It puts away that tree's log and no other, and when it's refused it changes nothing. A felling that's undone straight away leaves the forest identical, but for the offer to undo an earlier one. That the same goes when other things were done in between, with no time passing, is only tested, as is the ending of the offer by a new forest.
 - **The record always balances, and matches the forest.** Both of its sums hold, and the trees alive and the young growing now are those in the forest. The other totals are those of the trees that are there and the logs that have gone. Clearing a rotten log away changes none of them, except that its growing young become lost. A planting adds one to the planted, felling adds one to the felled only if the tree was alive, and stripping adds the log's growing young to the killed. That each line on the page is its total less what that was when the forest was first shown is only tested, against a notebook of every tree and egg.
 - **No patch of inner bark feeds two larvae.** In a trunk's record of meals no patch appears twice, no meal is ever struck out, and each eater's portion is the number of its own meals. Only a bite adds to it, and a bite feeds its own eater alone, with at most four patches. Each stretch of tunnel ends in a patch that fed its eater. That a bite's other patches lie along it is only tested.
 - **A larva grows only by that record, and pupates and flies only after 26 patches.** Its growth is its own meals out of 26, and none starves that has had them. So no trunk sends out more than 768 young. That the well fed do go on to fly, if the swarm has room for them, is only tested.
@@ -71,7 +72,8 @@ These are only tested:
 
 - Each corridor begins in a chamber, and each larva's tunnel in its own mother's corridor. A lone mother raises nearly all of her young. A packed trunk raises at least a hundred, but fewer for each mother.
 - Beetles gather at an invitation, and a full tree sends latecomers to its neighbor while tired ones land on it. A log gives off its scents where beetles weigh it. Logs that lie across each other both draw beetles, and no tree is preferred for having come up first. A crowd overcomes a tree that the same beetles can't one at a time, and watering can save it.
-- A forest in which nothing is stripped plays out as it did before: two forests, one of them tended, reach the figures that the earlier program did after three minutes. Over seven minutes, felling and stripping the dead saves trees and thins the swarm.
+- A forest in which nothing is stripped or undone plays out as it did before: two forests, one of them tended, reach the figures that the earlier program did after three minutes. Over seven minutes, felling and stripping the dead saves trees and thins the swarm.
+- The "Undo felling" button shows just while there's a felling to undo, moves no other button, and does what U does. The offer's ten seconds stop for a pause and quicken with the forest. The tree is drawn upright and green again, and goes on growing.
 - The chart has the last ten minutes of both lines, with their droughts and strippings. The record and the buttons fit a phone 360 pixels wide.
 - Over four minutes with nobody tending it, neither the trees nor the beetles die out.
 - A log doesn't rot away under a beetle that's boring into it. If one did, the swarm would panic. Only the galleries are proved never to panic, and elsewhere an index or a sum that isn't proved safe is checked at run time.
@@ -83,7 +85,7 @@ These are only tested:
 
 It's all in site/src. rules/ has the three proved rules of the brief, in whole numbers. life/ is the forest, which runs on the CPU at twenty ticks a second, and starts from forest.stet. Its cut.stet says how near two tunnels may come, and tunnels.stet holds them to that. paint/ has the shaders, and starts from picture.stet. There are no images or meshes. world.stet joins the forest to the viewer's touches, and app.stet is the page. The record's counts come from life/tally.stet by way of record.stet, and chart.stet lays out its chart.
 
-The page uses Stet's look, icons, dialog, toasts, tooltips, shortcuts and extra/gestures. It leaves out extra/zoomable, which scales markup, where this canvas has to be redrawn sharply at each zoom. A peeled log isn't a dialog, since it's drawn on the canvas, which a modal dialog would put out of reach. Nor is the record, so that the forest can be tended while it's shown. It leaves out extra/data_table, since its counts are two short lists of labels with nothing to sort or filter, and its chart is plain SVG, since this copy of Stet has no part for charts.
+The page uses Stet's look, icons, dialog, toasts, tooltips, shortcuts and extra/gestures. It leaves out extra/zoomable, which scales markup, where this canvas has to be redrawn sharply at each zoom. A peeled log isn't a dialog, since it's drawn on the canvas, which a modal dialog would put out of reach. Nor is the record, so that the forest can be tended while it's shown. The "Undo felling" button isn't a toast's, since a toast goes by the clock and waits for the pointer, where the offer goes by the forest's time. It leaves out extra/undo, which would put back a copy of the whole forest, where only one tree should go back. It leaves out extra/data_table, since its counts are two short lists of labels with nothing to sort or filter, and its chart is plain SVG, since this copy of Stet has no part for charts.
 
 ## Where the brief was silent
 
