@@ -53,28 +53,38 @@ Drag or press the arrows to pan, and scroll, pinch or press + and − to zoom. S
 
 ## The rules
 
-These are proved:
+The rules below are proved, except where one says otherwise. The proofs leave out three things, which are only tested:
 
-- **Resin is spent in whole units, and never falls below zero.** Every unit that a tree has made is in its store or was spent on a beetle. Nothing else spends any.
-- **One beetle can't get past a healthy tree, but a crowd can.** It takes one to three units to pitch a beetle out, and a living tree that has them always does so, and pays exactly that beetle's cost. A tree that has spent no resin has at least three, and so has any that the page calls healthy. Beetles that come with no refill between them get in exactly when their costs add up to more than the store. The swarm counts a beetle in only if its tree was dead, or had less than that beetle costs. Nothing breeds in a living tree, and neither age nor drought kills one.
-- **A beetle that considers a trunk rejects it exactly when the crowding outweighs the invitation and it isn't too tired to fly on.** The scents are rounded down to whole numbers, and a tie is a landing. That choice is the only way onto a trunk. The swarm only offers it for a trunk that the beetle is passing and could live in, and with the scents at that very trunk. It only looks at the nearest trunk, and whether it stops there is a matter of chance. That is only tested, as are how scent spreads and is smelled, and that the air in which each beetle looks around is the forest's own.
-- **Every beetle is accounted for.** Each one that has ever been out in the open is still out, or got under some bark, or died. None is out twice, and no more than 5,000 are out at once. As the swarm moves, the trees gain exactly as many mothers as it counts in, and it loses no flier that has any flight left. As the broods are raised, it gains one beetle for each that leaves a tree. Those still under the bark when a log rots go with it, and the record counts them.
-- **Once a log is stripped, nothing gets into it, is chewed in it or flies out of it, ever.** A log can always be stripped once, and nothing else can. That kills exactly the young that were growing, stops the mothers, and leaves every tunnel and every other fate as it was. Its borers drop off, changed in no other way, and no beetle is ever on it again. It has no scent to give off. That it's gone after the usual 115 seconds is only tested.
-- **Only the last living tree that you felled can be stood up, and only once.** That's possible exactly while fewer than ten seconds of ticks have passed, no beetle has got in, it isn't stripped, and no seedling took its room before any time had passed. Felling a dead tree leaves the offer as it was, and a tree that beetles killed never comes back. Nothing moves a tree, or changes its growth or its resin while it's down. Undoing leaves it alive and upright with no scent to give off, takes one from the felled, and touches no other tree, tunnel, beetle, scent or reading of the chart. It puts away that tree's log and no other, and when it's refused it changes nothing. A felling that's undone straight away leaves the forest identical, but for the offer to undo an earlier one. That the same goes when other things were done in between, with no time passing, is only tested, as is the ending of the offer by a new forest.
-- **The record always balances, and matches the forest.** Both of its sums hold, and the trees alive and the young growing now are those in the forest. The other totals are those of the trees that are there and the logs that have gone. Clearing a rotten log away changes none of them, except that its growing young become lost. A planting adds one to the planted, felling adds one to the felled only if the tree was alive, and stripping adds the log's growing young to the killed. That each line on the page is its total less what that was when the forest was first shown is only tested, against a notebook of every tree and egg.
-- **No patch of inner bark feeds two larvae.** In a trunk's record of meals no patch appears twice, no meal is ever struck out, and each eater's portion is the number of its own meals. Only a bite adds to it, and a bite feeds its own eater alone, with at most four patches. Each stretch of tunnel ends in a patch that fed its eater. That a bite's other patches lie along it is only tested.
-- **A larva grows only by that record, and pupates and flies only after 26 patches.** Its growth is its own meals out of 26, and none starves that has had them. So no trunk sends out more than 768 young. That the well fed do go on to fly, if the swarm has room for them, is only tested.
-- **Each tunnel is the unbroken path of one occupant, who is at the end of it.** Every mother and egg has its first cut, since there's always room for that by the time it's made. Letting a beetle in, laying an egg and raising a brood never panic.
-- **Tunnels never cross, and no larva passes through an entrance chamber.** The edges of neighboring tunnels may brush, so long as their middle lines don't cross. Those lines stay a twentieth of a patch apart, except where corridors meet in their own chamber. A larva's stays outside every chamber, and nobody's enters another's corridor, except where a larva's opens from its mother's. Whatever was chewed first stays as it is. What's proved is that every two stretches of tunnel in a log pass this measurement, at every moment. The arithmetic of the measurement is only tested, against a separate one.
-- **A peeled log is drawn from its own tunnels and occupants.** A touch that picks out a log opens that log, unless the tool is Strip, and it stays in the forest while it's open. Its own gallery is what's given to be drawn. The lists that are made from that have one groove for each cut, in its place and at its width, and one figure for each occupant, with its stage, place and growth. The proof stops at those lists. Sending them to the GPU, the pixels that come of them, and which log or tunnel is under a finger are only tested.
+- **The controls and the screen:** which tree or tunnel is under your finger, that each tool, key and button does its job, and that the page shows the forest's own figures and picture.
+- **That things go on to happen:** beetles land and bore through, well-fed young fly, and logs rot away.
+- **The forest's clock,** and so how long anything takes.
 
-These are only tested:
+The rules are:
+
+- **Resin is spent in whole units, and never falls below zero.** Every unit that a tree has made is still in its store, or was spent on a beetle.
+- **One beetle can't get past a healthy tree, but a crowd can.** Pitching a beetle out costs one to three units, and a living tree that can pay always does. A tree that the page calls healthy has at least three, and so has one that has spent none. With no refill, a crowd gets in exactly when it costs more than the tree has.
+- **Nothing breeds in a living tree, and neither age nor drought kills one.** The proof covers a single tree as it ages, in any weather. That the forest as a whole loses trees only to beetles and the axe is only tested.
+- **A beetle rejects a trunk exactly when the crowding outweighs the invitation, unless it's too tired to fly on.** That choice is the only way onto a trunk. It only considers a trunk that it's passing and could live in. It weighs the scents there as whole numbers, and lands on a tie. Whether it stops to consider one, and how scent gets there, are only tested.
+- **Every beetle in the open is accounted for.** Each one that has been out is still out, got under some bark, or died. None is out twice, none is lost in the air while it can still fly, and at most 5,000 are out at once. Each that gets in adds one mother to the trees, and each that leaves a tree adds one to the swarm.
+- **Once a log is stripped, nothing gets into it, is chewed in it or flies out of it, ever.** Any log can be stripped once, and nothing else can be. That kills exactly the young that were growing, stops the mothers and changes no tunnel. Beetles that were boring in drop off unharmed, and none lands on it again. It gives off no scent.
+- **Only the last living tree that you felled can be stood up, and only once.** The offer lasts ten seconds by the forest's clock. It ends sooner only if a beetle gets in, the log is stripped, or a seedling takes its room before any time has passed. Felling a dead tree leaves the offer as it was, and a tree that beetles killed never comes back. That a new forest ends the offer is only tested.
+- **Undoing brings back that tree, and touches no other.** It stands where it stood, with the size and resin that it had, and the record has one fewer felled. Its log closes if it was open. No tunnel, beetle, scent in the air or reading of the chart changes. A refusal changes nothing.
+- **A felling that's undone before any time has passed leaves no trace,** except that an earlier felling can no longer be undone. That's proved when you do nothing in between. Otherwise it's only tested, and it fails if you water just beside that tree (see REVIEWS.md).
+- **The record always balances.** Both of its sums hold, and its trees alive and young growing are those in the forest. Planting a tree, felling a living one and stripping a log each add the right amount. When a log rots, its counts stay, and the young still inside count as lost. That everything else goes on the right line, counted from when the forest was first shown, is only tested.
+- **No patch of inner bark feeds two larvae.** Each patch is eaten at most once, and no meal is ever struck out. A bite feeds only the one who takes it, with at most four patches, one of which is where that stretch of tunnel ends. That the others lie along the tunnel is only tested.
+- **A larva pupates and flies only after eating 26 patches.** It grows only by its own meals, and none starves that has had 26. So no trunk sends out more than 768 young.
+- **Each tunnel is the unbroken path of one occupant, who is at the end of it.** Every occupant has one, and whatever has been chewed stays as it is.
+- **Tunnels never cross,** though their edges may brush. Their middle lines stay a twentieth of a patch apart, except where corridors meet in their chamber. No larva passes through an entrance chamber, and nobody enters another's corridor, except where a larva's tunnel opens from its mother's. What's proved is that every two stretches of tunnel pass the program's own check for this. That the check measures correctly is only tested.
+- **A peeled log is drawn from its own tunnels and occupants.** Touching a log with any tool but Strip opens that log, and it doesn't rot away while it's open. What's given to be drawn has each of its tunnels in its place and at its width, and each occupant once, at its own stage and size.
+
+These are only tested too:
 
 - Each corridor begins in a chamber, and each larva's tunnel in its own mother's corridor. A lone mother raises nearly all of her young. A packed trunk raises at least a hundred, but fewer for each mother.
 - Beetles gather at an invitation, and a full tree sends latecomers to its neighbor while tired ones land on it. A log gives off its scents where beetles weigh it. Logs that lie across each other both draw beetles, and no tree is preferred for having come up first. A crowd overcomes a tree that the same beetles can't one at a time, and watering can save it.
 - A forest in which nothing is stripped or undone plays out as it did before: two forests, one of them tended, reach the figures that the earlier program did after three minutes. Over seven minutes, felling and stripping the dead saves trees and thins the swarm.
 - The "Undo felling" button shows just while there's a felling to undo, moves no other button, and does what U does. The offer's ten seconds stop for a pause and quicken with the forest. The tree is drawn upright and green again, and goes on growing.
 - The chart has the last ten minutes of both lines, with their droughts and strippings. The record and the buttons fit a phone 360 pixels wide.
+- A stripped log is gone after the usual 115 seconds.
 - Over four minutes with nobody tending it, neither the trees nor the beetles die out.
 - A log doesn't rot away under a beetle that's boring into it. If one did, the swarm would panic. Only the galleries are proved never to panic, and elsewhere an index or a sum that isn't proved safe is checked at run time.
 - A tree can be touched wherever it's painted, even as it falls, and each tool acts on the tree that's lit. Pointing at a tunnel names one who chewed there. An open log can't be moved out of view.
