@@ -56,3 +56,46 @@ With these seven slips together in a scratch copy, `stet prove` still proved all
 - U and "Undo felling" do nothing.
 - Fell cuts down a tree other than the one that's touched.
 - The check on tunnels misses two that cross.
+
+## 2027-01-09, second review, of commit 5171908
+
+Three more bugs, all seen in Chromium, in the built site. The code hasn't changed since the first review, so its three still stand. Places and "the start" are as above. The touch screen was Chromium's emulated one.
+
+### Bugs, worst first
+
+**4. A touch on the gold tree's crown fells a healthy tree that isn't drawn there.**
+- Input: at the start, at 1280 × 720, choose Fell and click (500, 407). That's gold needles, low on the dying tree, with more gold for 5 pixels all round.
+- Right answer: the gold tree falls, and the record has 0 felled and 89 alive. README.md says that "a tree can be touched wherever it's painted". Its exception for trees that overlap doesn't apply, since no other tree is painted there.
+- It did: felled the healthy spruce whose tip is below that spot. The record has 1 felled and 88 alive, and the gold tree still stands.
+- Zooming in to aim doesn't help. Scroll all the way in at that spot, and the green tip is about 50 pixels away, but the click still fells it.
+- A mouse at least lights the wrong tree first. A finger gets no warning: at 390 × 844, tap Fell and then (30, 477).
+- It isn't a rare spot. A fifth of what shows of the gold tree acts on a living tree that isn't painted there (291 of 1,460 pixels). Over the whole first screen, about 7% of the trees' pixels go to a standing tree that isn't painted there. Both figures come from running the shader's and the picker's code on the CPU. This may be behind some of the slips that the ticket complains of.
+
+**5. On a phone that's turned sideways, the buttons run off the screen.**
+- Input: open the page on a touch screen at 667 × 375.
+- Right answer: every button is in view, as it is at 360 pixels wide.
+- It did: put "Fast forward" at x = 652 to 696, so that only a sliver of it shows. At 641 to 652 pixels wide none of it does, and a phone has no F key. It's cut off at every width from 641 to 695.
+
+**6. On a touch screen, the record's button covers part of the field guide's.**
+- Input: on a touch screen at 360 × 640, tap the foot of the book icon, at (316, 51).
+- Right answer: the field guide opens. README.md says that the buttons fit a phone 360 pixels wide.
+- It did: opened the forester's record. The guide's button runs from y = 22 to 66, and the record's from 49 to 93. While the record is shown, its amber button hides the foot of the book. They overlap on a tablet too, by 9 pixels at 820 × 1180.
+
+Neither 5 nor 6 happens with a mouse, whose buttons are smaller. No test of the page uses a touch screen.
+
+### For the owner to decide
+
+- A tap on a tree's card goes through to the forest behind it. At the start, on a touch screen at 360 × 640, tap (180, 320), choose Fell and tap the card at (200, 230). That fells a living tree that the card was covering. The style sheet does this on purpose, but README.md doesn't say so, and tapping a card is a natural way to try to put it away.
+- While 5,000 beetles are out, the young in the trees that came up first fly first. Fell every living tree at the start and wait 110 seconds. In the first quarter of those trees, 2,571 young have flown and 304 are still inside. In the second, it's 727 and 2,134. Two more forests did the same. So a tree's place in that order largely decides whose young are lost with a rotten log. README.md's "no tree is preferred for having come up first" seems to be only about where beetles land.
+- Holding P down switches between pause and play at each repeat of the key, so it may end on either. Someone who holds it to stop the ten seconds may find the forest running.
+- At 360 × 640 the record covers more than half of the screen, and all but the top of a tree's card. README.md means the forest to be tended while it's shown.
+
+### Tried, with nothing found
+
+- The site as `stet build` makes it, in real time, with a mouse and with a touch screen. It logged no error.
+- U with Caps Lock on, and a tool's digit with Shift, as a French keyboard needs. Shift+U does nothing, and nor does that key on a Russian layout.
+- Whether a tooltip or a toast blocks "Undo felling", and whether a tap that fells a tree also presses the button that then appears under it.
+- A double click on "Peel". In five widths from 360 to 1280, "Strip this log" never comes up where "Peel" was.
+- The field guide, the record and an open log on small touch screens, upright and sideways.
+- On the CPU, a forest with 250 seedlings planted and then clear-cut three times in 13 minutes, with a log held open after each. Nothing panicked.
+- No real GPU or phone was tried.
