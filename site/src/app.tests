@@ -14,12 +14,15 @@ with test_tabs
 const width = 800
 const height = 480
 
+type Hand = mouse | finger
+
 // A viewer who asks for reduced motion gets a paused forest, which holds still to be looked at.
 // Drawing is slow in a test, so it's off except in `look`.
-fn open_forest() -> BrowserTab {
+fn open_forest(across: Int = width, down: Int = height, by: Hand = :mouse) -> BrowserTab {
   tab = open_blank_tab()
   tab.add_gpu()
-  tab.resize(width, height)
+  if by == :finger { tab.add_touch_screen() }
+  tab.resize(across, down)
   tab.set_reduced_motion(true)
   tab.set_frame_rate(10)
   tab.visit("/")
@@ -37,10 +40,21 @@ fn look(tab: BrowserTab, pixels: [Vec2]) -> List<TestColor> {
   colors
 }
 
-fn touch(tab: BrowserTab, pixel: Vec2) {
-  tab.point_at(css("canvas"), F64(pixel.x), F64(pixel.y))
-  tab.pointer_down()
-  tab.pointer_up()
+fn touch(tab: BrowserTab, pixel: Vec2, by: Hand = :mouse) {
+  touch_in(tab, css("canvas"), pixel, by)
+}
+
+// It fails if something else is in front of the target at that pixel of it.
+fn touch_in(tab: BrowserTab, target: Str, pixel: Vec2, by: Hand) {
+  if by == :finger {
+    tab.finger_down(target, F64(pixel.x), F64(pixel.y))
+    tab.finger_up()
+  } else {
+    tab.point_at(target, F64(pixel.x), F64(pixel.y))
+    tab.pointer_down()
+    tab.pointer_up()
+  }
+
   wait(100ms)
 }
 
@@ -892,6 +906,35 @@ test "felling the gold tree is never undone, and leaves the offer as it was" {
   log.fell()
   log.age(2, 0.5, false)
   expect card_at(tab, pixel_of(world, log, 0.5))[0] == "A fallen log"
+}
+
+test "a touch on the gold tree's needles fells it, and not the spruce whose tip is below them" {
+  set_time_limit(480s)
+  (across, down, by, needles, is_zoomed) = each(
+    (1280, 720, Hand.mouse, vec2(500, 407), false),
+    (1280, 720, Hand.mouse, vec2(500, 407), true),
+    (390, 844, Hand.finger, vec2(30, 477), false),
+  )
+  tab = open_forest(across, down, by)
+  tab.click("Fell")
+  if is_zoomed {
+    hover(tab, needles)
+    for _ in 0..12 { tab.scroll_by(css("canvas"), 0.0, -300.0) }
+  }
+
+  touch(tab, needles, by)
+  card = tab.texts(css(".tree-card :is(h2, dd)"))
+  expect (card[0], card[2]) == ("Falling", "264")
+  tab.press("r")
+  expect felled_and_alive(tab) == ["0", "89"] and not offers_undo(tab)
+}
+
+test "a touch on the green crown in front of the gold tree fells that spruce" {
+  set_time_limit(480s)
+  tab = open_forest(1280, 720)
+  for key in ["4", "r"] { tab.press(key) }
+  touch(tab, vec2(501, 500))
+  expect felled_and_alive(tab) == ["1", "88"]
 }
 
 test "the offer outlasts nine seconds of play and a minute's pause, but not eleven seconds" {

@@ -136,6 +136,18 @@ test "anywhere in the window, and with any tool, a touch acts on the tree that's
   }
 }
 
+test "the gold tree falls when its needles are touched just above another's tip, at any zoom" {
+  var world = World(1)
+  world.camera.resize(vec2(1280, 720))
+  _ = world.handle(:shift(vec2(500, 407), Vec2.zero(), each(1, 6)))
+  opening = copy world
+  _ = world.handle(:touch(vec2(500, 407), :fell))
+  expect living(world) == 89
+  world.advance(2, 1)
+  logs = newly(world, opening, tree => tree.is_log())
+  expect logs.map(id => opening.forest.stand.trees[id].growing()) == [264]
+}
+
 fn peel_next_log(edit world: World) -> (Gallery, Plate) {
   _ = world.handle(:next_log)
   world.advance(2, 0)
