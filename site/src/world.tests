@@ -4,6 +4,8 @@ import ./life/gallery { Gallery }
 import ./life/survey { is_inside }
 import ./life/tree { Tree }
 import ./life/tunnels { sheet_size }
+import ./paint/light { Light }
+import ./paint/spruce { Spruce }
 
 test "the Peel button goes round every log, and the open one outlasts the others" {
   set_time_limit(120s)
@@ -146,6 +148,58 @@ test "the gold tree falls when its needles are touched just above another's tip,
   world.advance(2, 1)
   logs = newly(world, opening, tree => tree.is_log())
   expect logs.map(id => opening.forest.stand.trees[id].growing()) == [264]
+}
+
+// The trees that the shader paints at a pixel, from far to near. It's none at an edge, where one of
+// them is only partly there.
+fn painted_at(world: World, pixel: Vec2) -> List<Int>? {
+  point = world.camera.to_picture(pixel)
+  pixel_size = world.camera.view().size.x / world.camera.window.x
+  light = Light(world.forest.weather(), world.time(), pixel_size)
+  var layers = List<(F32, Int)>()
+  for id, tree in world.forest.stand.trees {
+    spruce = Spruce.of(tree, false)
+    quad = spruce.quad()
+    sides = [quad.across, quad.down]
+    if sides.any(side => (point - quad.center).dot(side).abs() > side.dot(side)) { continue }
+    opacity = spruce.color_at(point, light).a
+    if 0.2 < opacity < 0.8 { return none }
+    if opacity >= 0.8 { layers.push((spruce.foot.y, id)) }
+  }
+
+  layers.sorted().map(layer => layer.1)
+}
+
+test "as trees sway, wilt and fall, the one that's lit is the one seen under the pointer, or a log" {
+  set_time_limit(240s)
+  seed: u32 = each(1, 2)
+  var world = World(seed), dice = Dice(seed), (on_trees, on_logs) = (0, 0)
+  for _ in 0..40 {
+    world.camera.resize(dice.point_between(vec2(360, 360), vec2(1600, 1200)))
+    somewhere = dice.point_between(Vec2.zero(), world.camera.window)
+    _ = world.handle(:shift(somewhere, Vec2.zero(), 0.1))
+    _ = world.handle(:shift(somewhere, Vec2.zero(), dice.between(1, 6)))
+    trees = world.forest.stand.trees
+    for _ in 0..500 {
+      pixel = dice.point_between(Vec2.zero(), world.camera.window)
+      painted = painted_at(world, pixel) else continue
+      seen = painted.last() else continue
+      _ = world.handle(:point(pixel))
+      lit = world.tree_under_pointer() else panic("a tree is painted there")
+      if painted.last_where(id => trees[id].is_log()) is some(log) {
+        on_logs += 1
+        expect lit == log
+      } else if not trees[lit].is_log() {
+        on_trees += 1
+        expect lit == seen
+      }
+    }
+
+    if world.tree_under_pointer() is some(id) { world.forest.fell(id) }
+    world.advance(dice.between(0, 3), 1)
+  }
+
+  expect on_trees > 3000 and on_logs > 300
 }
 
 fn peel_next_log(edit world: World) -> (Gallery, Plate) {
