@@ -6,7 +6,7 @@ import ./life/ground
 import ./life/scent { Odor }
 import ./life/tree { Tree }
 import ./peel { Plate }
-import ./picking { point_on, tree_at }
+import ./picking { point_on }
 import ./tools { Tool }
 
 with test_tabs
@@ -96,7 +96,7 @@ fn floor_where(world: World, score: fn(Odor) -> F32) -> Vec2 {
   gauges = world.forest.stand.trees.values().map(tree => point_on(tree, 0) + vec2(0, 1.8))
   bare = points.first_where(point => {
     is_on_gauge = gauges.any(at => (point.x - at.x).abs() < 4.5 and (point.y - at.y).abs() < 1)
-    tree_at(world.forest.stand, point) is none and not is_on_gauge
+    world.tree_at(point) is none and not is_on_gauge
   })
 
   world.camera.to_window(bare else panic("some of the floor is in sight"))
@@ -503,7 +503,7 @@ test "the page counts the trees and beetles, and tells of the tree under the poi
     == ["{living.size} trees", "{beetles.size.with_commas()} beetles", "Fair"]
   expect tab.count(css(".tree-card")) == 0
 
-  in_sight = living.filter(one => tree_at(world.forest.stand, point_on(one, 0.7)) == one.id)
+  in_sight = living.filter(one => world.tree_at(point_on(one, 0.7)) == one.id)
   tree = in_sight
       .filter(one => one.resin.units > 60)
       .max_by(one => beetles.count(beetle => beetle.hole?.tree == one.id))
@@ -823,7 +823,7 @@ fn open_with_axe() -> BrowserTab {
 fn crowns_in_reach(world: World, is_so: fn(Tree) -> Bool) -> List<Vec2> {
   (stand, beetles) = (world.forest.stand, world.forest.swarm.beetles)
   stand.trees.values()
-    .filter(tree => is_so(tree) and tree_at(stand, point_on(tree, 0.6)) == tree.id)
+    .filter(tree => is_so(tree) and world.tree_at(point_on(tree, 0.6)) == tree.id)
     .filter(tree => beetles.all(beetle => beetle.hole?.tree != tree.id))
     .sorted_by(tree => -tree.at.y)
     .map(tree => pixel_of(world, tree, 0.6))
@@ -910,23 +910,55 @@ test "felling the gold tree is never undone, and leaves the offer as it was" {
 
 test "a touch on the gold tree's needles fells it, and not the spruce whose tip is below them" {
   set_time_limit(480s)
-  (across, down, by, needles, is_zoomed) = each(
+  (across, down, by, pixel, is_zoomed) = each(
     (1280, 720, Hand.mouse, vec2(500, 407), false),
     (1280, 720, Hand.mouse, vec2(500, 407), true),
     (390, 844, Hand.finger, vec2(30, 477), false),
   )
   tab = open_forest(across, down, by)
+  var world = twin()
+  world.camera.resize(vec2(F32(across), F32(down)))
+  needles = world.camera.to_picture(pixel)
+  if is_zoomed { zoom_in_on(tab, edit world, needles) }
   tab.click("Fell")
-  if is_zoomed {
-    hover(tab, needles)
-    for _ in 0..12 { tab.scroll_by(css("canvas"), 0.0, -300.0) }
-  }
-
-  touch(tab, needles, by)
+  touch(tab, world.camera.to_window(needles), by)
   card = tab.texts(css(".tree-card :is(h2, dd)"))
   expect (card[0], card[2]) == ("Falling", "264")
   tab.press("r")
   expect felled_and_alive(tab) == ["0", "89"] and not offers_undo(tab)
+}
+
+// The rings of scent on the floor are amber too, but paler than these needles.
+fn is_gold(color: TestColor) -> Bool {
+  (r, g, b) = (Int(color.r), Int(color.g), Int(color.b))
+  g > 100 and g * 2 > b * 5 and (r - g).abs() < 25
+}
+
+test "from close up, the gold tree is lit where the GPU paints it, and not on the green tip in front" {
+  set_time_limit(480s)
+  tab = open_forest()
+  var world = twin(), (on_gold, on_green) = (0, 0)
+  gold = copy gold_tree(world)
+  zoom_in_on(tab, edit world, point_on(gold, 0.5))
+  hover(tab, vec2(5, 200))
+  pixels = List.filled_by(9 * 24, k => vec2(F32(k % 9) * 4 + 412, F32(k / 9) * 5 + 270))
+
+  // A color counts if it's there for a pixel all round.
+  corners = [vec2(-1, -1), vec2(1, -1), vec2(-1, 1), vec2(1, 1)]
+  colors = look(tab, pixels.flat_map(pixel => corners.map(corner => pixel + corner)))
+  for k, pixel in pixels {
+    _ = world.handle(:point(pixel))
+    around = colors[k * 4..k * 4 + 4]
+    if around.all(is_gold) {
+      on_gold += 1
+      expect world.tree_under_pointer() == gold.id
+    } else if around.all(is_green) {
+      on_green += 1
+      expect world.tree_under_pointer() != gold.id
+    }
+  }
+
+  expect on_gold > 50 and on_green > 20
 }
 
 test "a touch on the green crown in front of the gold tree fells that spruce" {

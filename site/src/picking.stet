@@ -4,29 +4,61 @@ import ./life/cut { Cut }
 import ./life/ground
 import ./life/stand { Stand }
 import ./life/tree { Tree, log_length }
+import ./paint/light { Light }
 import ./paint/shapes { inside_stroke }
+import ./paint/spruce { Spruce }
 
 // A finger may miss a shape by this much, in units of the picture or in patches of bark.
 const slack: F32 = 1
 
-// A log comes before any crown that's in front of it, or it might be out of reach.
-pub fn tree_at(stand: Stand, point: Vec2) -> Int? {
-  claim if result is some(id) { stand.trees.get(id) is some(tree) and covers(tree, point) }
-
-  var best: (Bool, F32, Int)? = none
-  for id, tree in stand.trees {
-    if not covers(tree, point) { continue }
-    rank = (tree.is_log(), tree.at.y, id)
-    if rank >= (best else rank) { best = rank }
+// A log comes before any crown that's in front of it, or it might be out of reach. After that, a
+// tree that's painted at the point comes before a near miss. `light` says how far the trees sway.
+pub fn tree_at(stand: Stand, point: Vec2, light: Light) -> Int? {
+  claim if result is some(id) {
+    stand.trees.get(id) is some(tree) and (is_painted(tree, point, light) or is_near(tree, point))
   }
 
-  best?.2
+  // A near miss still finds a tree.
+  claim every _, tree in stand.trees {
+    if is_near(tree, point) { result is not none }
+  }
+
+  // Where a tree is painted, a touch never goes to a standing tree that isn't.
+  claim every _, tree in stand.trees {
+    if is_painted(tree, point, light) {
+      result is some(id) and (stand.trees[id].is_log() or is_painted(stand.trees[id], point, light))
+    }
+  }
+
+  var best: (Bool, Bool, F32, Int)? = none
+  for id, tree in stand.trees {
+    invariant if best is some((is_log, is_hit, _, lead)) {
+      stand.trees.get(lead) is some(one)
+        and is_log == one.is_log()
+        and is_hit == is_painted(one, point, light)
+    }
+
+    invariant every other, one in stand.trees {
+      if not _rest.has(other) {
+        (if is_near(one, point) { best is not none })
+          and (if is_painted(one, point, light) { best is some(lead) and (lead.0 or lead.1) })
+      }
+    }
+
+    is_hit = is_painted(tree, point, light)
+    if not is_hit and not is_near(tree, point) { continue }
+    rank = (tree.is_log(), is_hit, tree.at.y, id)
+    if best is some(lead) and rank < lead { continue }
+    best = rank
+  }
+
+  best?.3
 }
 
 // Where to pour water that's aimed at a point. A crowd gathers round a trunk, so a touch that
 // misses every tree may still be meant for one that's close.
-pub fn spot_to_water(stand: Stand, point: Vec2) -> Vec2 {
-  if tree_at(stand, point) is some(id) { return stand.trees[id].at }
+pub fn spot_to_water(stand: Stand, point: Vec2, light: Light) -> Vec2 {
+  if tree_at(stand, point, light) is some(id) { return stand.trees[id].at }
   var spot = ground.from_picture(point), nearest: F32 = 4.5
   for _, tree in stand.trees {
     distance = (point_on(tree, 0.17) - point).length()
@@ -41,7 +73,12 @@ pub fn point_on(tree: Tree, along: F32) -> Vec2 {
   ground.to_picture(tree.place_on_trunk(vec2(0, along)))
 }
 
-fn covers(tree: Tree, point: Vec2) -> Bool {
+fn is_painted(tree: Tree, point: Vec2, light: Light) -> Bool {
+  Spruce.of(tree, false).is_painted_at(point, light)
+}
+
+// Whether a point is inside a generous outline of the tree.
+fn is_near(tree: Tree, point: Vec2) -> Bool {
   has_crown = tree.breakage() < 1
   (foot, top) = (point_on(tree, 0), point_on(tree, if has_crown { 1 } else { log_length }))
   if inside_stroke(point, foot, top, tree.radius() + slack) > 0 { return true }

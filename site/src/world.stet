@@ -5,6 +5,7 @@ import ./life/forest { Forest }
 import ./life/ground
 import ./life/pace { tick }
 import ./life/tree { log_length }
+import ./paint/light { Light }
 import ./paint/undergrowth { Plant }
 import ./peel { Peel, Plate }
 import ./picking { occupant_at, point_on, spot_to_water, tree_at }
@@ -78,14 +79,14 @@ pub fn World.handle(edit self, request: Request) -> Refusal? {
 // Every tool but Strip peels a log open.
 fn World.touch(edit self, point: Vec2, tool: Tool) -> Refusal? {
   proved require @peel is none
-  spec under = tree_at(old @forest.stand, point)
+  spec under = (old self).tree_at(point)
   spec is_on_log = under is some(id) and old @forest.stand.trees[id].is_log()
   claim @peel?.tree == if is_on_log and tool != :strip { under } else { none }
   claim if is_on_log and tool == :strip and under is some(id) {
     @forest.stand.trees[id].is_stripped
   }
 
-  touched = tree_at(@forest.stand, point)
+  touched = @tree_at(point)
   if tool != :strip and touched is some(id) and @forest.stand.trees[id].is_log() {
     @peel = Peel(id)
     return none
@@ -99,7 +100,7 @@ fn World.touch(edit self, point: Vec2, tool: Tool) -> Refusal? {
       :outside => Refusal.outside
     }
     :water => {
-      spot = spot_to_water(@forest.stand, point)
+      spot = spot_to_water(@forest.stand, point, @light(@camera.window.y))
       if not ground.contains(spot, margin: -5) { return :outside }
       @forest.water(spot)
     }
@@ -157,9 +158,13 @@ pub fn World.plate(self) -> Plate? {
   peel.plate(@camera.window, ends, log.radius() * @camera.window.x / @camera.view().size.x)
 }
 
+pub fn World.tree_at(self, point: Vec2) -> Int? {
+  tree_at(@forest.stand, point, @light(@camera.window.y))
+}
+
 pub fn World.tree_under_pointer(self) -> Int? {
   if @peel is not none { return none }
-  tree_at(@forest.stand, @camera.to_picture(try @pointer))
+  @tree_at(@camera.to_picture(try @pointer))
 }
 
 pub fn World.occupant_under_pointer(self) -> Size? {
@@ -168,6 +173,11 @@ pub fn World.occupant_under_pointer(self) -> Size? {
 }
 
 pub fn World.time(self) -> F32 { @forest.time() + @unspent }
+
+// The light in which the forest is painted now, on a picture that has this many rows of pixels.
+pub fn World.light(self, rows: F32) -> Light {
+  Light(@forest.weather(), @time(), @camera.view().size.y / rows)
+}
 
 // The forest goes at `speed` times the clock, but a log is always peeled at the same pace.
 pub fn World.advance(edit self, seconds: F32, speed: F32) {

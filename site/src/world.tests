@@ -74,7 +74,7 @@ test "nothing can be planted or watered in the sky" {
 fn crowns(world: World) -> List<Vec2> {
   stand = world.forest.stand
   alive = stand.trees.values().filter(tree => tree.is_alive())
-  in_view = alive.filter(tree => tree_at(stand, point_on(tree, 0.7)) == tree.id)
+  in_view = alive.filter(tree => world.tree_at(point_on(tree, 0.7)) == tree.id)
   in_view.map(tree => world.camera.to_window(point_on(tree, 0.7)))
 }
 
@@ -248,7 +248,7 @@ test "anywhere on an open log, the pointer tells of a tunnel that's drawn there,
 fn fell_one(edit world: World, is_so: fn(Tree) -> Bool) -> Int {
   stand = world.forest.stand
   tree = stand.trees.values()
-      .first_where(one => is_so(one) and tree_at(stand, point_on(one, 0.7)) == one.id)
+      .first_where(one => is_so(one) and world.tree_at(point_on(one, 0.7)) == one.id)
     else panic("there's such a tree in view")
   (id, pixel) = (tree.id, world.camera.to_window(point_on(tree, 0.7)))
   expect world.handle(:touch(pixel, :fell)) is none and world.forest.stand.trees[id].is_fallen()

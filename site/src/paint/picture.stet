@@ -7,7 +7,6 @@ import ../life/pace { tick }
 import ../world { World }
 import ./engraving { Engraving }
 import ./film
-import ./light { Light }
 import ./plumes
 import ./scene { Scene }
 
@@ -58,7 +57,7 @@ spec fn is_in_open_log(gallery: Gallery, world: World) -> Bool {
 
 fn draw_forest(edit frame: Frame, world: World) -> Texture {
   view = world.camera.view()
-  light = Light(world.forest.weather(), world.time(), view.size.y / F32(frame.height))
+  light = world.light(F32(frame.height))
   scene = Scene.of(world.forest, world.plants, world.unspent / tick, world.tree_under_pointer())
   air = plumes.map(edit frame, world.forest.air)
   frame.render_to_texture(frame.width, frame.height, transparent, (edit pass) => {

@@ -48,6 +48,15 @@ pub fn Spruce.quad(self) -> Quad {
   Quad.rectangle(@foot + @up() * (@height * 0.49), vec2(0.52, 1.1) * @height, @tilt)
 }
 
+// Whether more of it shows at a point than of what's behind it. Nothing is drawn outside its quad.
+pub fn Spruce.is_painted_at(self, at: Vec2, light: Light) -> Bool {
+  quad = @quad()
+  offset = at - quad.center
+  abs(offset.dot(quad.across)) <= quad.across.length_squared()
+    and abs(offset.dot(quad.down)) <= quad.down.length_squared()
+    and @color_at(at, light).a > 0.5
+}
+
 // The color is premultiplied.
 pub fn Spruce.color_at(self, at: Vec2, light: Light) -> Rgba {
   // The tree is drawn one unit tall, with y running up its trunk.
