@@ -1,5 +1,6 @@
 import shading { Vec2, Vec3 }
-import test_tabs { BrowserTab, TestColor, becomes_true, css, open_blank_tab, open_tab, role, wait }
+import test_tabs { BoundingBox, BrowserTab, TestColor }
+import test_tabs { becomes_true, css, open_blank_tab, open_tab, role, wait }
 import ./life/cut { Cut }
 import ./life/gallery { Gallery, Occupant, Stage }
 import ./life/ground
@@ -997,6 +998,36 @@ test "a new forest ends the offer" {
   tab.click("Start a new forest")
   expect felled_and_alive(tab)[0] == "0"
   expect_no_undoing(tab)
+}
+
+// At 800 by 480, the button that undoes the felling of this spruce hides another at this pixel.
+const middle_spruce: Vec2 = vec2(400, 240)
+const on_undo: Vec2 = vec2(584, 392)
+
+fn corner_of(box: BoundingBox) -> Vec2 { vec2(F32(box.x), F32(box.y)) }
+
+test "a double click on the button to undo fells nothing, but a click there two seconds later does" {
+  set_time_limit(480s)
+  tab = open_with_axe()
+  touch(tab, middle_spruce)
+  touch_in(tab, css(".undo"), on_undo - corner_of(tab.bounding_box(css(".undo"))), :mouse)
+  wait(50ms)
+  touch(tab, on_undo)
+  expect felled_and_alive(tab) == ["0", "89"] and not offers_undo(tab)
+  wait(2s)
+  touch(tab, on_undo)
+  expect felled_and_alive(tab) == ["1", "88"]
+}
+
+test "a click that's half a second too late for the button to undo fells nothing" {
+  set_time_limit(480s)
+  tab = open_with_axe()
+  touch(tab, middle_spruce)
+  tab.click("Play")
+  expect offers_undo(tab) and becomes_true(6s, () => not offers_undo(tab))
+  wait(500ms)
+  touch(tab, on_undo)
+  expect felled_and_alive(tab)[0] == "1"
 }
 
 test "the keys choose tools and speeds, and the guide can start a new forest" {
