@@ -1030,6 +1030,79 @@ test "a click that's half a second too late for the button to undo fells nothing
   expect felled_and_alive(tab)[0] == "1"
 }
 
+type Ending = button | key | key_in_its_log | time | beetle | stripping | seedling | new_forest
+
+// Fells a tree, and ends the offer to undo that. Returns where the button was last seen.
+fn end_offer(tab: BrowserTab, ending: Ending, window: Vec2, by: Hand) -> BoundingBox {
+  var world = twin()
+  world.camera.resize(window)
+  middle = world.camera.to_picture(window / 2)
+  tree = copy (world.forest.stand.trees.values()
+      .filter(one => one.is_alive() and one.is_host() == (ending == :beetle))
+      .filter(one => world.tree_at(point_on(one, 0.6)) == one.id)
+      .min_by(one => (point_on(one, 0.6) - middle).length())
+    else panic("there are trees"))
+  tab.press("4")
+  touch(tab, pixel_of(world, tree, 0.6), by)
+  _ = world.handle(:touch(pixel_of(world, tree, 0.6), :fell))
+
+  if ending is :key_in_its_log | :stripping {
+    play_for(tab, 3s)
+    world.advance(3, 1)
+    tab.press("5")
+  }
+
+  log = pixel_of(world, world.forest.stand.trees[tree.id], 0.3)
+  if ending == :key_in_its_log {
+    tab.press("1")
+    touch(tab, log, by)
+  }
+
+  if ending == :seedling { tab.press("2") }
+  wait(100ms)
+  box = tab.bounding_box(css(".undo"))
+  match ending {
+    :button => touch_in(tab, css(".undo"), vec2(20, 20), by)
+    :key | :key_in_its_log => tab.press("u")
+    :time | :beetle => tab.press("p")
+    :stripping => touch(tab, log, by)
+    :seedling => touch(tab, pixel_of(world, tree, 0) + vec2(22, 0), by)
+    :new_forest => {
+      tab.press("?")
+      tab.click("Start a new forest")
+    }
+  }
+
+  expect becomes_true(11s, () => not offers_undo(tab))
+  if ending is :time | :beetle { tab.press("p") }
+  box
+}
+
+// With Plant chosen, any touch changes this: it plants, opens a log or is refused.
+fn outcome(tab: BrowserTab) -> List<Text> { tab.texts(css(".tally span, .toast")) }
+
+test "however the button to undo goes, a touch anywhere it was does nothing for one second" {
+  set_time_limit(1920s)
+  (across, down, by) = each((800, 480, Hand.mouse), (360, 640, Hand.finger))
+  tab = open_forest(across, down, by)
+  box = end_offer(tab, each(Ending.all), vec2(F32(across), F32(down)), by)
+  tab.press("2")
+  size = vec2(F32(box.width), F32(box.height)) - 2
+  spots = [vec2(0, 0), vec2(1, 0), vec2(0, 1), vec2(1, 1), vec2(0.5, 0.5)]
+  pixels = spots.map(spot => corner_of(box) + 1 + size * spot)
+  (before, shown) = (outcome(tab), tab.screen())
+  for pixel in pixels { touch(tab, pixel, by) }
+  wait(300ms)
+  touch(tab, pixels[4], by)
+  expect outcome(tab) == before
+
+  // A mouse brings up a tree's card just by being there, but a finger has to touch.
+  expect by == :mouse or tab.screen() == shown
+  wait(200ms)
+  touch(tab, pixels[4], by)
+  expect outcome(tab) != before
+}
+
 test "the keys choose tools and speeds, and the guide can start a new forest" {
   set_time_limit(480s)
   tab = open_forest()
