@@ -2,6 +2,7 @@
 import browser
 import gpu
 import graphics
+import page
 import shading { vec2 }
 import widgets/toasts
 import widgets/tooltips
@@ -58,7 +59,12 @@ task play {
 
     world.advance(seconds, controls.speed.factor)
     picture.draw(world, canvas)
-    @report = Report.of(world)
+    fresh = Report.of(world)
+
+    // The button is still drawn, so this is the last chance to see where it is.
+    is_offer_over = @report?.can_undo == true and not fresh.can_undo
+    if is_offer_over and page.rect(".undo") is some(place) { controls.vacate(place) }
+    @report = fresh
     @record_shown = if controls.shows_record {
       (world.record.counts(world.forest), Chart.of(world.record, world.forest))
     } else {

@@ -1103,6 +1103,48 @@ test "however the button to undo goes, a touch anywhere it was does nothing for 
   expect outcome(tab) != before
 }
 
+test "just after the button to undo goes, a touch beside its place acts, and so does the button" {
+  set_time_limit(480s)
+  tab = open_with_axe()
+  touch(tab, middle_spruce)
+  box = tab.bounding_box(css(".undo"))
+  tab.press("u")
+  expect felled_and_alive(tab) == ["0", "89"]
+  touch(tab, vec2(on_undo.x, F32(box.y) - 2))
+  expect felled_and_alive(tab) == ["1", "88"]
+  tab.click("Undo felling")
+  expect felled_and_alive(tab) == ["0", "89"]
+}
+
+test "where the button to undo just was, a slow click does nothing, but T and a drag still work" {
+  set_time_limit(480s)
+  tab = open_with_axe()
+  touch(tab, middle_spruce)
+  aim(tab, middle_spruce, vec2(590, 390))
+  tab.press("u")
+  expect felled_and_alive(tab) == ["0", "89"]
+  tab.press("t")
+  expect felled_and_alive(tab) == ["1", "88"]
+
+  tab.press("u")
+  wait(100ms)
+  hover(tab, on_undo)
+  tab.pointer_down()
+  wait(2s)
+  tab.pointer_up()
+  expect felled_and_alive(tab) == ["0", "89"]
+
+  card = card_at(tab, middle_spruce)
+  touch(tab, middle_spruce)
+  tab.press("u")
+  wait(100ms)
+  hover(tab, on_undo)
+  tab.pointer_down()
+  hover(tab, on_undo + vec2(40, 0))
+  tab.pointer_up()
+  expect card_at(tab, middle_spruce) != card and card_at(tab, middle_spruce + vec2(40, 0)) == card
+}
+
 test "the keys choose tools and speeds, and the guide can start a new forest" {
   set_time_limit(480s)
   tab = open_forest()

@@ -1,4 +1,5 @@
 // What the viewer has chosen, and what they've asked of the world since its last frame.
+import page { Rect }
 import shading { Vec2, vec2 }
 import extra/gestures { Motion }
 import widgets/shortcuts { Command }
@@ -25,6 +26,10 @@ const sight_step: F32 = 10
 var listener = shortcuts.Listener()
 var requests: List<Request> = []
 var pointers = gestures.Pointers.new()
+
+// The places that a button has just left, and whether the pointer was pressed in one of them.
+var vacated: List<Rect> = []
+var is_late_press = false
 
 pub fn choose_tool(chosen: Tool) { @tool = chosen }
 
@@ -115,11 +120,30 @@ pub fn take_requests() -> List<Request> { replace(edit @requests, []) }
 fn pixel_of(event: PointerEvent) -> Vec2 { vec2(F32(event.x), F32(event.y)) }
 
 fn point(event: PointerEvent) {
+  if @is_late_press { return }
   @sight = none
   ask(:point(pixel_of(event)))
 }
 
+// For a second after a button has gone, a click or a tap in its place was still meant for it.
+pub action vacate(place: Rect) {
+  overlap if running
+
+  @vacated.push(place)
+  await sleep(1s)
+  _ = @vacated.remove(0)
+}
+
+fn is_on_vacated(event: PointerEvent) -> Bool {
+  @vacated.any(place => {
+    place.x <= event.client_x <= place.x + place.width
+      and place.y <= event.client_y <= place.y + place.height
+  })
+}
+
+// A late press can still begin a drag or a pinch.
 pub fn press(event: PointerEvent) {
+  @is_late_press = event.button == 0 and is_on_vacated(event)
   point(event)
   if event.button == 0 { @pointers.press(event) }
 }
@@ -130,10 +154,14 @@ pub fn move(event: PointerEvent) {
 }
 
 pub fn lift(event: PointerEvent) {
-  if @pointers.lift(event) { ask(:touch(pixel_of(event), @tool)) }
+  is_late = replace(edit @is_late_press, false) or is_on_vacated(event)
+  if @pointers.lift(event) and not is_late { ask(:touch(pixel_of(event), @tool)) }
 }
 
-pub fn cancel(event: PointerEvent) { @pointers.cancel(event) }
+pub fn cancel(event: PointerEvent) {
+  @is_late_press = false
+  @pointers.cancel(event)
+}
 
 pub fn turn_wheel(event: PointerEvent) {
   event.prevent_default()
