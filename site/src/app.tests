@@ -1336,6 +1336,46 @@ test "the button to undo moves no other, and fits a phone with each tool and ove
   }
 }
 
+fn is_in_window(box: BoundingBox, across: Int, down: Int) -> Bool {
+  0 <= box.x <= F64(across) - box.width and 0 <= box.y <= F64(down) - box.height
+}
+
+test "on a phone that's turned sideways, every button is in view and Fast forward can be tapped" {
+  set_time_limit(480s)
+  tab = open_forest(667, 375, :finger)
+  for key in ["4", "t", "t"] { tab.press(key) }
+  for key in ["4", "l"] {
+    tab.press(key)
+    for across in [641, 667, 695] {
+      tab.resize(across, 375)
+      wait(100ms)
+      expect offers_undo(tab)
+      expect tab.bounding_boxes(css("button")).all(box => is_in_window(box, across, 375))
+    }
+  }
+
+  tab.press("escape")
+  wait(1s)
+  tab.resize(641, 375)
+  tab.tap("Fast forward")
+  wait(15s)
+  expect tab.is_visible("Drought")
+}
+
+test "on a touch screen, the field guide's button and the record's each take a tap at their edge" {
+  set_time_limit(480s)
+  (across, down) = each((360, 640), (820, 1180))
+  tab = open_forest(across, down, :finger)
+  for label in ["Field guide", "Forester's record"] {
+    expect tab.bounding_box(label).width >= 44 and tab.bounding_box(label).height >= 44
+  }
+
+  touch_in(tab, "Forester's record", vec2(22, 1), :finger)
+  expect tab.count(css(".record")) == 1 and tab.count(css("dialog")) == 0
+  touch_in(tab, "Field guide", vec2(22, 43), :finger)
+  expect tab.count(css(".record")) == 1 and tab.count(css("dialog")) == 1
+}
+
 test "in a low window, the keys can reach the record and scroll to its chart" {
   set_time_limit(480s)
   tab = open_forest()
