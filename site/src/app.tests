@@ -1376,6 +1376,91 @@ test "on a touch screen, the field guide's button and the record's each take a t
   expect tab.count(css(".record")) == 1 and tab.count(css("dialog")) == 1
 }
 
+fn do_overlap(a: BoundingBox, b: BoundingBox) -> Bool {
+  max(a.x, b.x) < min(a.x + a.width, b.x + b.width)
+    and max(a.y, b.y) < min(a.y + a.height, b.y + b.height)
+}
+
+// Whether each of these buttons is wholly in the window, and overlaps none of the others.
+fn have_room(tab: BrowserTab, buttons: Str, across: Int, down: Int) -> Bool {
+  boxes = tab.bounding_boxes(css(buttons))
+  boxes.all(box => {
+    is_in_window(box, across, down) and boxes.count(other => do_overlap(box, other)) == 1
+  })
+}
+
+fn are_clear_of(tab: BrowserTab, buttons: Str, covers: Str) -> Bool {
+  over = tab.bounding_boxes(css(covers))
+  tab.bounding_boxes(css(buttons)).all(box => not over.any(cover => do_overlap(box, cover)))
+}
+
+// The smallest, those on each side of a change in the layout, and some common ones.
+const windows: [(Int, Int); _] = [
+  (360, 320),
+  (360, 640),
+  (390, 844),
+  (568, 320),
+  (640, 360),
+  (640, 421),
+  (641, 375),
+  (667, 375),
+  (695, 375),
+  (740, 360),
+  (760, 1024),
+  (761, 360),
+  (820, 1180),
+  (844, 390),
+  (1000, 620),
+  (1280, 720),
+]
+
+test "in any window, by mouse or finger, every button is in view and clear of all the others" {
+  set_time_limit(1920s)
+  by = each(Hand.mouse, :finger)
+  (tab, world) = (open_forest(by: by), twin())
+  sapling = crowns_in_reach(world, tree => tree.is_alive() and tree.growth < 0.3)[0]
+
+  // The masthead is at its fullest in a drought.
+  tab.press("f")
+  expect becomes_true(15s, () => tab.is_visible("Drought"))
+  for key in ["p", "4", "r"] { tab.press(key) }
+  touch(tab, sapling, by)
+  tab.press("5")
+
+  var faults = List<Text>()
+  for (across, down) in windows {
+    // The sight comes up on a tree in the middle, and each try at stripping that is refused.
+    tab.resize(across, down)
+    hover(tab, vec2(2, 2))
+    for _ in 0..4 { tab.press("t") }
+    wait(500ms)
+    expect offers_undo(tab) and tab.count(css(".tree-card")) == 1 and tab.count(css(".toast")) > 0
+    is_fine = have_room(tab, "button", across, down)
+      and are_clear_of(tab, "header button", ".record, .tree-card")
+      and are_clear_of(tab, ":is(header, .dock) button", ".toast")
+    if not is_fine { faults.push("forest {across}x{down}") }
+  }
+
+  tab.press("l")
+  wait(3s)
+  for (across, down) in windows {
+    tab.resize(across, down)
+    wait(100ms)
+    is_fine =
+      have_room(tab, "button", across, down) and are_clear_of(tab, "header button", ".record")
+    if not is_fine { faults.push("log {across}x{down}") }
+  }
+
+  tab.press("?")
+  for (across, down) in windows {
+    tab.resize(across, down)
+    wait(100ms)
+    if not have_room(tab, "dialog button", across, down) { faults.push("guide {across}x{down}") }
+  }
+
+  expect faults.join(", ") == ""
+}
+
 test "in a low window, the keys can reach the record and scroll to its chart" {
   set_time_limit(480s)
   tab = open_forest()
