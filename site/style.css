@@ -15,7 +15,11 @@ canvas { position: fixed; inset: 0; width: 100%; height: 100%; max-width: none; 
 }
 
 .no-gpu { position: fixed; inset: 40% 0 auto; margin: auto; width: fit-content; }
-.toasts { --toasts-inset: auto 1rem 7.5rem auto; }
+.toasts { --toasts-inset: auto 1rem 8rem auto; }
+/* In a low window only the newest notice shows, since a stack would reach the buttons at the top. */
+@media (max-height: 460px) {
+  .toast ~ .toast { display: none; }
+}
 
 /* Touches pass through the dock to the forest, except on its buttons. */
 .dock {
@@ -35,8 +39,13 @@ canvas { position: fixed; inset: 0; width: 100%; height: 100%; max-width: none; 
 .hint-line { display: flex; align-items: end; gap: 0.4rem; }
 .undo { flex: none; pointer-events: auto; }
 
+/* A finger's buttons are larger, so their labels go under their icons in a wider window. */
+@media (max-width: 640px), (pointer: coarse) and (max-width: 760px) {
+  .dock button { flex-direction: column; gap: 0; height: 2.9rem; min-width: 2.75rem; padding: 0 0.25rem; font-size: 0.7rem; }
+}
+
 @media (max-width: 640px) {
-  .dock button { flex-direction: column; gap: 0; height: 2.9rem; min-width: 0; padding: 0 0.25rem; font-size: 0.7rem; }
+  .dock button { min-width: 0; }
   .dock button.icon { width: 1.85rem; padding: 0; }
   .dock .row + .row { margin-left: 0.05rem; padding-left: 0.2rem; }
 }
@@ -49,6 +58,12 @@ h1 { font-size: 1.35rem; }
 .masthead { left: 0.75rem; padding-right: 3.4rem; }
 .masthead button { position: absolute; top: 0.55rem; right: 0.55rem; pointer-events: auto; }
 .masthead .record-button { top: auto; bottom: 0.4rem; }
+/* A finger's two buttons are 44 pixels high, and have to end above the record and a tree's card. */
+@media (pointer: coarse) {
+  .masthead { min-height: 6rem; }
+  .masthead button { top: 3px; }
+  .masthead .record-button { top: 47px; bottom: auto; }
+}
 .tally span + span::before { content: "·"; margin: 0 0.5em; opacity: 0.5; }
 .resin { --tone: #ffe28a; }
 .invitation { --tone: #ffa63d; }
@@ -142,13 +157,16 @@ canvas.over-log { cursor: pointer; }
 @media (max-width: 640px) {
   .masthead { right: 0.75rem; padding-block: 0.5rem; }
   .tree-card { top: 7rem; width: 15.5rem; font-size: 0.8rem; }
-  .record { inset: auto 0.5rem 8rem; width: auto; max-height: calc(100dvh - 14.25rem); padding: 0.5rem 0.75rem; font-size: 0.75rem; }
+  .record { inset: auto 0.5rem 8rem; width: auto; max-height: calc(100dvh - 15rem); padding: 0.5rem 0.75rem; font-size: 0.75rem; }
   .caption { padding-inline: 0.6rem; }
   .caption .tally { font-size: 0.75rem; }
   .caption .tally span + span::before { margin: 0 0.3em; }
 }
 
-.guide { width: min(38rem, 100vw - 1rem); max-width: none; }
+.guide { width: min(38rem, 100vw - 1rem); max-width: none; padding-bottom: 0; }
+/* Its buttons stay in view while its words scroll, and no notice lies over them. */
+.guide footer { position: sticky; bottom: 0; padding-block: 0.75rem; border-top: 1px solid #ffffff1c; background: inherit; }
+:root:has(.guide) .toast { display: none; }
 .guide h2 { outline: none; }
 .guide p { color: inherit; }
 .guide dl { display: grid; grid-template-columns: repeat(auto-fill, minmax(10.5rem, 1fr)); column-gap: 1.25rem; }

@@ -1401,7 +1401,7 @@ const windows: [(Int, Int); _] = [
   (390, 844),
   (568, 320),
   (640, 360),
-  (640, 421),
+  (640, 461),
   (641, 375),
   (667, 375),
   (695, 375),
@@ -1451,7 +1451,10 @@ test "in any window, by mouse or finger, every button is in view and clear of al
     if not is_fine { faults.push("log {across}x{down}") }
   }
 
+  for _ in 0..2 { tab.click("Strip this log") }
+  expect becomes_true(1s, () => tab.is_visible("That log is already stripped."))
   tab.press("?")
+  expect not tab.is_visible("That log is already stripped.")
   for (across, down) in windows {
     tab.resize(across, down)
     wait(100ms)
@@ -1459,6 +1462,17 @@ test "in any window, by mouse or finger, every button is in view and clear of al
   }
 
   expect faults.join(", ") == ""
+}
+
+test "a low window shows only the newest notice" {
+  set_time_limit(480s)
+  tab = open_forest(640, 360, :finger)
+  for key in ["u", "5", "t", "t"] { tab.press(key) }
+  wait(500ms)
+  expect tab.is_visible("Only a fallen log can be stripped.")
+    and not tab.is_visible(nothing_to_undo)
+  tab.resize(640, 480)
+  expect tab.is_visible(nothing_to_undo)
 }
 
 test "in a low window, the keys can reach the record and scroll to its chart" {
