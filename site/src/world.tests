@@ -275,6 +275,28 @@ test "after a felling that's undone at once, seven minutes go as they do with no
   expect (counts.overcome, counts.felled, counts.alive) == (83, 0, 65)
 }
 
+test "watering beside a tree that's felled and then stood up does what the watering alone does" {
+  set_time_limit(120s)
+  var careful = World(1)
+  careful.camera.resize(vec2(800, 480))
+  id = careful.tree_at(careful.camera.to_picture(vec2(611, 313))) else panic("a tree is there")
+  var slipped = copy careful
+  _ = careful.handle(:touch(vec2(619, 348), :water))
+  for request in [
+    Request.touch(vec2(611, 313), :fell), :touch(vec2(619, 348), :water), :undo_felling,
+  ] {
+    expect slipped.handle(request) is none
+  }
+
+  for world in [careful, slipped] {
+    var forest = copy world.forest
+    for _ in 0..20 * 20 { forest.step() }
+    expect forest.stand.trees[id].resin.units == 253
+    for _ in 0..40 * 20 { forest.step() }
+    expect (forest.stand.tally().alive, forest.swarm.beetles.size) == (79, 2667)
+  }
+}
+
 test "undoing changes the record's counts, but none of the chart's readings" {
   var world = World(1)
   _ = fell_one(edit world, is_sapling)
