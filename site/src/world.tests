@@ -297,6 +297,40 @@ test "watering beside a tree that's felled and then stood up does what the water
   }
 }
 
+test "until time passes, every touch does what it would with a felled tree standing" {
+  set_time_limit(240s)
+  var opening = World(1), dice = Dice(each(1, 2, 3)), (undone, kept) = (0, 0)
+  for id, tree in copy opening.forest.stand.trees {
+    if not tree.is_alive() { continue }
+    var slipped = copy opening, careful = copy opening
+    slipped.forest.fell(id)
+    for _ in 0..12 {
+      point = point_on(tree, 0.17) + dice.point_between(vec2(-7, -7), vec2(7, 7))
+      tool = [Tool.water, :water, :water, :look, :plant, :fell, :strip][dice.below(7)]
+
+      // A second swing at the tree, or a seedling in its room, can't be the same with it standing.
+      if tool == :fell and careful.tree_at(point) == id { continue }
+      if tool == :plant and careful.forest.stand.would_crowd(id, ground.from_picture(point)) {
+        continue
+      }
+
+      expect slipped.touch(point, tool) == careful.touch(point, tool)
+      expect slipped.forest.showers == careful.forest.showers and slipped.peel == careful.peel
+      (slipped.peel, careful.peel) = (none, none)
+    }
+
+    // If another living tree was felled meanwhile, this one stays down.
+    if slipped.forest.undoable() == id {
+      undone += 1
+      expect slipped.handle(:undo_felling) is none and slipped == careful
+    } else {
+      kept += 1
+    }
+  }
+
+  expect undone > 30 and kept > 10
+}
+
 test "undoing changes the record's counts, but none of the chart's readings" {
   var world = World(1)
   _ = fell_one(edit world, is_sapling)
