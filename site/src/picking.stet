@@ -56,13 +56,16 @@ pub fn tree_at(stand: Stand, point: Vec2, light: Light) -> Int? {
 }
 
 // Where to pour water that's aimed at a point. A crowd gathers round a trunk, so a touch that
-// misses every tree may still be meant for one that's close.
+// misses every tree may still be meant for one that's close. A felling makes no difference until
+// time passes, or undoing it would leave a trace.
 pub fn spot_to_water(stand: Stand, point: Vec2, light: Light) -> Vec2 {
   if tree_at(stand, point, light) is some(id) { return stand.trees[id].at }
   var spot = ground.from_picture(point), nearest: F32 = 4.5
   for _, tree in stand.trees {
     distance = (point_on(tree, 0.17) - point).length()
-    if tree.is_alive() and distance < nearest { (spot, nearest) = (tree.at, distance) }
+    if tree.was_alive_at_last_tick() and distance < nearest {
+      (spot, nearest) = (tree.at, distance)
+    }
   }
 
   spot

@@ -35,6 +35,16 @@ test "a near miss on bare ground finds the tree, but not where another is painte
   expect misses.map(miss => tree_at(stand, miss, calm)) == [some(near), some(far)]
 }
 
+test "water that's aimed beside a felled tree goes to it only until time passes" {
+  var stand = Stand.empty(), dice = Dice(1)
+  id = stand.add(vec2(100, 80), 1, edit dice)
+  beside = point_on(stand.trees[id], 0.1) + vec2(3, 0)
+  stand.fell(id)
+  expect spot_to_water(stand, beside, calm) == vec2(100, 80)
+  stand.step(0.05, Weather {}, none, edit dice)
+  expect spot_to_water(stand, beside, calm) == ground.from_picture(beside)
+}
+
 // Whether the shader paints the tree at a point, and for half a unit all round it.
 fn is_plainly_painted(tree: Tree, point: Vec2) -> Bool {
   spruce = Spruce.of(tree, false)

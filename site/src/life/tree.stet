@@ -118,6 +118,9 @@ fn capacity(growth: F32, moisture: F32) -> Units {
 
 pub fn Tree.is_alive(self) -> Bool { @dead_for is none }
 
+// A tree that's been felled since still counts, until time passes.
+pub fn Tree.was_alive_at_last_tick(self) -> Bool { @is_alive() or (@was_felled and @dead_for == 0) }
+
 pub fn Tree.is_fallen(self) -> Bool { @fallen_for is not none }
 
 pub fn Tree.is_log(self) -> Bool { (@fallen_for else 0) >= time_to_fall }
@@ -159,6 +162,7 @@ pub fn Tree.water(edit self) { @moisture = 1 }
 
 pub fn Tree.fell(edit self) {
   claim @was_felled == (old @was_felled or (old self).is_alive())
+  claim @was_alive_at_last_tick() == (old self).was_alive_at_last_tick()
 
   if @is_alive() { @was_felled = true }
   @dead_for = @dead_for else 0
