@@ -20,3 +20,23 @@ test "a tree is described truly at each stage from sapling to log" {
   _ = tree.strip()
   expect condition_of(tree, 0) == :stripped
 }
+
+test "a feeding larva needs 26 patches, and is ready to pupate once it has had that many or more" {
+  logs = World(1).forest.stand.trees.values().filter(tree => tree.is_log())
+  var told = Map<Text, Int>()
+  for gallery in logs.filter_map(log => log.gallery) {
+    for number, larva in gallery.occupants {
+      if larva.stage != :feeding or gallery.tunnels.bark.portions[number] < 25 { continue }
+      story = story_of(gallery, number).replace("A larva of beetle {larva.tag.with_commas()}. ", "")
+      told.get_or_insert(story, 0) += 1
+    }
+  }
+
+  expect told.keys().sorted() == [
+    "It has eaten 25 patches, and needs 26.",
+    "It has eaten 26 patches, and is ready to pupate.",
+    "It has eaten 27 patches, and is ready to pupate.",
+  ]
+  expect told["It has eaten 26 patches, and is ready to pupate."] == 13
+  expect told["It has eaten 27 patches, and is ready to pupate."] == 17
+}
