@@ -108,11 +108,14 @@ fn story_of(gallery: Gallery, number: Size) -> Text {
   occupant = gallery.occupants[number]
   mother = "beetle {occupant.tag.with_commas()}"
   eggs = gallery.occupants.count(one => one.tag == occupant.tag and not one.is_mother())
-  eaten = gallery.tunnels.bark.portions[number].with_noun("patch", "patches")
+  patches = gallery.tunnels.bark.portions[number]
+  eaten = patches.with_noun("patch", "patches")
   match occupant.stage {
     :laying => "The corridor of {mother}, who has laid {eggs.with_noun("egg", "eggs")} so far."
     :spent => "The corridor of {mother}, who laid {eggs.with_noun("egg", "eggs")}."
     :egg => "An egg of {mother}."
+    :feeding if patches >= patches_to_pupate =>
+      "A larva of {mother}. It has eaten {eaten}, and is ready to pupate."
     :feeding => "A larva of {mother}. It has eaten {eaten}, and needs {patches_to_pupate}."
     :pupa => "A larva of {mother}. It ate {eaten}, and is becoming a beetle."
     :flown => "A larva of {mother}. It ate {eaten}, grew wings and flew."
