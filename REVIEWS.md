@@ -1,5 +1,7 @@
 # Reviews
 
+Bugs 1, 2, 4, 5 and 6 below have since been fixed. The owner has left bug 3 as it is, and README.md has what else they've settled.
+
 ## 2027-01-09, of commit 0adba84
 
 Three bugs, all seen in Chromium. Places are pixels of the window. "The start" is the first forest, paused by reduced motion.

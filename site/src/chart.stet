@@ -5,7 +5,8 @@ import ./record { Reading, Record, span }
 
 pub const height = 1000
 
-// Strippings that fall within the same few seconds are stacked, so that none hides another.
+// Strippings in the same ten seconds of the clock are stacked. Two that straddle those may share a
+// dot.
 const stack_ticks = 10 * ticks_a_second
 const mark_spacing = 70
 
