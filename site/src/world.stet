@@ -112,6 +112,9 @@ fn World.touch(edit self, point: Vec2, tool: Tool) -> Refusal? {
 }
 
 fn World.strip(edit self, id: Int) -> Refusal? {
+  claim if old @forest.stand.has_log(id) { @forest.stand.has_stripped(id) }
+  claim identical(@peel, old @peel)
+
   match @forest.strip(id) {
     :stripped => @record.note_stripping(@forest)
     :not_a_log => return :not_a_log
