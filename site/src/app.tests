@@ -1,93 +1,20 @@
 import shading { Vec2, Vec3 }
-import test_tabs { BoundingBox, BrowserTab, TestColor }
-import test_tabs { becomes_true, css, open_blank_tab, open_tab, role, wait }
+import test_tabs { BoundingBox, BrowserTab, TestColor, becomes_true, css, open_tab, wait }
 import ./life/cut { Cut }
 import ./life/gallery { Gallery, Occupant, Stage }
 import ./life/ground
 import ./life/scent { Odor }
 import ./life/tree { Tree }
+import ./page_tests/helpers { Hand, aim, caption, card_at, crowns_in_reach, felled_and_alive }
+import ./page_tests/helpers { front_log, gold_tree, height, hover, is_blue, is_green, is_warm }
+import ./page_tests/helpers { is_well_lit, look, nothing_to_undo, offers_undo, open_forest }
+import ./page_tests/helpers { open_with_axe, peel_front_log, pixel_of, play_for, quiet_tree }
+import ./page_tests/helpers { record_on, touch, touch_in, twin, uncovered, width, zoom_in_on }
 import ./peel { Plate }
 import ./picking { point_on }
 import ./tools { Tool }
 
 with test_tabs
-
-const width = 800
-const height = 480
-
-type Hand = mouse | finger
-
-// A viewer who asks for reduced motion gets a paused forest, which holds still to be looked at.
-// Drawing is slow in a test, so it's off except in `look`.
-fn open_forest(across: Int = width, down: Int = height, by: Hand = :mouse) -> BrowserTab {
-  tab = open_blank_tab()
-  tab.add_gpu()
-  if by == :finger { tab.add_touch_screen() }
-  tab.resize(across, down)
-  tab.set_reduced_motion(true)
-  tab.set_frame_rate(10)
-  tab.visit("/")
-  tab.set_gpu_drawing(false)
-  wait(300ms)
-  tab
-}
-
-// Draws a frame, and reads these pixels of it.
-fn look(tab: BrowserTab, pixels: [Vec2]) -> List<TestColor> {
-  tab.set_gpu_drawing(true)
-  wait(100ms)
-  colors = pixels.map(pixel => tab.color_at(css("canvas"), F64(pixel.x), F64(pixel.y)))
-  tab.set_gpu_drawing(false)
-  colors
-}
-
-fn touch(tab: BrowserTab, pixel: Vec2, by: Hand = :mouse) {
-  touch_in(tab, css("canvas"), pixel, by)
-}
-
-// It fails if something else is in front of the target at that pixel of it.
-fn touch_in(tab: BrowserTab, target: Str, pixel: Vec2, by: Hand) {
-  if by == :finger {
-    tab.finger_down(target, F64(pixel.x), F64(pixel.y))
-    tab.finger_up()
-  } else {
-    tab.point_at(target, F64(pixel.x), F64(pixel.y))
-    tab.pointer_down()
-    tab.pointer_up()
-  }
-
-  wait(100ms)
-}
-
-fn play_for(tab: BrowserTab, time: Duration) {
-  tab.click("Play")
-  wait(time)
-  tab.click("Pause")
-}
-
-fn is_green(color: TestColor) -> Bool { color.g > color.r and color.g > color.b }
-
-fn is_warm(color: TestColor) -> Bool { color.r > color.g and color.g > color.b }
-
-fn is_blue(color: TestColor) -> Bool { color.b > 130 and color.b > color.r }
-
-// The same world that the page opens with, which says where to look for things.
-fn twin() -> World {
-  var world = World(1)
-  world.camera.resize(vec2(F32(width), F32(height)))
-  world
-}
-
-// Where the window shows a tree's trunk, this far from its foot to its tip.
-fn pixel_of(world: World, tree: Tree, along: F32) -> Vec2 {
-  world.camera.to_window(point_on(tree, along))
-}
-
-// The nearest grown tree at the left of the forest, where the beetles haven't been yet.
-fn quiet_tree(world: World) -> Tree {
-  trees = world.forest.stand.trees.values().filter(tree => tree.growth == 1 and tree.at.x < 50)
-  trees.max_by(tree => tree.at.y) else panic("the forest opens with grown trees")
-}
 
 // The pixel of bare floor, with no tree or gauge in front of it, where the air scores highest.
 fn floor_where(world: World, score: fn(Odor) -> F32) -> Vec2 {
@@ -153,22 +80,6 @@ test "each flying beetle is a spark, amber if it's keen and blue if it's been tu
   // A few overlap a beetle of the other color.
   expect colors[..20].count(color => color.r > 160 and color.r > color.b) >= 17
   expect colors[20..].count(color => color.b > 160) >= 17
-}
-
-// Zooms all the way in, and drags a point to the middle, in both the page and its twin.
-fn zoom_in_on(tab: BrowserTab, edit world: World, point: Vec2) {
-  middle = world.camera.window / 2
-  for _ in 0..12 { tab.scroll_by(css("canvas"), 0.0, -300.0) }
-  _ = world.handle(:shift(middle, Vec2.zero(), 100))
-
-  by = ((middle - world.camera.to_window(point)) / 5).map(F32.round)
-  for _ in 0..5 {
-    hover(tab, middle)
-    tab.pointer_down()
-    hover(tab, middle + by)
-    tab.pointer_up()
-    _ = world.handle(:shift(middle + by, by, 1))
-  }
 }
 
 test "from close up, an attacked trunk shows dark beetles and pale beads of resin" {
@@ -241,22 +152,6 @@ test "a seedling comes up where it's planted, a second is refused, and water fal
   expect look(tab, places)[1].b > planted[1].b + 30
 }
 
-fn front_log(world: World) -> Tree {
-  logs = world.forest.stand.trees.values().filter(tree => tree.is_log())
-  logs.max_by(tree => tree.at.y) else panic("the forest opens with logs")
-}
-
-// Touches the nearest log in both the page and its twin, and waits for it to open.
-fn peel_front_log(tab: BrowserTab, edit world: World) -> (Gallery, Plate) {
-  log = front_log(world)
-  pixel = pixel_of(world, log, 0.2)
-  touch(tab, pixel)
-  wait(2s)
-  _ = world.handle(:touch(pixel, :look))
-  world.advance(2, 0)
-  (log.gallery else panic("beetles found it"), world.plate() else panic("it's open"))
-}
-
 test "a touched log shows the tunnels that its own occupants chewed, and closes again" {
   set_time_limit(480s)
   tab = open_forest()
@@ -289,18 +184,6 @@ fn enlarge(tab: BrowserTab, edit world: World) -> Plate {
   world.camera.resize(vec2(1600, 900))
   hover(tab, vec2(5, 200))
   world.plate() else panic("a log is open")
-}
-
-// Whether a spot is out of the shadow of the rolled bark.
-fn is_well_lit(at: Vec2) -> Bool { 6 < at.x < 202 and 6 < at.y < 90 }
-
-// The occupants that no neighbor lies over.
-fn uncovered(gallery: Gallery) -> List<Occupant> {
-  gallery.occupants.filter(one => {
-    is_well_lit(one.at) and gallery.occupants.all(other => {
-      other == one or (other.at - one.at).length() > if other.is_mother() { 2.6 } else { 1.5 }
-    })
-  })
 }
 
 // A mother's wing case, a larva's body behind its head, a pupa's back between its folds, and the
@@ -489,11 +372,6 @@ test "a tree that's felled and stripped before any beetle is in opens on bare wo
   expect look(tab, spots.map(at => plate.to_window(at))).all(is_wood)
 }
 
-fn hover(tab: BrowserTab, pixel: Vec2) {
-  tab.point_at(css("canvas"), F64(pixel.x), F64(pixel.y))
-  wait(100ms)
-}
-
 test "the page counts the trees and beetles, and tells of the tree under the pointer" {
   set_time_limit(480s)
   (tab, world) = (open_forest(), twin())
@@ -555,8 +433,6 @@ test "an open log counts its brood, and tells whose tunnel is under the pointer"
   expect tab.is_visible("Under the bark")
 }
 
-fn caption(tab: BrowserTab) -> List<Text> { tab.texts(css(".caption .tally span")) }
-
 // The log that L opens first.
 fn first_log(world: World) -> Tree {
   world.forest.stand.trees.values().first_where(tree => tree.is_log())
@@ -605,12 +481,6 @@ test "pointing at one of the killed tells what it was, and its fate" {
   }
 }
 
-fn gold_tree(world: World) -> Tree {
-  world.forest.stand.trees.values()
-      .first_where(tree => not tree.is_alive() and not tree.is_fallen())
-    else panic("the forest opens with a tree turning gold")
-}
-
 test "the gold tree's card has its young, and it has to be felled before it can be stripped" {
   set_time_limit(480s)
   tab = open_forest()
@@ -637,12 +507,6 @@ test "the gold tree's card has its young, and it has to be felled before it can 
   hover(tab, log)
   expect tab.texts(css(".tree-card h2")) == ["A stripped log"]
   expect tab.texts(css(".tree-card dd"))[1..3] == ["0", "0"]
-}
-
-// The record's counts of trees, and of young.
-fn record_on(tab: BrowserTab) -> (Text, Text) {
-  wait(100ms)
-  (tab.texts(css(".record .trees dd")).join(" "), tab.texts(css(".record .young dd")).join(" "))
 }
 
 test "the record opens with nothing counted, and follows a stripping in an open log" {
@@ -765,8 +629,6 @@ test "each count has its own line as the forest runs on, and a new forest starts
   expect record_on(tab) == ("{alive} 0 0 0 0 {alive}", "{growing} 0 0 0 0 0 {growing}")
 }
 
-const nothing_to_undo = "No felling can be undone now."
-
 test "U is refused at the start, undoes a felling once however long it's held, and is in the guide" {
   set_time_limit(480s)
   (tab, world) = (open_forest(), twin())
@@ -789,14 +651,6 @@ test "U is refused at the start, undoes a felling once however long it's held, a
   expect labels.find("Undo felling").map(row => keys[row]) == "U"
 }
 
-fn offers_undo(tab: BrowserTab) -> Bool { tab.count(role(:button, "Undo felling")) == 1 }
-
-// The record's last two counts of trees, which are the felled and those alive now.
-fn felled_and_alive(tab: BrowserTab) -> List<Text> {
-  wait(100ms)
-  tab.texts(css(".record .trees dd"))[4..]
-}
-
 // The toast covers some of the trees, so this points at the sky and waits for it to go.
 fn expect_no_undoing(tab: BrowserTab) {
   expect not offers_undo(tab) and not tab.is_visible(nothing_to_undo)
@@ -805,30 +659,6 @@ fn expect_no_undoing(tab: BrowserTab) {
   expect record_on(tab) == before and tab.is_visible(nothing_to_undo)
   hover(tab, vec2(400, 20))
   wait(3s)
-}
-
-fn card_at(tab: BrowserTab, pixel: Vec2) -> List<Text> {
-  hover(tab, pixel)
-  tab.texts(css(".tree-card :is(h2, dd)"))
-}
-
-// The forest with Fell chosen and the record shown, which covers the left of the window.
-fn open_with_axe() -> BrowserTab {
-  tab = open_forest()
-  for key in ["4", "r"] { tab.press(key) }
-  tab
-}
-
-// The crowns to the right of the record, nearest first, of the trees that pass this test and have
-// no beetle boring in.
-fn crowns_in_reach(world: World, is_so: fn(Tree) -> Bool) -> List<Vec2> {
-  (stand, beetles) = (world.forest.stand, world.forest.swarm.beetles)
-  stand.trees.values()
-    .filter(tree => is_so(tree) and world.tree_at(point_on(tree, 0.6)) == tree.id)
-    .filter(tree => beetles.all(beetle => beetle.hole?.tree != tree.id))
-    .sorted_by(tree => -tree.at.y)
-    .map(tree => pixel_of(world, tree, 0.6))
-    .filter(pixel => 400 < pixel.x < 780 and 180 < pixel.y < 370)
 }
 
 fn healthy_crowns(world: World) -> List<Vec2> {
@@ -1206,21 +1036,6 @@ test "every key that pans or zooms does the same, whichever button has the focus
     tab.focus(label)
     expect keys.map(key => card_after(tab, key)) == cards
   }
-}
-
-// Moves the sight from one pixel to another, ten at a time.
-fn aim(tab: BrowserTab, from: Vec2, to: Vec2) {
-  steps = ((to - from) / 10).map(F32.round)
-  (across, down) = (steps.x.to_int_clamped(-99, 99), steps.y.to_int_clamped(-99, 99))
-  for _ in 0..across.abs() {
-    tab.press(if across < 0 { "shift+left" } else { "shift+right" })
-  }
-
-  for _ in 0..down.abs() {
-    tab.press(if down < 0 { "shift+up" } else { "shift+down" })
-  }
-
-  wait(100ms)
 }
 
 test "a tree can be looked at and felled with only a keyboard, but not before the sight shows" {
