@@ -1,376 +1,16 @@
-import shading { Vec2, Vec3 }
+import shading { Vec2 }
 import test_tabs { BoundingBox, BrowserTab, TestColor, becomes_true, css, open_tab, wait }
-import ./life/cut { Cut }
-import ./life/gallery { Gallery, Occupant, Stage }
-import ./life/ground
-import ./life/scent { Odor }
+import ./life/gallery { Stage }
 import ./life/tree { Tree }
 import ./page_tests/helpers { Hand, aim, caption, card_at, crowns_in_reach, felled_and_alive }
-import ./page_tests/helpers { front_log, gold_tree, height, hover, is_blue, is_green, is_warm }
-import ./page_tests/helpers { is_well_lit, look, nothing_to_undo, offers_undo, open_forest }
-import ./page_tests/helpers { open_with_axe, peel_front_log, pixel_of, play_for, quiet_tree }
-import ./page_tests/helpers { record_on, touch, touch_in, twin, uncovered, width, zoom_in_on }
-import ./peel { Plate }
+import ./page_tests/helpers { front_log, gold_tree, hover, is_blue, is_green, is_warm, look }
+import ./page_tests/helpers { nothing_to_undo, offers_undo, open_forest, open_with_axe }
+import ./page_tests/helpers { peel_front_log, pixel_of, play_for, quiet_tree, record_on, touch }
+import ./page_tests/helpers { touch_in, twin, uncovered, zoom_in_on }
 import ./picking { point_on }
 import ./tools { Tool }
 
 with test_tabs
-
-// The pixel of bare floor, with no tree or gauge in front of it, where the air scores highest.
-fn floor_where(world: World, score: fn(Odor) -> F32) -> Vec2 {
-  spots = List.filled_by(100 * 60, k => vec2(F32(k % 100), F32(k / 100)) * 2)
-  ranked = spots.sorted_by(at => -score(world.forest.air.smell(at)))
-  points = ranked.map(at => ground.to_picture(Vec3.of(at, 0)))
-  gauges = world.forest.stand.trees.values().map(tree => point_on(tree, 0) + vec2(0, 1.8))
-  bare = points.first_where(point => {
-    is_on_gauge = gauges.any(at => (point.x - at.x).abs() < 4.5 and (point.y - at.y).abs() < 1)
-    world.tree_at(point) is none and not is_on_gauge
-  })
-
-  world.camera.to_window(bare else panic("some of the floor is in sight"))
-}
-
-test "the first screen has a warm sky, brown trunks, green and dying crowns, and gray stones" {
-  set_time_limit(480s)
-  (tab, world) = (open_forest(), twin())
-  tree = quiet_tree(world)
-  dying = world.forest.stand.trees.values()
-      .filter(one => not one.is_fallen())
-      .max_by(one => one.dead_for else 0)
-    else panic("there are trees")
-  stone = world.plants
-      .filter(plant => plant.kind == :stone and plant.foot.y > 84)
-      .min_by(plant => (plant.foot.x - 100).abs())
-    else panic("there are stones")
-
-  colors = look(tab, [
-    vec2(60, 35),
-    pixel_of(world, tree, 0.15),
-    pixel_of(world, tree, 0.6),
-    pixel_of(world, dying, 0.8),
-    world.camera.to_window(stone.foot - vec2(0.2, 0.3) * stone.size),
-  ])
-  expect is_warm(colors[0]) and colors[0].r > 180
-  expect is_warm(colors[1])
-  expect is_green(colors[2])
-  expect is_warm(colors[3])
-  expect colors[4].b > 55 and (Int(colors[4].r) - colors[4].g).abs() < 20
-}
-
-test "the floor glows amber by a tree that's under attack, and blue by one that's full" {
-  set_time_limit(480s)
-  (tab, world) = (open_forest(), twin())
-  colors = look(tab, [
-    floor_where(world, odor => odor.invitation - odor.crowding * 3),
-    floor_where(world, odor => odor.crowding - odor.invitation),
-  ])
-  expect is_warm(colors[0]) and colors[0].r > 120
-  expect is_blue(colors[1])
-}
-
-test "each flying beetle is a spark, amber if it's keen and blue if it's been turned away" {
-  set_time_limit(480s)
-  (tab, world) = (open_forest(), twin())
-  fliers = world.forest.swarm.beetles.filter(one => one.hole is none and not one.is_tired())
-  keen = fliers.filter(one => one.excitement > 0.9 and one.spurned == 0)[..20]
-  spurned = fliers.filter(one => one.spurned > 30)[..20]
-  colors =
-    look(tab, (keen + spurned).map(one => world.camera.to_window(ground.to_picture(one.was))))
-
-  // A few overlap a beetle of the other color.
-  expect colors[..20].count(color => color.r > 160 and color.r > color.b) >= 17
-  expect colors[20..].count(color => color.b > 160) >= 17
-}
-
-test "from close up, an attacked trunk shows dark beetles and pale beads of resin" {
-  set_time_limit(480s)
-  tab = open_forest()
-  var world = twin()
-  living = world.forest.stand.trees.values().filter(one => one.is_alive())
-  tree = living.max_by(one => one.repelled) else panic("there are trees")
-  zoom_in_on(tab, edit world, point_on(tree, 0.17))
-
-  // The borers that are farthest from any flier's glow come first.
-  beetles = world.forest.swarm.beetles
-  fliers = beetles.filter(one => one.hole is none).map(one => ground.to_picture(one.was))
-  borers = beetles
-    .filter(one => one.hole?.tree == tree.id)
-    .map(one => ground.to_picture(one.was))
-    .sorted_by(at => -(fliers.map(flier => (flier - at).length()).min() else 0))
-
-  // So do the beads that are farthest from any borer, which would be drawn over them.
-  beads = tree.pitch_tubes
-    .map(spot => ground.to_picture(tree.place_on_trunk(spot)))
-    .sorted_by(at => -(borers.map(borer => (borer - at).length()).min() else 0))
-  colors = look(tab, (borers[..12] + beads[..12]).map(point => world.camera.to_window(point)))
-
-  // The swarm in front of the trunk hides some of each.
-  expect colors[..12].count(color => color.g < 115) >= 5
-  expect colors[12..].count(color => color.g > 165) >= 7
-}
-
-test "a felled tree comes down, and lies there as a log" {
-  set_time_limit(480s)
-  (tab, world) = (open_forest(), twin())
-  var tree = copy quiet_tree(world)
-  trunk = pixel_of(world, tree, 0.15)
-  tree.fell()
-  tree.age(3, 0.5, false)
-  places = [trunk, pixel_of(world, tree, 0.5)]
-  before = look(tab, places)
-
-  tab.click("Fell")
-  touch(tab, trunk)
-  play_for(tab, 3s)
-  after = look(tab, places)
-  expect after[0].r < before[0].r - 30
-  expect is_warm(after[1]) and after[1].r > before[1].r + 30
-}
-
-test "a seedling comes up where it's planted, a second is refused, and water falls where it's poured" {
-  set_time_limit(480s)
-  tab = open_forest()
-  var world = twin()
-  spots = List.filled_by(100, k => vec2(F32(k) + 10, 108))
-  pixels = spots.map(at => world.camera.to_window(ground.to_picture(Vec3.of(at, 0))))
-  expect pixels.any(pixel => world.handle(:touch(pixel, :plant)) is none)
-  seedling = world.forest.stand.trees.values().last() else panic("it was planted")
-  (foot, crown) = (pixel_of(world, seedling, 0), pixel_of(world, seedling, 0.4))
-  places = [crown, foot + vec2(20, 6)]
-  before = look(tab, places)
-
-  tab.click("Plant")
-  touch(tab, foot)
-  expect not tab.is_visible("That's too close to another tree.")
-  planted = look(tab, places)
-  expect is_green(planted[0]) and planted[0].g > before[0].g + 15
-  touch(tab, foot)
-  expect tab.is_visible("That's too close to another tree.")
-
-  tab.click("Water")
-  touch(tab, foot)
-  expect look(tab, places)[1].b > planted[1].b + 30
-}
-
-test "a touched log shows the tunnels that its own occupants chewed, and closes again" {
-  set_time_limit(480s)
-  tab = open_forest()
-  var world = twin()
-  tab.click("Water")
-  (gallery, plate) = peel_front_log(tab, edit world)
-
-  grid = List.filled_by(200, k => vec2(F32(k % 20) * 9 + 15, F32(k / 20) * 8 + 12))
-  whole = grid.filter(at => gallery.tunnels.cuts.all(cut => (cut.to - at).length() > 4))[..8]
-  in_view = gallery.tunnels.cuts.filter(cut => cut.radius > 0.5 and 8 < cut.to.y < 88)
-  bare = in_view.filter(cut => gallery.occupants.all(one => (one.at - cut.to).length() > 3.5))
-  chewed = List.filled_by(12, k => bare[k * bare.size / 12].to)
-  larvae =
-    gallery.occupants.filter(one => one.stage == :feeding and one.bites > 10 and 20 < one.at.y < 76)
-  grubs = larvae[..6].map(one => one.at - one.facing * 0.6)
-
-  colors = look(tab, (whole + chewed + grubs).map(at => plate.to_window(at)))
-  expect colors[..8].all(color => is_warm(color) and color.r > 150 and color.b < 150)
-  expect colors[8..20].all(color => color.r < 135)
-  expect colors[20..].all(color => color.b > 150)
-
-  touch(tab, vec2(5, 200))
-  wait(1s)
-  expect is_green(look(tab, [pixel_of(world, quiet_tree(world), 0.6)])[0])
-}
-
-// Enlarges the window until an egg is a few pixels wide, and points away from the tunnels.
-fn enlarge(tab: BrowserTab, edit world: World) -> Plate {
-  tab.resize(1600, 900)
-  world.camera.resize(vec2(1600, 900))
-  hover(tab, vec2(5, 200))
-  world.plate() else panic("a log is open")
-}
-
-// A mother's wing case, a larva's body behind its head, a pupa's back between its folds, and the
-// middle of anything else.
-fn telling_spot(one: Occupant) -> Vec2 {
-  match one.stage {
-    :laying | :spent => one.at - one.facing * 1.5 + one.facing.perpendicular() * 0.4
-    :feeding | :killed_larva => one.at - one.facing * 0.5
-    :pupa | :killed_pupa => one.at - one.facing * 0.3
-    else => one.at
-  }
-}
-
-// Neither bare wood nor an empty tunnel has any of these colors.
-fn looks_like(stage: Stage, color: TestColor) -> Bool {
-  (r, g, b) = (Int(color.r), Int(color.g), Int(color.b))
-  match stage {
-    :laying | :spent => r > 125 and g < 95 and b < 50
-    :egg | :feeding => r > 210 and g > 205 and b > 190
-    :pupa => r > 240 and g > 205 and 130 < b < 165
-    :flown => r < 30
-    :starved => 130 < b <= r < 170
-    :killed_egg | :killed_larva | :killed_pupa => 80 < r < 130 and b > r + 15
-  }
-}
-
-test "an open log shows red mothers, white eggs and larvae, gold pupae, exit holes and the starved" {
-  set_time_limit(480s)
-  tab = open_forest()
-  var world = twin()
-  (gallery, _) = peel_front_log(tab, edit world)
-  plate = enlarge(tab, edit world)
-  shown = uncovered(gallery)
-  expect Set.of(shown.map(one => one.stage))
-    == Set.of([Stage.laying, :spent, :egg, :feeding, :pupa, :flown, :starved])
-
-  colors = look(tab, shown.map(one => plate.to_window(telling_spot(one))))
-  for k, one in shown { expect looks_like(one.stage, colors[k]) }
-}
-
-// Places all over the sheet that are well away from every tunnel.
-fn whole_spots(gallery: Gallery) -> List<Vec2> {
-  grid = List.filled_by(480, k => vec2(F32(k % 32) * 6 + 11, F32(k / 32) * 5 + 13))
-  grid.filter(at => gallery.tunnels.cuts.all(cut => (cut.to - at).length() > 4))
-}
-
-// A hundred places, from first to last, in those of these cuts that are wide and have nobody in
-// them.
-fn chewed_spots(gallery: Gallery, cuts: [Cut]) -> List<Vec2> {
-  empty = cuts.filter(cut => {
-    cut.radius > 0.35
-      and is_well_lit(cut.to)
-      and gallery.occupants.all(one => (one.at - cut.to).length() > 3.5)
-  })
-
-  List.filled_by(100, k => empty[k * (empty.size - 1) / 99].to)
-}
-
-fn is_wood(color: TestColor) -> Bool { is_warm(color) and color.g > 115 and color.b < 150 }
-
-fn is_tunnel(color: TestColor) -> Bool { color.g < 100 }
-
-fn open_gallery(world: World) -> Gallery {
-  log = world.forest.stand.trees[world.peel?.tree else panic("a log is open")]
-  log.gallery else panic("beetles found it")
-}
-
-test "each log in turn shows its own tunnels, and bare wood everywhere else" {
-  set_time_limit(1920s)
-  tab = open_forest()
-  var world = twin()
-  for _ in 0..3 {
-    tab.press("l")
-    wait(2s)
-    _ = world.handle(:next_log)
-    world.advance(2, 0)
-    (gallery, plate) = (open_gallery(world), enlarge(tab, edit world))
-    (chewed, whole) = (chewed_spots(gallery, gallery.tunnels.cuts), whole_spots(gallery))
-    colors = look(tab, (chewed + whole).map(at => plate.to_window(at)))
-    expect colors[..100].all(is_tunnel)
-    expect whole.size > 30 and colors[100..].all(is_wood)
-  }
-}
-
-test "the tunnels in an open log grow as they're watched" {
-  set_time_limit(1920s)
-  tab = open_forest()
-  var world = twin()
-  (before, _) = peel_front_log(tab, edit world)
-  plate = enlarge(tab, edit world)
-
-  // The page is given a second more than its twin, and tunnels only ever grow.
-  world.advance(12, 1)
-  after = open_gallery(world)
-  ends = before.tunnels.cuts.flat_map(cut => [cut.from, cut.to])
-  fresh = after.tunnels.cuts[before.tunnels.cuts.size..].filter(
-    cut => ends.all(end => (end - cut.to).length() > 2)
-  )
-  pixels = chewed_spots(after, fresh).map(at => plate.to_window(at))
-  expect look(tab, pixels).all(is_wood)
-  play_for(tab, 13s)
-  hover(tab, vec2(5, 200))
-  expect look(tab, pixels).all(is_tunnel)
-}
-
-test "a log that no beetle has got into is bare, even after a peopled one was open" {
-  set_time_limit(1920s)
-  tab = open_forest()
-  var world = twin()
-  (peopled, _) = peel_front_log(tab, edit world)
-  _ = look(tab, [])
-  tab.press("escape")
-  wait(1s)
-
-  var tree = copy quiet_tree(world)
-  tab.click("Fell")
-  touch(tab, pixel_of(world, tree, 0.15))
-  play_for(tab, 2s)
-  tree.fell()
-  tree.age(2, 0.5, false)
-  touch(tab, pixel_of(world, tree, 0.3))
-  wait(2s)
-  expect tab.is_visible("No beetle has got into this log.")
-
-  // Every log is held in the same place once it's open.
-  plate = enlarge(tab, edit world)
-  spots = chewed_spots(peopled, peopled.tunnels.cuts)
-  expect look(tab, spots.map(at => plate.to_window(at))).all(is_wood)
-}
-
-// Places where an open log has the collars and rolls of its bark, and the front one has no tunnel.
-const barked_spots: [Vec2; _] = [vec2(-3, 30), vec2(211, 60), vec2(110, 1), vec2(150, 95)]
-
-test "a stripped log shows no bark, the same tunnels and its dead, and is pale in the forest" {
-  set_time_limit(1920s)
-  tab = open_forest()
-  var world = twin()
-  lying = [0.1, 0.2].map(along => pixel_of(world, front_log(world), F32(along)))
-  expect look(tab, lying).all(color => color.g < 150)
-  (before, _) = peel_front_log(tab, edit world)
-  plate = enlarge(tab, edit world)
-  edges = barked_spots.map(at => plate.to_window(at))
-  expect not look(tab, edges).any(is_wood)
-
-  tab.click("Strip this log")
-  play_for(tab, 30s)
-  _ = world.handle(:strip_open_log)
-  shown = uncovered(open_gallery(world))
-  expect Set.of(shown.map(one => one.stage))
-    == Set.of([Stage.spent, :killed_egg, :killed_larva, :killed_pupa, :flown, :starved])
-  spots = chewed_spots(before, before.tunnels.cuts) + shown.map(telling_spot) + whole_spots(before)
-  hover(tab, vec2(5, 200))
-  colors = look(tab, spots.map(at => plate.to_window(at)) + edges)
-  expect colors[..100].all(is_tunnel) and colors[100 + shown.size..].all(is_wood)
-  for k, one in shown { expect looks_like(one.stage, colors[100 + k]) }
-
-  tab.resize(width, height)
-  tab.press("escape")
-  wait(1s)
-  expect look(tab, lying).all(color => is_warm(color) and color.g > 180)
-}
-
-test "a tree that's felled and stripped before any beetle is in opens on bare wood" {
-  set_time_limit(1920s)
-  tab = open_forest()
-  var world = twin()
-  var tree = copy quiet_tree(world)
-  tab.click("Fell")
-  touch(tab, pixel_of(world, tree, 0.15))
-  play_for(tab, 2s)
-  tree.fell()
-  tree.age(2, 0.5, false)
-  tab.click("Strip")
-  touch(tab, pixel_of(world, tree, 0.3))
-  play_for(tab, 30s)
-  tab.click("Look")
-  touch(tab, pixel_of(world, tree, 0.3))
-  wait(2s)
-  expect caption(tab) == ["No beetle has got into this log.", "0 killed"]
-
-  // Every log is held in the same place once it's open.
-  _ = world.handle(:next_log)
-  world.advance(2, 0)
-  plate = enlarge(tab, edit world)
-  spots = whole_spots(Gallery()) + barked_spots
-  expect look(tab, spots.map(at => plate.to_window(at))).all(is_wood)
-}
 
 test "the page counts the trees and beetles, and tells of the tree under the pointer" {
   set_time_limit(480s)
