@@ -1,273 +1,13 @@
 import shading { Vec2 }
 import test_tabs { BoundingBox, BrowserTab, TestColor, becomes_true, css, open_tab, wait }
-import ./life/gallery { Stage }
-import ./life/tree { Tree }
-import ./page_tests/helpers { Hand, aim, caption, card_at, crowns_in_reach, felled_and_alive }
-import ./page_tests/helpers { front_log, gold_tree, hover, is_blue, is_green, is_warm, look }
-import ./page_tests/helpers { nothing_to_undo, offers_undo, open_forest, open_with_axe }
-import ./page_tests/helpers { peel_front_log, pixel_of, play_for, quiet_tree, record_on, touch }
-import ./page_tests/helpers { touch_in, twin, uncovered, zoom_in_on }
+import ./page_tests/helpers { Hand, aim, card_at, crowns_in_reach, felled_and_alive, front_log }
+import ./page_tests/helpers { gold_tree, hover, is_green, is_warm, look, nothing_to_undo }
+import ./page_tests/helpers { offers_undo, open_forest, open_with_axe, pixel_of, play_for }
+import ./page_tests/helpers { quiet_tree, record_on, touch, touch_in, twin, zoom_in_on }
 import ./picking { point_on }
 import ./tools { Tool }
 
 with test_tabs
-
-test "the page counts the trees and beetles, and tells of the tree under the pointer" {
-  set_time_limit(480s)
-  (tab, world) = (open_forest(), twin())
-  (trees, beetles) = (world.forest.stand.trees.values(), world.forest.swarm.beetles)
-  living = trees.filter(tree => tree.dead_for is none)
-  expect living.size < trees.size
-  expect tab.texts(css(".tally span"))
-    == ["{living.size} trees", "{beetles.size.with_commas()} beetles", "Fair"]
-  expect tab.count(css(".tree-card")) == 0
-
-  in_sight = living.filter(one => world.tree_at(point_on(one, 0.7)) == one.id)
-  tree = in_sight
-      .filter(one => one.resin.units > 60)
-      .max_by(one => beetles.count(beetle => beetle.hole?.tree == one.id))
-    else panic("there are trees")
-  boring = beetles.count(beetle => beetle.hole?.tree == tree.id)
-  signals = world.forest.air.signals(tree.at)
-  hover(tab, pixel_of(world, tree, 0.7))
-  expect tab.texts(css(".tree-card h2")) == ["Under attack"]
-  expect tab.texts(css(".tree-card dt"))
-    == ["Resin", "Boring in", "Pitched out", "Invitation", "Crowding"]
-  figures = [Int(tree.resin.units), boring, tree.repelled, signals.invitation, signals.crowding]
-  expect tab.texts(css(".tree-card dd")) == figures.map(figure => figure.with_commas())
-
-  // Its gauge is lit as far as its resin reaches, and dark beyond.
-  gauge = point_on(tree, 0) + vec2(0, 1.8)
-  full_to = (F32(tree.resin.units) / 150 - 1) * 3.9
-  colors =
-    look(tab, [full_to - 0.4, full_to + 0.9].map(x => world.camera.to_window(gauge + vec2(x, 0))))
-  expect colors[0].r > 200 and colors[1].r < 150
-}
-
-test "an open log counts its brood, and tells whose tunnel is under the pointer" {
-  set_time_limit(480s)
-  tab = open_forest()
-  var world = twin()
-  (gallery, plate) = peel_front_log(tab, edit world)
-  (mothers, starved) = (gallery.occupants.count(one => one.is_mother()), gallery.count(:starved))
-  flown = gallery.count(:flown)
-  growing = gallery.occupants.size - mothers - starved - flown
-  expect tab.texts(css(".tally span"))
-    == ["{mothers} mothers", "{growing} growing", "{flown} flown", "{starved} starved"]
-
-  number = gallery.occupants.find_where(one => one.stage == :pupa) else panic("one has pupated")
-  eaten = gallery.tunnels.bark.meals.count(meal => meal.eater == number)
-  tunnel = plate.to_window(gallery.tunnels.cuts.filter(cut => cut.eater == number)[10].to)
-  hover(tab, tunnel)
-  mother = gallery.occupants[number].tag.with_commas()
-  expect tab.is_visible(
-    "A larva of beetle {mother}. It ate {eaten} patches, and is becoming a beetle."
-  )
-  expect is_blue(look(tab, [tunnel])[0])
-
-  tab.click("Back to the forest")
-  wait(1s)
-  expect tab.is_visible("Engravers Under the Bark") and not tab.is_visible("Under the bark")
-  tab.click("Peel")
-  wait(100ms)
-  expect tab.is_visible("Under the bark")
-}
-
-// The log that L opens first.
-fn first_log(world: World) -> Tree {
-  world.forest.stand.trees.values().first_where(tree => tree.is_log())
-    else panic("the forest opens with logs")
-}
-
-test "an open log is stripped by its button, stays as it was left, and can't be stripped again" {
-  set_time_limit(480s)
-  (tab, world) = (open_forest(), twin())
-  tab.press("l")
-  wait(2s)
-  expect caption(tab) == ["20 mothers", "195 growing", "7 flown", "81 starved"]
-  tab.focus("Strip this log")
-  tab.press("enter")
-  wait(100ms)
-  stripped: List<Text> = ["20 mothers", "0 growing", "7 flown", "81 starved", "195 killed"]
-  expect caption(tab) == stripped
-  play_for(tab, 30s)
-  expect caption(tab) == stripped
-
-  tab.click("Back to the forest")
-  wait(1s)
-  tab.press("5")
-  log = pixel_of(world, first_log(world), 0.3)
-  expect not tab.is_visible("That log is already stripped.")
-  touch(tab, log)
-  expect tab.is_visible("That log is already stripped.") and caption(tab) == []
-  expect tab.texts(css(".tree-card h2")) == ["A stripped log"]
-  tab.click("Look")
-  touch(tab, log)
-  expect caption(tab) == stripped
-}
-
-test "pointing at one of the killed tells what it was, and its fate" {
-  set_time_limit(480s)
-  tab = open_forest()
-  var world = twin()
-  (gallery, plate) = peel_front_log(tab, edit world)
-  tab.click("Strip this log")
-  for (stage, name) in [(Stage.egg, "An egg"), (:feeding, "A larva"), (:pupa, "A pupa")] {
-    one = uncovered(gallery).first_where(one => one.stage == stage) else panic("it has each")
-    hover(tab, plate.to_window(one.at))
-    story = tab.texts(css(".hint"))[0]
-    expect story.starts_with("{name} of beetle {one.tag.with_commas()}.")
-    expect story.ends_with("was killed by stripping.")
-  }
-}
-
-test "the gold tree's card has its young, and it has to be felled before it can be stripped" {
-  set_time_limit(480s)
-  tab = open_forest()
-  var world = twin()
-  gold = copy gold_tree(world)
-  crown = pixel_of(world, gold, 0.7)
-  tab.click("Strip")
-  touch(tab, crown)
-  expect tab.is_visible("Only a fallen log can be stripped.")
-  expect tab.texts(css(".tree-card dt"))[..3] == ["Mothers inside", "Young growing", "Young flown"]
-  expect tab.texts(css(".tree-card dd"))[1..3] == ["264", "0"]
-
-  tab.click("Fell")
-  touch(tab, crown)
-  play_for(tab, 2s)
-  _ = world.handle(:touch(crown, :fell))
-  world.advance(2, 1)
-  log = pixel_of(world, world.forest.stand.trees[gold.id], 0.3)
-  tab.click("Strip")
-  hover(tab, log)
-  expect tab.texts(css(".tree-card p")) == ["Touch it to strip it."]
-  touch(tab, log)
-  play_for(tab, 30s)
-  hover(tab, log)
-  expect tab.texts(css(".tree-card h2")) == ["A stripped log"]
-  expect tab.texts(css(".tree-card dd"))[1..3] == ["0", "0"]
-}
-
-test "the record opens with nothing counted, and follows a stripping in an open log" {
-  set_time_limit(480s)
-  tab = open_forest()
-  expect record_on(tab) == ("", "")
-  tab.press("r")
-  expect record_on(tab) == ("89 0 0 0 0 89", "910 0 0 0 0 0 910")
-  expect tab.texts(css(".record .trees dt"))
-    == ["Alive at the start", "Planted", "Self-seeded", "Killed by beetles", "Felled", "Alive now"]
-  expect tab.texts(css(".record .young dt")) == [
-    "Growing at the start",
-    "Eggs laid",
-    "Flown",
-    "Starved",
-    "Killed by stripping",
-    "Lost with a rotten log",
-    "Growing now",
-  ]
-
-  tab.press("l")
-  wait(100ms)
-  for _ in 0..2 {
-    tab.click("Strip this log")
-    expect record_on(tab) == ("89 0 0 0 0 89", "910 0 0 0 195 0 715")
-    expect tab.count(css(".chart .mark")) == 1
-  }
-
-  tab.click(css(".record-button"))
-  expect record_on(tab) == ("", "")
-  tab.press("escape")
-  wait(1s)
-  tab.click(css(".record-button"))
-  expect record_on(tab) == ("89 0 0 0 0 89", "910 0 0 0 195 0 715")
-  tab.press("r")
-  expect record_on(tab) == ("", "")
-}
-
-// Where the middle of each of these is on the chart, in percent from its left and its bottom.
-fn on_chart(tab: BrowserTab, selector: Literal) -> List<(F64, F64)> {
-  plot = tab.bounding_box(css(".chart svg"))
-  tab.bounding_boxes(css(selector)).map(box => {
-    (x, y) = (box.x + box.width / 2 - plot.x, plot.y + plot.height - box.y - box.height / 2)
-    (x * 100 / plot.width, y * 100 / plot.height)
-  })
-}
-
-fn is_at(places: [(F64, F64)], x: F64, y: F64) -> Bool {
-  places.size == 1 and (places[0].0 - x).abs() < 1 and (places[0].1 - y).abs() < 1.5
-}
-
-test "the chart has each line on its own scale, a drought and a stripping, until a new forest" {
-  set_time_limit(480s)
-  tab = open_forest()
-  for key in ["r", "l"] { tab.press(key) }
-  wait(100ms)
-  expect tab.texts(css(".chart figcaption span")) == ["Living trees", "Beetles in the open"]
-  expect tab.texts(css(".scale.tree-line span")) == ["100", "50", "0"]
-  expect tab.texts(css(".scale.beetle-line span")) == ["3,000", "1,500", "0"]
-  expect is_at(on_chart(tab, ".tree-line .dot"), 100, 89)
-  expect is_at(on_chart(tab, ".beetle-line .dot"), 100, 2362.0 / 30)
-
-  // In 150 seconds of the forest's time, the drought is from the 48th to the 122nd.
-  tab.click("Strip this log")
-  for key in ["escape", "f"] { tab.press(key) }
-  wait(37.5s)
-  tab.press("p")
-  expect is_at(on_chart(tab, ".chart .mark"), 75, 0)
-  expect is_at(on_chart(tab, ".chart rect"), 75 + 85.0 / 6, 50)
-  expect on_chart(tab, ".chart polyline").map(place => place.0.floor()) == [87.0, 87.0]
-  expect tab.texts(css(".chart .key span")) == ["Drought", "1 stripping"]
-
-  tab.press("?")
-  tab.click("Start a new forest")
-  wait(100ms)
-  expect tab.count(css(".chart .mark")) == 0 and tab.count(css(".chart rect")) == 0
-  expect on_chart(tab, ".chart polyline").map(place => place.0.round()) == [100.0, 100.0]
-}
-
-test "each count has its own line as the forest runs on, and a new forest starts a new record" {
-  set_time_limit(480s)
-  tab = open_forest()
-  var world = twin()
-  grid = List.filled_by(400, k => vec2(F32(k % 20) + 30, F32(k / 20) + 20) * 10)
-  floor = grid.first_where(pixel => world.handle(:touch(pixel, :plant)) is none)
-    else panic("there's room for a seedling")
-  tab.press("2")
-  touch(tab, floor)
-  tab.press("4")
-  for tree in [gold_tree(world), quiet_tree(world)] { touch(tab, pixel_of(world, tree, 0.7)) }
-  tab.press("r")
-  expect record_on(tab) == ("89 1 0 0 1 89", "910 0 0 0 0 0 910")
-
-  // The page stops on some tick within a second of the twentieth.
-  play_for(tab, 20s)
-  for tree in [gold_tree(world), quiet_tree(world)] {
-    _ = world.handle(:touch(pixel_of(world, tree, 0.7), :fell))
-  }
-
-  world.advance(19, 1)
-  shown = record_on(tab)
-  var expected = List<(Text, Text)>()
-  for _ in 0..40 {
-    world.advance(0.05, 1)
-    now = world.record.counts(world.forest)
-    trees = [89, 1, now.seeded, now.overcome, 1, now.alive]
-    young = [910, now.laid, now.flown, now.starved, 0, 0, now.growing]
-    expected.push(
-      (trees.map(n => n.with_commas()).join(" "), young.map(n => n.with_commas()).join(" "))
-    )
-  }
-
-  expect expected.has(shown)
-
-  tab.press("?")
-  tab.click("Start a new forest")
-  trees = World(2).forest.stand.trees.values()
-  (alive, growing) =
-    (trees.count(tree => tree.is_alive()), trees.sum(tree => tree.growing()).with_commas())
-  expect record_on(tab) == ("{alive} 0 0 0 0 {alive}", "{growing} 0 0 0 0 0 {growing}")
-}
 
 test "U is refused at the start, undoes a felling once however long it's held, and is in the guide" {
   set_time_limit(480s)

@@ -1,0 +1,68 @@
+// What the masthead, a tree's card and an open log say, in words and figures.
+import shading { vec2 }
+import test_tabs { css, wait }
+import ../picking { point_on }
+import ./helpers { hover, is_blue, look, open_forest, peel_front_log, pixel_of, twin }
+
+with test_tabs
+
+test "the page counts the trees and beetles, and tells of the tree under the pointer" {
+  set_time_limit(480s)
+  (tab, world) = (open_forest(), twin())
+  (trees, beetles) = (world.forest.stand.trees.values(), world.forest.swarm.beetles)
+  living = trees.filter(tree => tree.dead_for is none)
+  expect living.size < trees.size
+  expect tab.texts(css(".tally span"))
+    == ["{living.size} trees", "{beetles.size.with_commas()} beetles", "Fair"]
+  expect tab.count(css(".tree-card")) == 0
+
+  in_sight = living.filter(one => world.tree_at(point_on(one, 0.7)) == one.id)
+  tree = in_sight
+      .filter(one => one.resin.units > 60)
+      .max_by(one => beetles.count(beetle => beetle.hole?.tree == one.id))
+    else panic("there are trees")
+  boring = beetles.count(beetle => beetle.hole?.tree == tree.id)
+  signals = world.forest.air.signals(tree.at)
+  hover(tab, pixel_of(world, tree, 0.7))
+  expect tab.texts(css(".tree-card h2")) == ["Under attack"]
+  expect tab.texts(css(".tree-card dt"))
+    == ["Resin", "Boring in", "Pitched out", "Invitation", "Crowding"]
+  figures = [Int(tree.resin.units), boring, tree.repelled, signals.invitation, signals.crowding]
+  expect tab.texts(css(".tree-card dd")) == figures.map(figure => figure.with_commas())
+
+  // Its gauge is lit as far as its resin reaches, and dark beyond.
+  gauge = point_on(tree, 0) + vec2(0, 1.8)
+  full_to = (F32(tree.resin.units) / 150 - 1) * 3.9
+  colors =
+    look(tab, [full_to - 0.4, full_to + 0.9].map(x => world.camera.to_window(gauge + vec2(x, 0))))
+  expect colors[0].r > 200 and colors[1].r < 150
+}
+
+test "an open log counts its brood, and tells whose tunnel is under the pointer" {
+  set_time_limit(480s)
+  tab = open_forest()
+  var world = twin()
+  (gallery, plate) = peel_front_log(tab, edit world)
+  (mothers, starved) = (gallery.occupants.count(one => one.is_mother()), gallery.count(:starved))
+  flown = gallery.count(:flown)
+  growing = gallery.occupants.size - mothers - starved - flown
+  expect tab.texts(css(".tally span"))
+    == ["{mothers} mothers", "{growing} growing", "{flown} flown", "{starved} starved"]
+
+  number = gallery.occupants.find_where(one => one.stage == :pupa) else panic("one has pupated")
+  eaten = gallery.tunnels.bark.meals.count(meal => meal.eater == number)
+  tunnel = plate.to_window(gallery.tunnels.cuts.filter(cut => cut.eater == number)[10].to)
+  hover(tab, tunnel)
+  mother = gallery.occupants[number].tag.with_commas()
+  expect tab.is_visible(
+    "A larva of beetle {mother}. It ate {eaten} patches, and is becoming a beetle."
+  )
+  expect is_blue(look(tab, [tunnel])[0])
+
+  tab.click("Back to the forest")
+  wait(1s)
+  expect tab.is_visible("Engravers Under the Bark") and not tab.is_visible("Under the bark")
+  tab.click("Peel")
+  wait(100ms)
+  expect tab.is_visible("Under the bark")
+}
