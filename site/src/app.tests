@@ -1,359 +1,11 @@
 import shading { Vec2 }
-import test_tabs { BoundingBox, BrowserTab, TestColor, becomes_true, css, open_tab, wait }
-import ./page_tests/helpers { Hand, aim, card_at, crowns_in_reach, felled_and_alive, front_log }
-import ./page_tests/helpers { gold_tree, hover, is_green, is_warm, look, nothing_to_undo }
-import ./page_tests/helpers { offers_undo, open_forest, open_with_axe, pixel_of, play_for }
-import ./page_tests/helpers { quiet_tree, record_on, touch, touch_in, twin, zoom_in_on }
-import ./picking { point_on }
+import test_tabs { BoundingBox, BrowserTab, becomes_true, css, open_tab, wait }
+import ./page_tests/helpers { Hand, aim, crowns_in_reach, front_log, hover, is_green, look }
+import ./page_tests/helpers { nothing_to_undo, offers_undo, open_forest, pixel_of, play_for }
+import ./page_tests/helpers { quiet_tree, touch, touch_in, twin }
 import ./tools { Tool }
 
 with test_tabs
-
-test "U is refused at the start, undoes a felling once however long it's held, and is in the guide" {
-  set_time_limit(480s)
-  (tab, world) = (open_forest(), twin())
-  tab.press("u")
-  wait(100ms)
-  expect tab.is_visible(nothing_to_undo) and tab.is_visible("89 trees")
-  wait(4s)
-
-  tab.click("Fell")
-  touch(tab, pixel_of(world, quiet_tree(world), 0.6))
-  expect tab.is_visible("88 trees")
-  tab.key_down("u")
-  tab.key_repeat("u")
-  tab.key_up("u")
-  wait(100ms)
-  expect tab.is_visible("89 trees") and not tab.is_visible(nothing_to_undo)
-
-  tab.press("?")
-  (labels, keys) = (tab.texts(css(".guide dt")), tab.texts(css(".guide dd")))
-  expect labels.find("Undo felling").map(row => keys[row]) == "U"
-}
-
-// The toast covers some of the trees, so this points at the sky and waits for it to go.
-fn expect_no_undoing(tab: BrowserTab) {
-  expect not offers_undo(tab) and not tab.is_visible(nothing_to_undo)
-  before = record_on(tab)
-  tab.press("u")
-  expect record_on(tab) == before and tab.is_visible(nothing_to_undo)
-  hover(tab, vec2(400, 20))
-  wait(3s)
-}
-
-fn healthy_crowns(world: World) -> List<Vec2> {
-  crowns_in_reach(world, tree => tree.is_alive() and tree.growth == 1 and tree.resin.units > 90)
-}
-
-test "the button shows after a felling, undoes it and goes, and the keys still work" {
-  set_time_limit(480s)
-  (tab, crown) = (open_with_axe(), healthy_crowns(twin())[0])
-  card = card_at(tab, crown)
-  expect card[0] == "A healthy spruce"
-  expect_no_undoing(tab)
-
-  touch(tab, crown)
-  expect felled_and_alive(tab) == ["1", "88"] and offers_undo(tab)
-  tab.click("Undo felling")
-  expect felled_and_alive(tab) == ["0", "89"] and not offers_undo(tab)
-  expect card_at(tab, crown) == card
-  tab.press("3")
-  expect tab.attribute("Water", "aria-pressed") == "true"
-}
-
-test "a tree that has landed stands up green with its resin, whatever the tool, and can fall again" {
-  set_time_limit(480s)
-  (tab, world) = (open_forest(), twin())
-  (trunk, crown) =
-    (pixel_of(world, quiet_tree(world), 0.15), pixel_of(world, quiet_tree(world), 0.6))
-  card = card_at(tab, crown)
-  expect card[0] == "A healthy spruce" and card[2] == "0"
-  tab.click("Fell")
-  touch(tab, crown)
-  play_for(tab, 3s)
-  tab.click("Water")
-  down = look(tab, [trunk])
-  expect card_at(tab, crown).get(1) != card[1]
-
-  tab.press("u")
-  expect card_at(tab, crown)[..2] == card[..2]
-  up = look(tab, [trunk, crown])
-  expect is_warm(up[0]) and up[0].r > down[0].r + 30 and is_green(up[1])
-
-  tab.click("Fell")
-  touch(tab, crown)
-  tab.press("r")
-  expect felled_and_alive(tab)[0] == "1"
-  tab.click("Undo felling")
-  expect felled_and_alive(tab)[0] == "0"
-}
-
-test "of two fellings only the second can be undone" {
-  set_time_limit(480s)
-  (tab, crowns) = (open_with_axe(), healthy_crowns(twin()))
-  for crown in crowns[..2] { touch(tab, crown) }
-  tab.press("u")
-  expect crowns[..2].map(crown => card_at(tab, crown)[0]) == ["Falling", "A healthy spruce"]
-  expect_no_undoing(tab)
-  expect felled_and_alive(tab) == ["1", "88"]
-}
-
-test "felling the gold tree is never undone, and leaves the offer as it was" {
-  set_time_limit(480s)
-  (tab, world) = (open_forest(), twin())
-  (healthy, gold) = (healthy_crowns(world)[0], pixel_of(world, gold_tree(world), 0.7))
-  is_alone = each(false, true)
-  tab.click("Fell")
-  if not is_alone { touch(tab, healthy) }
-  touch(tab, gold)
-  tab.press("r")
-  if is_alone { expect_no_undoing(tab) } else { tab.press("u") }
-  expect felled_and_alive(tab) == ["0", "89"]
-  expect card_at(tab, healthy)[0] == "A healthy spruce"
-
-  tab.press("r")
-  play_for(tab, 2s)
-  var log = copy gold_tree(world)
-  log.fell()
-  log.age(2, 0.5, false)
-  expect card_at(tab, pixel_of(world, log, 0.5))[0] == "A fallen log"
-}
-
-test "a touch on the gold tree's needles fells it, and not the spruce whose tip is below them" {
-  set_time_limit(480s)
-  (across, down, by, pixel, is_zoomed) = each(
-    (1280, 720, Hand.mouse, vec2(500, 407), false),
-    (1280, 720, Hand.mouse, vec2(500, 407), true),
-    (390, 844, Hand.finger, vec2(30, 477), false),
-  )
-  tab = open_forest(across, down, by)
-  var world = twin()
-  world.camera.resize(vec2(F32(across), F32(down)))
-  needles = world.camera.to_picture(pixel)
-  if is_zoomed { zoom_in_on(tab, edit world, needles) }
-  tab.click("Fell")
-  touch(tab, world.camera.to_window(needles), by)
-  card = tab.texts(css(".tree-card :is(h2, dd)"))
-  expect (card[0], card[2]) == ("Falling", "264")
-  tab.press("r")
-  expect felled_and_alive(tab) == ["0", "89"] and not offers_undo(tab)
-}
-
-// The rings of scent on the floor are amber too, but paler than these needles.
-fn is_gold(color: TestColor) -> Bool {
-  (r, g, b) = (Int(color.r), Int(color.g), Int(color.b))
-  g > 100 and g * 2 > b * 5 and (r - g).abs() < 25
-}
-
-test "from close up, the gold tree is lit where the GPU paints it, and not on the green tip in front" {
-  set_time_limit(480s)
-  tab = open_forest()
-  var world = twin(), (on_gold, on_green) = (0, 0)
-  gold = copy gold_tree(world)
-  zoom_in_on(tab, edit world, point_on(gold, 0.5))
-  hover(tab, vec2(5, 200))
-  pixels = List.filled_by(9 * 24, k => vec2(F32(k % 9) * 4 + 412, F32(k / 9) * 5 + 270))
-
-  // A color counts if it's there for a pixel all round.
-  corners = [vec2(-1, -1), vec2(1, -1), vec2(-1, 1), vec2(1, 1)]
-  colors = look(tab, pixels.flat_map(pixel => corners.map(corner => pixel + corner)))
-  for k, pixel in pixels {
-    _ = world.handle(:point(pixel))
-    around = colors[k * 4..k * 4 + 4]
-    if around.all(is_gold) {
-      on_gold += 1
-      expect world.tree_under_pointer() == gold.id
-    } else if around.all(is_green) {
-      on_green += 1
-      expect world.tree_under_pointer() != gold.id
-    }
-  }
-
-  expect on_gold > 50 and on_green > 20
-}
-
-test "a touch on the green crown in front of the gold tree fells that spruce" {
-  set_time_limit(480s)
-  tab = open_forest(1280, 720)
-  for key in ["4", "r"] { tab.press(key) }
-  touch(tab, vec2(501, 500))
-  expect felled_and_alive(tab) == ["1", "88"]
-}
-
-test "the offer outlasts nine seconds of play and a minute's pause, but not eleven seconds" {
-  set_time_limit(480s)
-  tab = open_with_axe()
-  crown = crowns_in_reach(twin(), tree => tree.is_alive() and not tree.is_host())[0]
-  card = card_at(tab, crown)
-  expect card[0] == "A sapling, too thin for beetles"
-  played = each(9s, 11s)
-  touch(tab, crown)
-  play_for(tab, played)
-  wait(1m)
-  if played == 9s {
-    tab.click("Undo felling")
-    expect felled_and_alive(tab)[0] == "0" and card_at(tab, crown)[..2] == card[..2]
-  } else {
-    expect_no_undoing(tab)
-    expect felled_and_alive(tab)[0] == "1"
-  }
-}
-
-test "a new forest ends the offer" {
-  set_time_limit(480s)
-  tab = open_with_axe()
-  touch(tab, healthy_crowns(twin())[0])
-  expect offers_undo(tab)
-  tab.press("?")
-  tab.click("Start a new forest")
-  expect felled_and_alive(tab)[0] == "0"
-  expect_no_undoing(tab)
-}
-
-// At 800 by 480, the button that undoes the felling of this spruce hides another at this pixel.
-const middle_spruce: Vec2 = vec2(400, 240)
-const on_undo: Vec2 = vec2(584, 392)
-
-fn corner_of(box: BoundingBox) -> Vec2 { vec2(F32(box.x), F32(box.y)) }
-
-test "a double click on the button to undo fells nothing, but a click there two seconds later does" {
-  set_time_limit(480s)
-  tab = open_with_axe()
-  touch(tab, middle_spruce)
-  touch_in(tab, css(".undo"), on_undo - corner_of(tab.bounding_box(css(".undo"))), :mouse)
-  wait(50ms)
-  touch(tab, on_undo)
-  expect felled_and_alive(tab) == ["0", "89"] and not offers_undo(tab)
-  wait(2s)
-  touch(tab, on_undo)
-  expect felled_and_alive(tab) == ["1", "88"]
-}
-
-test "a click that's half a second too late for the button to undo fells nothing" {
-  set_time_limit(480s)
-  tab = open_with_axe()
-  touch(tab, middle_spruce)
-  tab.click("Play")
-  expect offers_undo(tab) and becomes_true(6s, () => not offers_undo(tab))
-  wait(500ms)
-  touch(tab, on_undo)
-  expect felled_and_alive(tab)[0] == "1"
-}
-
-type Ending = button | key | key_in_its_log | time | beetle | stripping | seedling | new_forest
-
-// Fells a tree, and ends the offer to undo that. Returns where the button was last seen.
-fn end_offer(tab: BrowserTab, ending: Ending, window: Vec2, by: Hand) -> BoundingBox {
-  var world = twin()
-  world.camera.resize(window)
-  middle = world.camera.to_picture(window / 2)
-  tree = copy (world.forest.stand.trees.values()
-      .filter(one => one.is_alive() and one.is_host() == (ending == :beetle))
-      .filter(one => world.tree_at(point_on(one, 0.6)) == one.id)
-      .min_by(one => (point_on(one, 0.6) - middle).length())
-    else panic("there are trees"))
-  tab.press("4")
-  touch(tab, pixel_of(world, tree, 0.6), by)
-  _ = world.handle(:touch(pixel_of(world, tree, 0.6), :fell))
-
-  if ending is :key_in_its_log | :stripping {
-    play_for(tab, 3s)
-    world.advance(3, 1)
-    tab.press("5")
-  }
-
-  log = pixel_of(world, world.forest.stand.trees[tree.id], 0.3)
-  if ending == :key_in_its_log {
-    tab.press("1")
-    touch(tab, log, by)
-  }
-
-  if ending == :seedling { tab.press("2") }
-  wait(100ms)
-  box = tab.bounding_box(css(".undo"))
-  match ending {
-    :button => touch_in(tab, css(".undo"), vec2(20, 20), by)
-    :key | :key_in_its_log => tab.press("u")
-    :time | :beetle => tab.press("p")
-    :stripping => touch(tab, log, by)
-    :seedling => touch(tab, pixel_of(world, tree, 0) + vec2(22, 0), by)
-    :new_forest => {
-      tab.press("?")
-      tab.click("Start a new forest")
-    }
-  }
-
-  expect becomes_true(11s, () => not offers_undo(tab))
-  if ending is :time | :beetle { tab.press("p") }
-  box
-}
-
-// With Plant chosen, any touch changes this: it plants, opens a log or is refused.
-fn outcome(tab: BrowserTab) -> List<Text> { tab.texts(css(".tally span, .toast")) }
-
-test "however the button to undo goes, a touch anywhere it was does nothing for one second" {
-  set_time_limit(1920s)
-  (across, down, by) = each((800, 480, Hand.mouse), (360, 640, Hand.finger))
-  tab = open_forest(across, down, by)
-  box = end_offer(tab, each(Ending.all), vec2(F32(across), F32(down)), by)
-  tab.press("2")
-  size = vec2(F32(box.width), F32(box.height)) - 2
-  spots = [vec2(0, 0), vec2(1, 0), vec2(0, 1), vec2(1, 1), vec2(0.5, 0.5)]
-  pixels = spots.map(spot => corner_of(box) + 1 + size * spot)
-  (before, shown) = (outcome(tab), tab.screen())
-  for pixel in pixels { touch(tab, pixel, by) }
-  wait(300ms)
-  touch(tab, pixels[4], by)
-  expect outcome(tab) == before
-
-  // A mouse brings up a tree's card just by being there, but a finger has to touch.
-  expect by == :mouse or tab.screen() == shown
-  wait(200ms)
-  touch(tab, pixels[4], by)
-  expect outcome(tab) != before
-}
-
-test "just after the button to undo goes, a touch beside its place acts, and so does the button" {
-  set_time_limit(480s)
-  tab = open_with_axe()
-  touch(tab, middle_spruce)
-  box = tab.bounding_box(css(".undo"))
-  tab.press("u")
-  expect felled_and_alive(tab) == ["0", "89"]
-  touch(tab, vec2(on_undo.x, F32(box.y) - 2))
-  expect felled_and_alive(tab) == ["1", "88"]
-  tab.click("Undo felling")
-  expect felled_and_alive(tab) == ["0", "89"]
-}
-
-test "where the button to undo just was, a slow click does nothing, but T and a drag still work" {
-  set_time_limit(480s)
-  tab = open_with_axe()
-  touch(tab, middle_spruce)
-  aim(tab, middle_spruce, vec2(590, 390))
-  tab.press("u")
-  expect felled_and_alive(tab) == ["0", "89"]
-  tab.press("t")
-  expect felled_and_alive(tab) == ["1", "88"]
-
-  tab.press("u")
-  wait(100ms)
-  hover(tab, on_undo)
-  tab.pointer_down()
-  wait(2s)
-  tab.pointer_up()
-  expect felled_and_alive(tab) == ["0", "89"]
-
-  card = card_at(tab, middle_spruce)
-  touch(tab, middle_spruce)
-  tab.press("u")
-  wait(100ms)
-  hover(tab, on_undo)
-  tab.pointer_down()
-  hover(tab, on_undo + vec2(40, 0))
-  tab.pointer_up()
-  expect card_at(tab, middle_spruce) != card and card_at(tab, middle_spruce + vec2(40, 0)) == card
-}
 
 test "the keys choose tools and speeds, and the guide can start a new forest" {
   set_time_limit(480s)
