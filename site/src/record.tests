@@ -1,7 +1,7 @@
-import shading { Vec2, vec2 }
+import shading { vec2 }
 import ./life/dice { Dice }
+import ./life/forest_helpers { Deed, Patrol, carry_out, ids_where, pass }
 import ./life/gallery { Stage }
-import ./life/tree { Tree }
 
 // These are in the order of the page.
 fn trees_in(counts: Counts) -> List<Int> {
@@ -25,14 +25,6 @@ fn young_in(counts: Counts) -> List<Int> {
     counts.lost,
     counts.growing,
   ]
-}
-
-fn ids_where(forest: Forest, is_so: fn(Tree) -> Bool) -> List<Int> {
-  forest.stand.trees.keys().filter(id => is_so(forest.stand.trees[id]))
-}
-
-fn pass(edit forest: Forest, seconds: Int) {
-  for _ in 0..seconds * 20 { forest.step() }
 }
 
 test "a tree counts once, by what killed it, and not at all if it died before the record began" {
@@ -132,19 +124,13 @@ fn Notebook.totals(self, forest: Forest) -> List<Int> {
   ]
 }
 
-type Deed = plant(u8, u8) | water(u8, u8) | fell(u8) | strip(u8) | clear_cut | undo
-
-fn place(x: u8, y: u8) -> Vec2 { vec2(F32(x), F32(y) / 2) }
-
-fn carry_out(deed: Deed, edit forest: Forest) {
-  (ids, dead) = (forest.stand.trees.keys(), ids_where(forest, tree => not tree.is_alive()))
-  match deed {
-    :plant(x, y) => _ = forest.plant(place(x, y))
-    :water(x, y) => forest.water(place(x, y))
-    :fell(k) => if not ids.is_empty() { forest.fell(ids[Int(k) % ids.size]) }
-    :strip(k) => if not dead.is_empty() { _ = forest.strip(dead[Int(k) % dead.size]) }
-    :clear_cut => for id in ids { forest.fell(id) }
-    :undo => _ = forest.undo_felling()
+// All of the floor and a little beyond it, any tree to fell, and any dead one to strip.
+fn everywhere(forest: Forest) -> Patrol {
+  Patrol {
+    middle: vec2(128, 64),
+    places_a_unit: vec2(1, 2),
+    to_fell: forest.stand.trees.keys(),
+    to_strip: ids_where(forest, tree => not tree.is_alive()),
   }
 }
 
@@ -155,7 +141,7 @@ fn expect_to_match_a_notebook(deeds: [Deed], seed: u32) -> Counts {
   notebook.look_round(forest, :storm_or_seed, :storm_or_seed)
   start = notebook.totals(forest)
   for deed in deeds {
-    carry_out(deed, edit forest)
+    carry_out(deed, everywhere(forest), edit forest)
     notebook.look_round(forest, :spade, :axe)
     for _ in 0..40 {
       forest.step()

@@ -1,5 +1,6 @@
 import ./life/cut { Cut }
 import ./life/dice { Dice }
+import ./life/forest_helpers { is_sapling, pass }
 import ./life/gallery { Gallery }
 import ./life/survey { is_inside }
 import ./life/tree { Tree }
@@ -255,8 +256,6 @@ fn fell_one(edit world: World, is_so: fn(Tree) -> Bool) -> Int {
   id
 }
 
-fn is_sapling(tree: Tree) -> Bool { tree.is_alive() and not tree.is_host() }
-
 fn expect_no_undoing(before: World) {
   var world = copy before
   expect world.handle(:undo_felling) == :nothing_to_undo
@@ -290,9 +289,9 @@ test "watering beside a tree that's felled and then stood up does what the water
 
   for world in [careful, slipped] {
     var forest = copy world.forest
-    for _ in 0..20 * 20 { forest.step() }
+    pass(edit forest, 20)
     expect forest.stand.trees[id].resin.units == 253
-    for _ in 0..40 * 20 { forest.step() }
+    pass(edit forest, 40)
     expect (forest.stand.tally().alive, forest.swarm.beetles.size) == (79, 2667)
   }
 }

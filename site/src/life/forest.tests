@@ -1,3 +1,4 @@
+import ./forest_helpers { Deed, Patrol, borers, carry_out, first_log, gold_tree, ids_where, pass }
 import ./gallery { Gallery }
 import ./survey { expect_untangled }
 
@@ -9,7 +10,7 @@ test "the three opening logs are well peopled, and have no crossings then or hal
   set_time_limit(120s)
   var forest = Forest(1)
   for seconds in [0, 25, 5] {
-    for _ in 0..seconds * 20 { forest.step() }
+    pass(edit forest, seconds)
     galleries = galleries_in_logs(forest)
     expect galleries.size == 3 and galleries.all(gallery => gallery.mothers >= 15)
     for gallery in galleries { expect_untangled(gallery) }
@@ -19,7 +20,7 @@ test "the three opening logs are well peopled, and have no crossings then or hal
 test "after three minutes no log has a crossing, in the first forest or a new one" {
   set_time_limit(240s)
   var forest = Forest(each(1, 2))
-  for _ in 0..180 * 20 { forest.step() }
+  pass(edit forest, 180)
   galleries = galleries_in_logs(forest)
   expect galleries.size >= 10
   for gallery in galleries { expect_untangled(gallery) }
@@ -82,7 +83,7 @@ test "two trees that are felled across each other both draw beetles" {
   (stand, swarm) = (Stand.grown(edit dice), Swarm.scattered(edit dice))
   var forest = Forest { stand, swarm, air: Air(), dice }
   for id in [34, 44] { forest.fell(id) }
-  for _ in 0..45 * 20 { forest.step() }
+  pass(edit forest, 45)
   (older, younger) = (forest.stand.trees[34], forest.stand.trees[44])
   expect (older.heart() - younger.heart()).length() < 2
   expect min(older.mothers(), younger.mothers()) * 2 > max(older.mothers(), younger.mothers())
@@ -136,16 +137,11 @@ test "a forest in which nothing is stripped plays out as it always has, tended o
   expect fingerprint(tended) == [9832, 1232, 4903, 276_197_950, 1_341_505, 228_295]
 }
 
-fn borers(forest: Forest, id: Int) -> Int {
-  forest.swarm.beetles.count(one => one.hole?.tree == id)
-}
-
 test "the beetles on a stripped log drop off unharmed, and nothing in it ever changes again" {
   set_time_limit(120s)
   var forest = Forest(1)
   before = copy forest
-  id = forest.stand.trees.keys().first_where(id => forest.stand.trees[id].is_log())
-    else panic("the forest opens with logs")
+  id = first_log(forest).id
   expect borers(forest, id) == 11
   expect forest.strip(id) == :stripped
   expect forest.swarm.beetles.size == 2362 and forest.air == before.air
@@ -197,24 +193,13 @@ test "a healthy tree that's felled and stripped never gets a mother, and is gone
 
 // ## Undoing a felling
 
-fn pass(edit forest: Forest, ticks: Int) {
-  for _ in 0..ticks { forest.step() }
-}
-
 // The grown, living trees that no beetle is boring into.
 fn quiet_spruces(forest: Forest) -> List<Int> {
-  grown = forest.stand.trees.values().filter(tree => tree.is_alive() and tree.growth == 1)
-  grown.map(tree => tree.id).filter(id => borers(forest, id) == 0)
+  ids_where(forest, tree => tree.is_alive() and tree.growth == 1 and borers(forest, tree.id) == 0)
 }
 
-fn sapling(forest: Forest) -> Int {
-  forest.stand.trees.values().first_where(tree => tree.is_alive() and tree.growth < 0.5)?.id
-    else panic("the forest opens with saplings")
-}
-
-fn gold_tree(forest: Forest) -> Int {
-  forest.stand.trees.values().first_where(tree => not tree.is_alive() and not tree.is_fallen())?.id
-    else panic("the forest opens with a tree turning gold")
+fn small_sapling(forest: Forest) -> Int {
+  ids_where(forest, tree => tree.is_alive() and tree.growth < 0.5)[0]
 }
 
 fn expect_no_undoing(before: Forest) {
@@ -244,7 +229,7 @@ test "a tree stands up as it was, falling or landed, and its scent fades from th
   id = quiet_spruces(forest)[0]
   was = copy forest.stand.trees[id]
   forest.fell(id)
-  pass(edit forest, each(20, 60))
+  pass(edit forest, each(1, 3))
   down = copy forest
   expect down.stand.trees[id].tilt() != 0 and down.stand.trees[id].odor().invitation > 0
 
@@ -255,7 +240,7 @@ test "a tree stands up as it was, falling or landed, and its scent fades from th
   expect tree.resin == was.resin
   expect forest.air == down.air and forest.swarm == down.swarm
 
-  pass(edit forest, 100)
+  pass(edit forest, 5)
   heart = down.stand.trees[id].heart()
   expect forest.air.smell(heart).invitation < down.air.smell(heart).invitation / 2
 }
@@ -263,19 +248,19 @@ test "a tree stands up as it was, falling or landed, and its scent fades from th
 test "only the last living tree can be stood up, and felling the dead doesn't change that" {
   set_time_limit(120s)
   var forest = Forest(1)
-  (first, second, gold) = (quiet_spruces(forest)[0], quiet_spruces(forest)[1], gold_tree(forest))
+  (first, second, gold) = (quiet_spruces(forest)[0], quiet_spruces(forest)[1], gold_tree(forest).id)
   for id in [first, second, gold, first] { forest.fell(id) }
   expect forest.undo_felling() == second
   expect_no_undoing(forest)
 
-  pass(edit forest, 40)
+  pass(edit forest, 2)
   expect [first, second, gold].map(id => forest.stand.trees[id].is_log()) == [true, false, true]
 }
 
 test "the offer lasts ten seconds, even if the log is watched or the axe is swung again" {
   set_time_limit(120s)
   var forest = Forest(1)
-  id = sapling(forest)
+  id = small_sapling(forest)
   growth = forest.stand.trees[id].growth
   forest.fell(id)
   for _ in 0..199 {
@@ -288,7 +273,7 @@ test "the offer lasts ten seconds, even if the log is watched or the axe is swun
   expect_no_undoing(late)
 
   expect forest.undo_felling() == id and forest.stand.trees[id].growth == growth
-  pass(edit forest, 20)
+  pass(edit forest, 1)
   expect forest.stand.trees[id].growth > growth
 }
 
@@ -314,41 +299,32 @@ test "the offer ends on the tick that a beetle gets in, and until then its borer
 test "a stripped log can't be stood up, but stripping another leaves the offer" {
   set_time_limit(120s)
   var forest = Forest(1)
-  fell_and_strip(edit forest, sapling(forest))
+  fell_and_strip(edit forest, small_sapling(forest))
   expect_no_undoing(forest)
 
-  id = sapling(forest)
+  id = small_sapling(forest)
   forest.fell(id)
-  fell_and_strip(edit forest, gold_tree(forest))
+  fell_and_strip(edit forest, gold_tree(forest).id)
   expect forest.undo_felling() == id
-}
-
-type Deed = plant(u8, u8) | water(u8, u8) | strip(u8) | fell_dead(u8)
-
-// Planting and watering are done close to `near`, where a felling is likeliest to matter to them.
-fn carry_out(deed: Deed, near: Vec2, dead: [Int], edit forest: Forest) {
-  match deed {
-    :plant(x, y) => _ = forest.plant(near + vec2(F32(x) - 128, F32(y) - 128) / 12)
-    :water(x, y) => forest.water(near + vec2(F32(x) - 128, F32(y) - 128) / 12)
-    :strip(k) => _ = forest.strip(dead[Int(k) % dead.size])
-    :fell_dead(k) => forest.fell(dead[Int(k) % dead.size])
-  }
 }
 
 test "whatever is done while paused, a felling can be undone exactly when that leaves no trace" {
   set_time_limit(120s)
   opening = Forest(1)
-  dead = opening.stand.trees.keys().filter(id => not opening.stand.trees[id].is_alive())
+  dead = ids_where(opening, tree => not tree.is_alive())
   var dice = Dice(1), (undone, refused) = (0, 0)
   for id, tree in opening.stand.trees {
     if not tree.is_alive() { continue }
     var slipped = copy opening, careful = copy opening
     slipped.fell(id)
+
+    // Planting and watering are done close by, where the felling is likeliest to matter to them.
+    patrol = Patrol { middle: tree.at, places_a_unit: vec2(12, 12), to_fell: dead, to_strip: dead }
     for _ in 0..8 {
       (a, b) = (u8(dice.below(256)), u8(dice.below(256)))
-      deed = [Deed.plant(a, b), :water(a, b), :strip(a), :fell_dead(a)][dice.below(4)]
-      carry_out(deed, tree.at, dead, edit slipped)
-      carry_out(deed, tree.at, dead, edit careful)
+      deed = [Deed.plant(a, b), :water(a, b), :strip(a), :fell(a)][dice.below(4)]
+      carry_out(deed, patrol, edit slipped)
+      carry_out(deed, patrol, edit careful)
     }
 
     if slipped.undo_felling() == id {

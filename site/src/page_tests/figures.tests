@@ -1,6 +1,7 @@
 // What the masthead, a tree's card and an open log say, in words and figures.
 import shading { vec2 }
 import test_tabs { css, wait }
+import ../life/forest_helpers { borers }
 import ../picking { point_on }
 import ./helpers { hover, is_blue, look, open_forest, peel_front_log, pixel_of, twin }
 
@@ -17,11 +18,9 @@ test "the page counts the trees and beetles, and tells of the tree under the poi
   expect tab.count(css(".tree-card")) == 0
 
   in_sight = living.filter(one => world.tree_at(point_on(one, 0.7)) == one.id)
-  tree = in_sight
-      .filter(one => one.resin.units > 60)
-      .max_by(one => beetles.count(beetle => beetle.hole?.tree == one.id))
+  tree = in_sight.filter(one => one.resin.units > 60).max_by(one => borers(world.forest, one.id))
     else panic("there are trees")
-  boring = beetles.count(beetle => beetle.hole?.tree == tree.id)
+  boring = borers(world.forest, tree.id)
   signals = world.forest.air.signals(tree.at)
   hover(tab, pixel_of(world, tree, 0.7))
   expect tab.texts(css(".tree-card h2")) == ["Under attack"]

@@ -87,7 +87,7 @@ test "from close up, an attacked trunk shows dark beetles and pale beads of resi
   // The borers that are farthest from any flier's glow come first.
   beetles = world.forest.swarm.beetles
   fliers = beetles.filter(one => one.hole is none).map(one => ground.to_picture(one.was))
-  borers = beetles
+  boring = beetles
     .filter(one => one.hole?.tree == tree.id)
     .map(one => ground.to_picture(one.was))
     .sorted_by(at => -(fliers.map(flier => (flier - at).length()).min() else 0))
@@ -95,8 +95,8 @@ test "from close up, an attacked trunk shows dark beetles and pale beads of resi
   // So do the beads that are farthest from any borer, which would be drawn over them.
   beads = tree.pitch_tubes
     .map(spot => ground.to_picture(tree.place_on_trunk(spot)))
-    .sorted_by(at => -(borers.map(borer => (borer - at).length()).min() else 0))
-  colors = look(tab, (borers[..12] + beads[..12]).map(point => world.camera.to_window(point)))
+    .sorted_by(at => -(boring.map(borer => (borer - at).length()).min() else 0))
+  colors = look(tab, (boring[..12] + beads[..12]).map(point => world.camera.to_window(point)))
 
   // The swarm in front of the trunk hides some of each.
   expect colors[..12].count(color => color.g < 115) >= 5

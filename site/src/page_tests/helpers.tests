@@ -1,6 +1,7 @@
 // What the tests of the page share. Each of the other files here has the tests of one subject.
 import shading { Vec2, vec2 }
 import test_tabs { BrowserTab, TestColor, css, open_blank_tab, role, wait }
+import ../life/forest_helpers { borers }
 import ../life/gallery { Gallery, Occupant }
 import ../life/tree { Tree }
 import ../peel { Plate }
@@ -158,19 +159,12 @@ pub fn quiet_tree(world: World) -> Tree {
   trees.max_by(tree => tree.at.y) else panic("the forest opens with grown trees")
 }
 
-pub fn gold_tree(world: World) -> Tree {
-  world.forest.stand.trees.values()
-      .first_where(tree => not tree.is_alive() and not tree.is_fallen())
-    else panic("the forest opens with a tree turning gold")
-}
-
 // The crowns to the right of the record, nearest first, of the trees that pass this test and have
 // no beetle boring in.
 pub fn crowns_in_reach(world: World, is_so: fn(Tree) -> Bool) -> List<Vec2> {
-  (stand, beetles) = (world.forest.stand, world.forest.swarm.beetles)
-  stand.trees.values()
+  world.forest.stand.trees.values()
     .filter(tree => is_so(tree) and world.tree_at(point_on(tree, 0.6)) == tree.id)
-    .filter(tree => beetles.all(beetle => beetle.hole?.tree != tree.id))
+    .filter(tree => borers(world.forest, tree.id) == 0)
     .sorted_by(tree => -tree.at.y)
     .map(tree => pixel_of(world, tree, 0.6))
     .filter(pixel => 400 < pixel.x < 780 and 180 < pixel.y < 370)

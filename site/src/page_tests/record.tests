@@ -1,8 +1,9 @@
 // The forester's record and its chart.
 import shading { vec2 }
 import test_tabs { BrowserTab, css, wait }
+import ../life/forest_helpers { gold_tree }
 import ../world { World }
-import ./helpers { gold_tree, open_forest, pixel_of, play_for, quiet_tree, record_on, touch, twin }
+import ./helpers { open_forest, pixel_of, play_for, quiet_tree, record_on, touch, twin }
 
 with test_tabs
 
@@ -52,13 +53,16 @@ test "each count has its own line as the forest runs on, and a new forest starts
   tab.press("2")
   touch(tab, floor)
   tab.press("4")
-  for tree in [gold_tree(world), quiet_tree(world)] { touch(tab, pixel_of(world, tree, 0.7)) }
+  for tree in [gold_tree(world.forest), quiet_tree(world)] {
+    touch(tab, pixel_of(world, tree, 0.7))
+  }
+
   tab.press("r")
   expect record_on(tab) == ("89 1 0 0 1 89", "910 0 0 0 0 0 910")
 
   // The page stops on some tick within a second of the twentieth.
   play_for(tab, 20s)
-  for tree in [gold_tree(world), quiet_tree(world)] {
+  for tree in [gold_tree(world.forest), quiet_tree(world)] {
     _ = world.handle(:touch(pixel_of(world, tree, 0.7), :fell))
   }
 

@@ -1,18 +1,11 @@
 // Stripping a log, by its button or with the tool. log_picture.tests has how it looks afterward.
 import test_tabs { css, wait }
+import ../life/forest_helpers { first_log, gold_tree }
 import ../life/gallery { Stage }
-import ../life/tree { Tree }
-import ../world { World }
-import ./helpers { caption, gold_tree, hover, open_forest, peel_front_log, pixel_of, play_for }
-import ./helpers { touch, twin, uncovered }
+import ./helpers { caption, hover, open_forest, peel_front_log, pixel_of, play_for, touch, twin }
+import ./helpers { uncovered }
 
 with test_tabs
-
-// The log that L opens first.
-fn first_log(world: World) -> Tree {
-  world.forest.stand.trees.values().first_where(tree => tree.is_log())
-    else panic("the forest opens with logs")
-}
 
 test "an open log is stripped by its button, stays as it was left, and can't be stripped again" {
   set_time_limit(480s)
@@ -31,7 +24,7 @@ test "an open log is stripped by its button, stays as it was left, and can't be 
   tab.click("Back to the forest")
   wait(1s)
   tab.press("5")
-  log = pixel_of(world, first_log(world), 0.3)
+  log = pixel_of(world, first_log(world.forest), 0.3)
   expect not tab.is_visible("That log is already stripped.")
   touch(tab, log)
   expect tab.is_visible("That log is already stripped.") and caption(tab) == []
@@ -60,7 +53,7 @@ test "the gold tree's card has its young, and it has to be felled before it can 
   set_time_limit(480s)
   tab = open_forest()
   var world = twin()
-  gold = copy gold_tree(world)
+  gold = copy gold_tree(world.forest)
   crown = pixel_of(world, gold, 0.7)
   tab.click("Strip")
   touch(tab, crown)

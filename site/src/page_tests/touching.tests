@@ -1,9 +1,10 @@
 // Which tree a click or a tap goes to.
 import shading { vec2 }
 import test_tabs { TestColor, css }
+import ../life/forest_helpers { gold_tree }
 import ../picking { point_on }
-import ./helpers { Hand, felled_and_alive, gold_tree, hover, is_green, look, offers_undo }
-import ./helpers { open_forest, touch, twin, zoom_in_on }
+import ./helpers { Hand, felled_and_alive, hover, is_green, look, offers_undo, open_forest, touch }
+import ./helpers { twin, zoom_in_on }
 
 with test_tabs
 
@@ -45,7 +46,7 @@ test "from close up, the gold tree is lit where the GPU paints it, and not on th
   set_time_limit(480s)
   tab = open_forest()
   var world = twin(), (on_gold, on_green) = (0, 0)
-  gold = copy gold_tree(world)
+  gold = copy gold_tree(world.forest)
   zoom_in_on(tab, edit world, point_on(gold, 0.5))
   hover(tab, vec2(5, 200))
   pixels = List.filled_by(9 * 24, k => vec2(F32(k % 9) * 4 + 412, F32(k / 9) * 5 + 270))

@@ -1,10 +1,11 @@
 // Undoing a felling, by its button or with U.
 import shading { Vec2, vec2 }
 import test_tabs { BrowserTab, css, wait }
+import ../life/forest_helpers { gold_tree, is_sapling }
 import ../world { World }
-import ./helpers { card_at, crowns_in_reach, felled_and_alive, gold_tree, hover, is_green, is_warm }
-import ./helpers { look, nothing_to_undo, offers_undo, open_forest, open_with_axe, pixel_of }
-import ./helpers { play_for, quiet_tree, record_on, touch, twin }
+import ./helpers { card_at, crowns_in_reach, felled_and_alive, hover, is_green, is_warm, look }
+import ./helpers { nothing_to_undo, offers_undo, open_forest, open_with_axe, pixel_of, play_for }
+import ./helpers { quiet_tree, record_on, touch, twin }
 
 with test_tabs
 
@@ -100,7 +101,7 @@ test "of two fellings only the second can be undone" {
 test "felling the gold tree is never undone, and leaves the offer as it was" {
   set_time_limit(480s)
   (tab, world) = (open_forest(), twin())
-  (healthy, gold) = (healthy_crowns(world)[0], pixel_of(world, gold_tree(world), 0.7))
+  (healthy, gold) = (healthy_crowns(world)[0], pixel_of(world, gold_tree(world.forest), 0.7))
   is_alone = each(false, true)
   tab.click("Fell")
   if not is_alone { touch(tab, healthy) }
@@ -112,7 +113,7 @@ test "felling the gold tree is never undone, and leaves the offer as it was" {
 
   tab.press("r")
   play_for(tab, 2s)
-  var log = copy gold_tree(world)
+  var log = copy gold_tree(world.forest)
   log.fell()
   log.age(2, 0.5, false)
   expect card_at(tab, pixel_of(world, log, 0.5))[0] == "A fallen log"
@@ -121,7 +122,7 @@ test "felling the gold tree is never undone, and leaves the offer as it was" {
 test "the offer outlasts nine seconds of play and a minute's pause, but not eleven seconds" {
   set_time_limit(480s)
   tab = open_with_axe()
-  crown = crowns_in_reach(twin(), tree => tree.is_alive() and not tree.is_host())[0]
+  crown = crowns_in_reach(twin(), is_sapling)[0]
   card = card_at(tab, crown)
   expect card[0] == "A sapling, too thin for beetles"
   played = each(9s, 11s)
