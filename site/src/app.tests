@@ -1,6 +1,7 @@
 // How the page finds its GPU. Its other tests are in page_tests/, with a file for each subject.
 import test_tabs { open_tab, wait }
-import ./page_tests/helpers { is_green, look, open_forest, pixel_of, quiet_tree, twin }
+import ./page_tests/helpers { is_green, left_spruce, look, open_forest, twin }
+import ./world_helpers { pixel_of }
 
 with test_tabs
 
@@ -9,7 +10,7 @@ test "the forest comes back after the browser takes its GPU away" {
   (tab, world) = (open_forest(), twin())
   tab.lose_gpu(missing_for: 1s)
   wait(3s)
-  expect is_green(look(tab, [pixel_of(world, quiet_tree(world), 0.6)])[0])
+  expect is_green(look(tab, [pixel_of(world, left_spruce(world), 0.6)])[0])
 }
 
 test "a browser with no GPU is told what the page needs" {

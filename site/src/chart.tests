@@ -1,4 +1,5 @@
 import ./world { World }
+import ./world_helpers { count_living }
 
 fn chart_of(world: World) -> Chart { Chart.of(world.record, world.forest) }
 
@@ -46,10 +47,7 @@ test "after twelve minutes the chart has the last ten, with their droughts and s
   while world.forest.ticks < 840 + 12 * 60 * 20 + 7 {
     world.advance(0.0125, 4)
     ticks = world.forest.ticks
-    seen[ticks] = (
-      world.forest.stand.trees.count((_, tree) => tree.is_alive()),
-      world.forest.swarm.beetles.size,
-    )
+    seen[ticks] = (count_living(world), world.forest.swarm.beetles.size)
     if ticks == 6007 { strip_next_log(edit world) }
   }
 

@@ -1,12 +1,20 @@
 import ./life/cut { Cut }
 import ./life/dice { Dice }
 import ./life/forest_helpers { is_sapling, pass }
-import ./life/gallery { Gallery }
 import ./life/survey { is_inside }
 import ./life/tree { Tree }
 import ./life/tunnels { sheet_size }
 import ./paint/light { Light }
 import ./paint/spruce { Spruce }
+import ./world_helpers { Target, count_living, gallery_on_show, peel_log, pixel_of, plate_on_show }
+import ./world_helpers { targets }
+
+// A request that's refused changes nothing.
+fn expect_refusal(before: World, request: Request, refusal: Refusal) {
+  var world = copy before
+  expect world.handle(request) == refusal
+  expect world == before
+}
 
 test "the Peel button goes round every log, and the open one outlasts the others" {
   set_time_limit(120s)
@@ -23,8 +31,7 @@ test "the Peel button goes round every log, and the open one outlasts the others
 
 test "a touch on an open log doesn't reach the forest behind it" {
   var world = World(1)
-  _ = world.handle(:next_log)
-  world.advance(2, 0)
+  peel_log(edit world)
   _ = world.handle(:touch(vec2(800, 450), :water))
   expect world.forest.showers.is_empty() and world.peel?.is_closing == false
 }
@@ -33,8 +40,7 @@ test "only its button strips an open log, and that does nothing once the log is 
   var world = World(1)
   opening = copy world.forest
   expect world.handle(:strip_open_log) is none
-  _ = world.handle(:next_log)
-  world.advance(2, 0)
+  peel_log(edit world)
   expect world.handle(:touch(vec2(800, 450), :strip)) is none
   expect world.forest == opening
 
@@ -44,24 +50,18 @@ test "only its button strips an open log, and that does nothing once the log is 
 
 test "Strip changes nothing when it's refused, on a standing tree, a falling one or a stripped log" {
   var world = World(1)
-  pixel = crowns(world)[0]
+  pixel = targets(world, 0.7, Tree.is_alive)[0].pixel
   _ = world.handle(:point(pixel))
   id = world.tree_under_pointer() else panic("the crown is in view")
-  expect_refusal(world, pixel, :not_a_log)
+  expect_refusal(world, :touch(pixel, :strip), :not_a_log)
   _ = world.handle(:touch(pixel, :fell))
   world.advance(0.25, 1)
-  expect_refusal(world, pixel, :not_a_log)
+  expect_refusal(world, :touch(pixel, :strip), :not_a_log)
 
   world.advance(2, 1)
-  log = world.camera.to_window(point_on(world.forest.stand.trees[id], 0.3))
+  log = pixel_of(world, world.forest.stand.trees[id], 0.3)
   expect world.handle(:touch(log, :strip)) is none
-  expect_refusal(world, log, :already_stripped)
-}
-
-fn expect_refusal(before: World, pixel: Vec2, refusal: Refusal) {
-  var world = copy before
-  expect world.handle(:touch(pixel, :strip)) == refusal
-  expect world == before
+  expect_refusal(world, :touch(log, :strip), :already_stripped)
 }
 
 test "nothing can be planted or watered in the sky" {
@@ -71,27 +71,17 @@ test "nothing can be planted or watered in the sky" {
   expect world.forest.showers.is_empty()
 }
 
-// Where the window shows the middle of each living crown that's in view.
-fn crowns(world: World) -> List<Vec2> {
-  stand = world.forest.stand
-  alive = stand.trees.values().filter(tree => tree.is_alive())
-  in_view = alive.filter(tree => world.tree_at(point_on(tree, 0.7)) == tree.id)
-  in_view.map(tree => world.camera.to_window(point_on(tree, 0.7)))
-}
-
-fn living(world: World) -> Int { world.forest.stand.trees.count((_, tree) => tree.is_alive()) }
-
 test "a second touch on a tree that's been felled, but still stands, doesn't fell the one behind" {
   set_time_limit(120s)
   opening = World(1)
   pause: F32 = each(0, 0.25)
-  for pixel in crowns(opening) {
+  for Target { pixel, .. } in targets(opening, 0.7, Tree.is_alive) {
     var world = copy opening
     _ = world.handle(:touch(pixel, :fell))
     world.advance(pause, 1)
-    before = living(world)
+    before = count_living(world)
     _ = world.handle(:touch(pixel, :fell))
-    expect living(world) == before
+    expect count_living(world) == before
   }
 }
 
@@ -99,7 +89,7 @@ test "a touch in the middle of a crown waters that tree" {
   set_time_limit(120s)
   opening = World(1)
   var dry = List<Int>()
-  for pixel in crowns(opening) {
+  for Target { pixel, .. } in targets(opening, 0.7, Tree.is_alive) {
     var world = copy opening
     _ = world.handle(:point(pixel))
     id = world.tree_under_pointer() else panic("the crown is in view")
@@ -145,7 +135,7 @@ test "the gold tree falls when its needles are touched just above another's tip,
   _ = world.handle(:shift(vec2(500, 407), Vec2.zero(), each(1, 6)))
   opening = copy world
   _ = world.handle(:touch(vec2(500, 407), :fell))
-  expect living(world) == 89
+  expect count_living(world) == 89
   world.advance(2, 1)
   logs = newly(world, opening, tree => tree.is_log())
   expect logs.map(id => opening.forest.stand.trees[id].growing()) == [264]
@@ -203,17 +193,11 @@ test "as trees sway, wilt and fall, the one that's lit is the one seen under the
   expect on_trees > 3000 and on_logs > 300
 }
 
-fn peel_next_log(edit world: World) -> (Gallery, Plate) {
-  _ = world.handle(:next_log)
-  world.advance(2, 0)
-  log = world.forest.stand.trees[world.peel?.tree else panic("a log is open")]
-  (log.gallery else panic("beetles found it"), world.plate() else panic("it's open"))
-}
-
 test "pointing at the middle of a tunnel tells of the one who chewed it" {
   set_time_limit(120s)
   var world = World(1)
-  (gallery, plate) = peel_next_log(edit world)
+  peel_log(edit world)
+  (gallery, plate) = (gallery_on_show(world), plate_on_show(world))
   misnamed = gallery.tunnels.cuts.count(cut => {
     _ = world.handle(:point(plate.to_window(cut.from.mix(cut.to, 0.5))))
     world.occupant_under_pointer() != cut.eater
@@ -228,7 +212,8 @@ test "anywhere on an open log, the pointer tells of a tunnel that's drawn there,
   world.advance(25, 1)
   for window in [vec2(1600, 900), vec2(390, 800), vec2(800, 390)] {
     world.camera.resize(window)
-    (gallery, plate) = peel_next_log(edit world)
+    peel_log(edit world)
+    (gallery, plate) = (gallery_on_show(world), plate_on_show(world))
     for _ in 0..2000 {
       spot = dice.point_between(Vec2.zero(), sheet_size)
       _ = world.handle(:point(plate.to_window(spot)))
@@ -247,25 +232,16 @@ test "anywhere on an open log, the pointer tells of a tunnel that's drawn there,
 
 // Fells the first tree in view that passes this test, by touching it.
 fn fell_one(edit world: World, is_so: fn(Tree) -> Bool) -> Int {
-  stand = world.forest.stand
-  tree = stand.trees.values()
-      .first_where(one => is_so(one) and world.tree_at(point_on(one, 0.7)) == one.id)
-    else panic("there's such a tree in view")
-  (id, pixel) = (tree.id, world.camera.to_window(point_on(tree, 0.7)))
+  target = targets(world, 0.7, is_so)[0]
+  (id, pixel) = (target.tree.id, target.pixel)
   expect world.handle(:touch(pixel, :fell)) is none and world.forest.stand.trees[id].is_fallen()
   id
-}
-
-fn expect_no_undoing(before: World) {
-  var world = copy before
-  expect world.handle(:undo_felling) == :nothing_to_undo
-  expect world == before
 }
 
 test "after a felling that's undone at once, seven minutes go as they do with no felling" {
   set_time_limit(240s)
   var world = World(1)
-  expect_no_undoing(world)
+  expect_refusal(world, :undo_felling, :nothing_to_undo)
   _ = fell_one(edit world, tree => tree.is_alive() and tree.growth == 1 and tree.resin.units > 90)
   expect world.handle(:undo_felling) is none and world == World(1)
 
@@ -352,8 +328,7 @@ test "undoing puts away the tree's own log if that's open or closing, and leaves
   is_closing = each(false, true)
   var opened = List<Int>()
   for _ in 0..4 {
-    _ = opening.handle(:next_log)
-    opening.advance(2, 0)
+    peel_log(edit opening)
     open = opening.peel?.tree else panic("a log is open")
     opened.push(open)
 
@@ -377,7 +352,7 @@ test "the ten seconds are the forest's own, and a new forest ends the offer" {
 
   var late = copy world
   late.advance(0.5, 4)
-  expect_no_undoing(late)
+  expect_refusal(late, :undo_felling, :nothing_to_undo)
   _ = world.handle(:new_forest)
-  expect_no_undoing(world)
+  expect_refusal(world, :undo_felling, :nothing_to_undo)
 }

@@ -2,8 +2,10 @@
 import shading { vec2 }
 import test_tabs { css, wait }
 import ../life/forest_helpers { borers }
+import ../life/tree { Tree }
 import ../picking { point_on }
-import ./helpers { hover, is_blue, look, open_forest, peel_front_log, pixel_of, twin }
+import ../world_helpers { gallery_on_show, pixel_of, plate_on_show, targets }
+import ./helpers { hover, is_blue, look, open_forest, peel_front_log, twin }
 
 with test_tabs
 
@@ -17,7 +19,7 @@ test "the page counts the trees and beetles, and tells of the tree under the poi
     == ["{living.size} trees", "{beetles.size.with_commas()} beetles", "Fair"]
   expect tab.count(css(".tree-card")) == 0
 
-  in_sight = living.filter(one => world.tree_at(point_on(one, 0.7)) == one.id)
+  in_sight = targets(world, 0.7, Tree.is_alive).map(target => target.tree)
   tree = in_sight.filter(one => one.resin.units > 60).max_by(one => borers(world.forest, one.id))
     else panic("there are trees")
   boring = borers(world.forest, tree.id)
@@ -41,7 +43,8 @@ test "an open log counts its brood, and tells whose tunnel is under the pointer"
   set_time_limit(480s)
   tab = open_forest()
   var world = twin()
-  (gallery, plate) = peel_front_log(tab, edit world)
+  peel_front_log(tab, edit world)
+  (gallery, plate) = (gallery_on_show(world), plate_on_show(world))
   (mothers, starved) = (gallery.occupants.count(one => one.is_mother()), gallery.count(:starved))
   flown = gallery.count(:flown)
   growing = gallery.occupants.size - mothers - starved - flown

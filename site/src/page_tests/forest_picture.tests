@@ -5,7 +5,8 @@ import ../life/ground
 import ../life/scent { Odor }
 import ../picking { point_on }
 import ../world { World }
-import ./helpers { is_blue, is_green, is_warm, look, open_forest, pixel_of, play_for, quiet_tree }
+import ../world_helpers { pixel_of }
+import ./helpers { as_felled, is_blue, is_green, is_warm, left_spruce, look, open_forest, play_for }
 import ./helpers { touch, twin, zoom_in_on }
 
 with test_tabs
@@ -13,7 +14,7 @@ with test_tabs
 test "the first screen has a warm sky, brown trunks, green and dying crowns, and gray stones" {
   set_time_limit(480s)
   (tab, world) = (open_forest(), twin())
-  tree = quiet_tree(world)
+  tree = left_spruce(world)
   dying = world.forest.stand.trees.values()
       .filter(one => not one.is_fallen())
       .max_by(one => one.dead_for else 0)
@@ -106,11 +107,9 @@ test "from close up, an attacked trunk shows dark beetles and pale beads of resi
 test "a felled tree comes down, and lies there as a log" {
   set_time_limit(480s)
   (tab, world) = (open_forest(), twin())
-  var tree = copy quiet_tree(world)
+  tree = left_spruce(world)
   trunk = pixel_of(world, tree, 0.15)
-  tree.fell()
-  tree.age(3, 0.5, false)
-  places = [trunk, pixel_of(world, tree, 0.5)]
+  places = [trunk, pixel_of(world, as_felled(tree, 3), 0.5)]
   before = look(tab, places)
 
   tab.click("Fell")

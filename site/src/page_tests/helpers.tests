@@ -4,9 +4,8 @@ import test_tabs { BrowserTab, TestColor, css, open_blank_tab, role, wait }
 import ../life/forest_helpers { borers }
 import ../life/gallery { Gallery, Occupant }
 import ../life/tree { Tree }
-import ../peel { Plate }
-import ../picking { point_on }
 import ../world { World }
+import ../world_helpers { peel_log, pixel_of, targets }
 
 // ## Opening the page
 
@@ -142,19 +141,14 @@ pub fn offers_undo(tab: BrowserTab) -> Bool { tab.count(role(:button, "Undo fell
 // ## Where things are
 
 // The same world that the page opens with, which says where to look for things.
-pub fn twin() -> World {
+pub fn twin(across: Int = width, down: Int = height) -> World {
   var world = World(1)
-  world.camera.resize(vec2(F32(width), F32(height)))
+  world.camera.resize(vec2(F32(across), F32(down)))
   world
 }
 
-// Where the window shows a tree's trunk, this far from its foot to its tip.
-pub fn pixel_of(world: World, tree: Tree, along: F32) -> Vec2 {
-  world.camera.to_window(point_on(tree, along))
-}
-
 // The nearest grown tree at the left of the forest, where the beetles haven't been yet.
-pub fn quiet_tree(world: World) -> Tree {
+pub fn left_spruce(world: World) -> Tree {
   trees = world.forest.stand.trees.values().filter(tree => tree.growth == 1 and tree.at.x < 50)
   trees.max_by(tree => tree.at.y) else panic("the forest opens with grown trees")
 }
@@ -162,12 +156,28 @@ pub fn quiet_tree(world: World) -> Tree {
 // The crowns to the right of the record, nearest first, of the trees that pass this test and have
 // no beetle boring in.
 pub fn crowns_in_reach(world: World, is_so: fn(Tree) -> Bool) -> List<Vec2> {
-  world.forest.stand.trees.values()
-    .filter(tree => is_so(tree) and world.tree_at(point_on(tree, 0.6)) == tree.id)
-    .filter(tree => borers(world.forest, tree.id) == 0)
-    .sorted_by(tree => -tree.at.y)
-    .map(tree => pixel_of(world, tree, 0.6))
+  targets(world, 0.6, tree => is_so(tree) and borers(world.forest, tree.id) == 0)
+    .sorted_by(target => -target.tree.at.y)
+    .map(target => target.pixel)
     .filter(pixel => 400 < pixel.x < 780 and 180 < pixel.y < 370)
+}
+
+// How a tree will lie, this long after it's felled.
+pub fn as_felled(take tree: Tree, seconds: F32) -> Tree {
+  tree.fell()
+  tree.age(seconds, 0.5, false)
+  tree
+}
+
+// Pixels in the middle of the window, which are ten apart so that the keys can aim at each.
+pub fn aimable_pixels() -> List<Vec2> {
+  List.filled_by(400, k => vec2(F32(k % 20) + 30, F32(k / 20) + 20) * 10)
+}
+
+// Plants a seedling in the twin, and returns the pixel that had room for it.
+pub fn plant_seedling(edit world: World) -> Vec2 {
+  aimable_pixels().first_where(pixel => world.handle(:touch(pixel, :plant)) is none)
+    else panic("there's room for a seedling")
 }
 
 pub fn front_log(world: World) -> Tree {
@@ -176,14 +186,12 @@ pub fn front_log(world: World) -> Tree {
 }
 
 // Touches the nearest log in both the page and its twin, and waits for it to open.
-pub fn peel_front_log(tab: BrowserTab, edit world: World) -> (Gallery, Plate) {
-  log = front_log(world)
-  pixel = pixel_of(world, log, 0.2)
+pub fn peel_front_log(tab: BrowserTab, edit world: World) {
+  pixel = pixel_of(world, front_log(world), 0.2)
   touch(tab, pixel)
   wait(2s)
-  _ = world.handle(:touch(pixel, :look))
-  world.advance(2, 0)
-  (log.gallery else panic("beetles found it"), world.plate() else panic("it's open"))
+  peel_log(edit world, :touch(pixel, :look))
+  expect world.peel?.tree == front_log(world).id
 }
 
 // Whether a spot is out of the shadow of the rolled bark.

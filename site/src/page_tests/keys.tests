@@ -3,7 +3,9 @@ import shading { Vec2, vec2 }
 import test_tabs { BrowserTab, css, wait }
 import ../tools { Tool }
 import ../world { World }
-import ./helpers { aim, front_log, hover, look, open_forest, pixel_of, play_for, quiet_tree, twin }
+import ../world_helpers { count_living, peel_log, pixel_of }
+import ./helpers { aim, aimable_pixels, front_log, hover, left_spruce, look, open_forest }
+import ./helpers { plant_seedling, play_for, twin }
 
 with test_tabs
 
@@ -48,7 +50,7 @@ test "the keys still zoom after a tool's button has been clicked" {
   set_time_limit(480s)
   (tab, world) = (open_forest(), twin())
   tab.click("Fell")
-  hover(tab, pixel_of(world, quiet_tree(world), 0.6))
+  hover(tab, pixel_of(world, left_spruce(world), 0.6))
   before = tab.texts(css(".tree-card dd"))
   expect before.size == 5 and card_after(tab, "+") != before
 }
@@ -77,7 +79,7 @@ test "every key that pans or zooms does the same, whichever button has the focus
 test "a tree can be looked at and felled with only a keyboard, but not before the sight shows" {
   set_time_limit(480s)
   tab = open_forest()
-  living = twin().forest.stand.trees.count((_, tree) => tree.is_alive())
+  living = count_living(twin())
   tab.press("4")
   tab.key_down("t")
   tab.key_repeat("t")
@@ -122,13 +124,10 @@ fn screens_after(touches: [(Tool, Vec2)], is_by_keys: Bool) -> List<Text> {
 test "the keys can do and find out all that a mouse can, with each tool and in an open log" {
   set_time_limit(480s)
   var world = twin()
-  grid = List.filled_by(400, k => vec2(F32(k % 20) + 30, F32(k / 20) + 20) * 10)
-  floor = grid.first_where(pixel => world.handle(:touch(pixel, :plant)) is none)
-    else panic("there's room for a seedling")
+  floor = plant_seedling(edit world)
   log = (pixel_of(world, front_log(world), 0.3) / 10).map(F32.round) * 10
-  _ = world.handle(:touch(log, :look))
-  world.advance(2, 0)
-  tunnel = grid.first_where(pixel => {
+  peel_log(edit world, :touch(log, :look))
+  tunnel = aimable_pixels().first_where(pixel => {
     _ = world.handle(:point(pixel))
     world.occupant_under_pointer() is not none
   }) else panic("the log has tunnels")

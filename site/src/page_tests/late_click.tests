@@ -1,9 +1,10 @@
 // A click or a tap that was meant for "Undo felling", but comes just after the button has gone.
 import shading { Vec2, vec2 }
 import test_tabs { BoundingBox, BrowserTab, becomes_true, css, wait }
-import ../picking { point_on }
+import ../world { World }
+import ../world_helpers { Target, pixel_of, targets }
 import ./helpers { Hand, aim, card_at, felled_and_alive, hover, offers_undo, open_forest }
-import ./helpers { open_with_axe, pixel_of, play_for, touch, touch_in, twin }
+import ./helpers { open_with_axe, play_for, touch, touch_in, twin }
 
 with test_tabs
 
@@ -84,18 +85,14 @@ test "where the button to undo just was, a slow click does nothing, but T and a 
 type Ending = button | key | key_in_its_log | time | beetle | stripping | seedling | new_forest
 
 // Fells a tree, and ends the offer to undo that. Returns where the button was last seen.
-fn end_offer(tab: BrowserTab, ending: Ending, window: Vec2, by: Hand) -> BoundingBox {
-  var world = twin()
-  world.camera.resize(window)
-  middle = world.camera.to_picture(window / 2)
-  tree = copy (world.forest.stand.trees.values()
-      .filter(one => one.is_alive() and one.is_host() == (ending == :beetle))
-      .filter(one => world.tree_at(point_on(one, 0.6)) == one.id)
-      .min_by(one => (point_on(one, 0.6) - middle).length())
-    else panic("there are trees"))
+fn end_offer(tab: BrowserTab, take world: World, ending: Ending, by: Hand) -> BoundingBox {
+  middle = world.camera.window / 2
+  living = targets(world, 0.6, one => one.is_alive() and one.is_host() == (ending == :beetle))
+  Target { tree, pixel } =
+    living.min_by(one => (one.pixel - middle).length()) else panic("there are trees")
   tab.press("4")
-  touch(tab, pixel_of(world, tree, 0.6), by)
-  _ = world.handle(:touch(pixel_of(world, tree, 0.6), :fell))
+  touch(tab, pixel, by)
+  _ = world.handle(:touch(pixel, :fell))
 
   if ending is :key_in_its_log | :stripping {
     play_for(tab, 3s)
@@ -136,7 +133,7 @@ test "however the button to undo goes, a touch anywhere it was does nothing for 
   set_time_limit(1920s)
   (across, down, by) = each((800, 480, Hand.mouse), (360, 640, Hand.finger))
   tab = open_forest(across, down, by)
-  box = end_offer(tab, each(Ending.all), vec2(F32(across), F32(down)), by)
+  box = end_offer(tab, twin(across, down), each(Ending.all), by)
   tab.press("2")
   size = vec2(F32(box.width), F32(box.height)) - 2
   spots = [vec2(0, 0), vec2(1, 0), vec2(0, 1), vec2(1, 1), vec2(0.5, 0.5)]

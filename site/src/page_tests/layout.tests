@@ -1,8 +1,9 @@
 // Where the panels and the buttons are, in windows of each size and for a mouse or a finger.
 import shading { vec2 }
 import test_tabs { BoundingBox, BrowserTab, becomes_true, css, wait }
-import ./helpers { Hand, crowns_in_reach, hover, nothing_to_undo, offers_undo, open_forest }
-import ./helpers { pixel_of, touch, touch_in, twin }
+import ../world_helpers { pixel_of }
+import ./helpers { Hand, crowns_in_reach, hover, nothing_to_undo, offers_undo, open_forest, touch }
+import ./helpers { touch_in, twin }
 
 with test_tabs
 
@@ -33,10 +34,9 @@ test "the panels fit a phone" {
 test "the button to undo moves no other, and fits a phone with each tool and over an open log" {
   set_time_limit(480s)
   tab = open_forest()
-  var world = twin()
   across = each(800, 360)
   tab.resize(across, 740)
-  world.camera.resize(vec2(F32(across), 740))
+  world = twin(across, 740)
   tab.press("4")
   wait(100ms)
   others = tab.bounding_boxes(css("button"))

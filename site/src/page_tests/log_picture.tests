@@ -5,8 +5,9 @@ import ../life/cut { Cut }
 import ../life/gallery { Gallery, Occupant, Stage }
 import ../peel { Plate }
 import ../world { World }
-import ./helpers { caption, front_log, height, hover, is_green, is_warm, is_well_lit, look }
-import ./helpers { open_forest, peel_front_log, pixel_of, play_for, quiet_tree, touch, twin }
+import ../world_helpers { gallery_on_show, peel_log, pixel_of, plate_on_show }
+import ./helpers { as_felled, caption, front_log, height, hover, is_green, is_warm, is_well_lit }
+import ./helpers { left_spruce, look, open_forest, peel_front_log, play_for, touch, twin }
 import ./helpers { uncovered, width }
 
 with test_tabs
@@ -18,7 +19,7 @@ fn enlarge(tab: BrowserTab, edit world: World) -> Plate {
   tab.resize(1600, 900)
   world.camera.resize(vec2(1600, 900))
   hover(tab, vec2(5, 200))
-  world.plate() else panic("a log is open")
+  plate_on_show(world)
 }
 
 // A mother's wing case, a larva's body behind its head, a pupa's back between its folds, and the
@@ -70,11 +71,6 @@ fn is_wood(color: TestColor) -> Bool { is_warm(color) and color.g > 115 and colo
 
 fn is_tunnel(color: TestColor) -> Bool { color.g < 100 }
 
-fn open_gallery(world: World) -> Gallery {
-  log = world.forest.stand.trees[world.peel?.tree else panic("a log is open")]
-  log.gallery else panic("beetles found it")
-}
-
 // ## With its bark on
 
 test "a touched log shows the tunnels that its own occupants chewed, and closes again" {
@@ -82,7 +78,8 @@ test "a touched log shows the tunnels that its own occupants chewed, and closes 
   tab = open_forest()
   var world = twin()
   tab.click("Water")
-  (gallery, plate) = peel_front_log(tab, edit world)
+  peel_front_log(tab, edit world)
+  (gallery, plate) = (gallery_on_show(world), plate_on_show(world))
 
   grid = List.filled_by(200, k => vec2(F32(k % 20) * 9 + 15, F32(k / 20) * 8 + 12))
   whole = grid.filter(at => gallery.tunnels.cuts.all(cut => (cut.to - at).length() > 4))[..8]
@@ -100,14 +97,15 @@ test "a touched log shows the tunnels that its own occupants chewed, and closes 
 
   touch(tab, vec2(5, 200))
   wait(1s)
-  expect is_green(look(tab, [pixel_of(world, quiet_tree(world), 0.6)])[0])
+  expect is_green(look(tab, [pixel_of(world, left_spruce(world), 0.6)])[0])
 }
 
 test "an open log shows red mothers, white eggs and larvae, gold pupae, exit holes and the starved" {
   set_time_limit(480s)
   tab = open_forest()
   var world = twin()
-  (gallery, _) = peel_front_log(tab, edit world)
+  peel_front_log(tab, edit world)
+  gallery = gallery_on_show(world)
   plate = enlarge(tab, edit world)
   shown = uncovered(gallery)
   expect Set.of(shown.map(one => one.stage))
@@ -124,9 +122,8 @@ test "each log in turn shows its own tunnels, and bare wood everywhere else" {
   for _ in 0..3 {
     tab.press("l")
     wait(2s)
-    _ = world.handle(:next_log)
-    world.advance(2, 0)
-    (gallery, plate) = (open_gallery(world), enlarge(tab, edit world))
+    peel_log(edit world)
+    (gallery, plate) = (gallery_on_show(world), enlarge(tab, edit world))
     (chewed, whole) = (chewed_spots(gallery, gallery.tunnels.cuts), whole_spots(gallery))
     colors = look(tab, (chewed + whole).map(at => plate.to_window(at)))
     expect colors[..100].all(is_tunnel)
@@ -138,12 +135,13 @@ test "the tunnels in an open log grow as they're watched" {
   set_time_limit(1920s)
   tab = open_forest()
   var world = twin()
-  (before, _) = peel_front_log(tab, edit world)
+  peel_front_log(tab, edit world)
+  before = gallery_on_show(world)
   plate = enlarge(tab, edit world)
 
   // The page is given a second more than its twin, and tunnels only ever grow.
   world.advance(12, 1)
-  after = open_gallery(world)
+  after = gallery_on_show(world)
   ends = before.tunnels.cuts.flat_map(cut => [cut.from, cut.to])
   fresh = after.tunnels.cuts[before.tunnels.cuts.size..].filter(
     cut => ends.all(end => (end - cut.to).length() > 2)
@@ -159,18 +157,18 @@ test "a log that no beetle has got into is bare, even after a peopled one was op
   set_time_limit(1920s)
   tab = open_forest()
   var world = twin()
-  (peopled, _) = peel_front_log(tab, edit world)
+  peel_front_log(tab, edit world)
+  peopled = gallery_on_show(world)
   _ = look(tab, [])
   tab.press("escape")
   wait(1s)
 
-  var tree = copy quiet_tree(world)
+  tree = left_spruce(world)
   tab.click("Fell")
   touch(tab, pixel_of(world, tree, 0.15))
   play_for(tab, 2s)
-  tree.fell()
-  tree.age(2, 0.5, false)
-  touch(tab, pixel_of(world, tree, 0.3))
+  log = pixel_of(world, as_felled(tree, 2), 0.3)
+  touch(tab, log)
   wait(2s)
   expect tab.is_visible("No beetle has got into this log.")
 
@@ -188,7 +186,8 @@ test "a stripped log shows no bark, the same tunnels and its dead, and is pale i
   var world = twin()
   lying = [0.1, 0.2].map(along => pixel_of(world, front_log(world), F32(along)))
   expect look(tab, lying).all(color => color.g < 150)
-  (before, _) = peel_front_log(tab, edit world)
+  peel_front_log(tab, edit world)
+  before = gallery_on_show(world)
   plate = enlarge(tab, edit world)
   edges = barked_spots.map(at => plate.to_window(at))
   expect not look(tab, edges).any(is_wood)
@@ -196,7 +195,7 @@ test "a stripped log shows no bark, the same tunnels and its dead, and is pale i
   tab.click("Strip this log")
   play_for(tab, 30s)
   _ = world.handle(:strip_open_log)
-  shown = uncovered(open_gallery(world))
+  shown = uncovered(gallery_on_show(world))
   expect Set.of(shown.map(one => one.stage))
     == Set.of([Stage.spent, :killed_egg, :killed_larva, :killed_pupa, :flown, :starved])
   spots = chewed_spots(before, before.tunnels.cuts) + shown.map(telling_spot) + whole_spots(before)
@@ -215,23 +214,21 @@ test "a tree that's felled and stripped before any beetle is in opens on bare wo
   set_time_limit(1920s)
   tab = open_forest()
   var world = twin()
-  var tree = copy quiet_tree(world)
+  tree = left_spruce(world)
   tab.click("Fell")
   touch(tab, pixel_of(world, tree, 0.15))
   play_for(tab, 2s)
-  tree.fell()
-  tree.age(2, 0.5, false)
+  log = pixel_of(world, as_felled(tree, 2), 0.3)
   tab.click("Strip")
-  touch(tab, pixel_of(world, tree, 0.3))
+  touch(tab, log)
   play_for(tab, 30s)
   tab.click("Look")
-  touch(tab, pixel_of(world, tree, 0.3))
+  touch(tab, log)
   wait(2s)
   expect caption(tab) == ["No beetle has got into this log.", "0 killed"]
 
   // Every log is held in the same place once it's open.
-  _ = world.handle(:next_log)
-  world.advance(2, 0)
+  peel_log(edit world)
   plate = enlarge(tab, edit world)
   spots = whole_spots(Gallery()) + barked_spots
   expect look(tab, spots.map(at => plate.to_window(at))).all(is_wood)

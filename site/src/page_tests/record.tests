@@ -1,9 +1,9 @@
 // The forester's record and its chart.
-import shading { vec2 }
 import test_tabs { BrowserTab, css, wait }
 import ../life/forest_helpers { gold_tree }
 import ../world { World }
-import ./helpers { open_forest, pixel_of, play_for, quiet_tree, record_on, touch, twin }
+import ../world_helpers { pixel_of }
+import ./helpers { left_spruce, open_forest, plant_seedling, play_for, record_on, touch, twin }
 
 with test_tabs
 
@@ -47,13 +47,11 @@ test "each count has its own line as the forest runs on, and a new forest starts
   set_time_limit(480s)
   tab = open_forest()
   var world = twin()
-  grid = List.filled_by(400, k => vec2(F32(k % 20) + 30, F32(k / 20) + 20) * 10)
-  floor = grid.first_where(pixel => world.handle(:touch(pixel, :plant)) is none)
-    else panic("there's room for a seedling")
+  floor = plant_seedling(edit world)
   tab.press("2")
   touch(tab, floor)
   tab.press("4")
-  for tree in [gold_tree(world.forest), quiet_tree(world)] {
+  for tree in [gold_tree(world.forest), left_spruce(world)] {
     touch(tab, pixel_of(world, tree, 0.7))
   }
 
@@ -62,7 +60,7 @@ test "each count has its own line as the forest runs on, and a new forest starts
 
   // The page stops on some tick within a second of the twentieth.
   play_for(tab, 20s)
-  for tree in [gold_tree(world.forest), quiet_tree(world)] {
+  for tree in [gold_tree(world.forest), left_spruce(world)] {
     _ = world.handle(:touch(pixel_of(world, tree, 0.7), :fell))
   }
 

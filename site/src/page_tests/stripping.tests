@@ -2,8 +2,8 @@
 import test_tabs { css, wait }
 import ../life/forest_helpers { first_log, gold_tree }
 import ../life/gallery { Stage }
-import ./helpers { caption, hover, open_forest, peel_front_log, pixel_of, play_for, touch, twin }
-import ./helpers { uncovered }
+import ../world_helpers { gallery_on_show, pixel_of, plate_on_show }
+import ./helpers { caption, hover, open_forest, peel_front_log, play_for, touch, twin, uncovered }
 
 with test_tabs
 
@@ -38,7 +38,8 @@ test "pointing at one of the killed tells what it was, and its fate" {
   set_time_limit(480s)
   tab = open_forest()
   var world = twin()
-  (gallery, plate) = peel_front_log(tab, edit world)
+  peel_front_log(tab, edit world)
+  (gallery, plate) = (gallery_on_show(world), plate_on_show(world))
   tab.click("Strip this log")
   for (stage, name) in [(Stage.egg, "An egg"), (:feeding, "A larva"), (:pupa, "A pupa")] {
     one = uncovered(gallery).first_where(one => one.stage == stage) else panic("it has each")

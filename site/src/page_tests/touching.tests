@@ -16,8 +16,7 @@ test "a touch on the gold tree's needles fells it, and not the spruce whose tip 
     (390, 844, Hand.finger, vec2(30, 477), false),
   )
   tab = open_forest(across, down, by)
-  var world = twin()
-  world.camera.resize(vec2(F32(across), F32(down)))
+  var world = twin(across, down)
   needles = world.camera.to_picture(pixel)
   if is_zoomed { zoom_in_on(tab, edit world, needles) }
   tab.click("Fell")

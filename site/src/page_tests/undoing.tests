@@ -3,9 +3,10 @@ import shading { Vec2, vec2 }
 import test_tabs { BrowserTab, css, wait }
 import ../life/forest_helpers { gold_tree, is_sapling }
 import ../world { World }
-import ./helpers { card_at, crowns_in_reach, felled_and_alive, hover, is_green, is_warm, look }
-import ./helpers { nothing_to_undo, offers_undo, open_forest, open_with_axe, pixel_of, play_for }
-import ./helpers { quiet_tree, record_on, touch, twin }
+import ../world_helpers { pixel_of }
+import ./helpers { as_felled, card_at, crowns_in_reach, felled_and_alive, hover, is_green, is_warm }
+import ./helpers { left_spruce, look, nothing_to_undo, offers_undo, open_forest, open_with_axe }
+import ./helpers { play_for, record_on, touch, twin }
 
 with test_tabs
 
@@ -14,7 +15,7 @@ fn healthy_crowns(world: World) -> List<Vec2> {
 }
 
 // The toast covers some of the trees, so this points at the sky and waits for it to go.
-fn expect_no_undoing(tab: BrowserTab) {
+fn expect_u_to_be_refused(tab: BrowserTab) {
   expect not offers_undo(tab) and not tab.is_visible(nothing_to_undo)
   before = record_on(tab)
   tab.press("u")
@@ -32,7 +33,7 @@ test "U is refused at the start, undoes a felling once however long it's held, a
   wait(4s)
 
   tab.click("Fell")
-  touch(tab, pixel_of(world, quiet_tree(world), 0.6))
+  touch(tab, pixel_of(world, left_spruce(world), 0.6))
   expect tab.is_visible("88 trees")
   tab.key_down("u")
   tab.key_repeat("u")
@@ -50,7 +51,7 @@ test "the button shows after a felling, undoes it and goes, and the keys still w
   (tab, crown) = (open_with_axe(), healthy_crowns(twin())[0])
   card = card_at(tab, crown)
   expect card[0] == "A healthy spruce"
-  expect_no_undoing(tab)
+  expect_u_to_be_refused(tab)
 
   touch(tab, crown)
   expect felled_and_alive(tab) == ["1", "88"] and offers_undo(tab)
@@ -65,7 +66,7 @@ test "a tree that has landed stands up green with its resin, whatever the tool, 
   set_time_limit(480s)
   (tab, world) = (open_forest(), twin())
   (trunk, crown) =
-    (pixel_of(world, quiet_tree(world), 0.15), pixel_of(world, quiet_tree(world), 0.6))
+    (pixel_of(world, left_spruce(world), 0.15), pixel_of(world, left_spruce(world), 0.6))
   card = card_at(tab, crown)
   expect card[0] == "A healthy spruce" and card[2] == "0"
   tab.click("Fell")
@@ -94,7 +95,7 @@ test "of two fellings only the second can be undone" {
   for crown in crowns[..2] { touch(tab, crown) }
   tab.press("u")
   expect crowns[..2].map(crown => card_at(tab, crown)[0]) == ["Falling", "A healthy spruce"]
-  expect_no_undoing(tab)
+  expect_u_to_be_refused(tab)
   expect felled_and_alive(tab) == ["1", "88"]
 }
 
@@ -107,15 +108,13 @@ test "felling the gold tree is never undone, and leaves the offer as it was" {
   if not is_alone { touch(tab, healthy) }
   touch(tab, gold)
   tab.press("r")
-  if is_alone { expect_no_undoing(tab) } else { tab.press("u") }
+  if is_alone { expect_u_to_be_refused(tab) } else { tab.press("u") }
   expect felled_and_alive(tab) == ["0", "89"]
   expect card_at(tab, healthy)[0] == "A healthy spruce"
 
   tab.press("r")
   play_for(tab, 2s)
-  var log = copy gold_tree(world.forest)
-  log.fell()
-  log.age(2, 0.5, false)
+  log = as_felled(gold_tree(world.forest), 2)
   expect card_at(tab, pixel_of(world, log, 0.5))[0] == "A fallen log"
 }
 
@@ -133,7 +132,7 @@ test "the offer outlasts nine seconds of play and a minute's pause, but not elev
     tab.click("Undo felling")
     expect felled_and_alive(tab)[0] == "0" and card_at(tab, crown)[..2] == card[..2]
   } else {
-    expect_no_undoing(tab)
+    expect_u_to_be_refused(tab)
     expect felled_and_alive(tab)[0] == "1"
   }
 }
@@ -146,5 +145,5 @@ test "a new forest ends the offer" {
   tab.press("?")
   tab.click("Start a new forest")
   expect felled_and_alive(tab)[0] == "0"
-  expect_no_undoing(tab)
+  expect_u_to_be_refused(tab)
 }
