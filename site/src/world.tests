@@ -29,6 +29,15 @@ test "the Peel button goes round every log, and the open one outlasts the others
   expect world.forest.stand.trees.has(seen[0]) and not world.forest.stand.trees.has(seen[1])
 }
 
+test "two minutes after a clear-cut there's no log to peel" {
+  set_time_limit(240s)
+  var world = World(1)
+  for id in world.forest.stand.trees.keys() { world.forest.fell(id) }
+  world.advance(120, 1)
+  expect_refusal(world, :next_log, :no_logs)
+  expect Refusal.no_logs.text == "There are no logs just now. Fell a tree, or wait for one to fall."
+}
+
 test "a touch on an open log doesn't reach the forest behind it" {
   var world = World(1)
   peel_log(edit world)

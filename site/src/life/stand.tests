@@ -31,6 +31,22 @@ test "a drought slows the resin" {
   expect dry.trees[id].resin.units < fair.trees[id].resin.units * 2 / 3
 }
 
+test "ten minutes of drought parch a stand that's planted full, and kill none of it" {
+  set_time_limit(120s)
+  var dice = Dice(1), stand = Stand.grown(edit dice)
+  for row in 0..17 {
+    for column in 0..29 {
+      _ = stand.plant(vec2(F32(column), F32(row)) * 7.1, edit dice)
+    }
+  }
+
+  ids = stand.trees.keys()
+  pass(edit stand, 600, weather: Weather { drought: 1 })
+  expect ids.size > 200 and stand.trees.keys() == ids
+  expect stand.trees.count((_, tree) => tree.thirst() == 1) > ids.size * 9 / 10
+  expect stand.trees.all((_, tree) => tree.is_alive())
+}
+
 test "a felled tree lies down and rots away, but not while it's being watched" {
   var stand = Stand.empty(), dice = Dice(1)
   id = stand.add(vec2(50, 50), 1, edit dice)

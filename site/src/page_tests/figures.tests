@@ -5,7 +5,7 @@ import ../life/forest_helpers { borers }
 import ../life/tree { Tree }
 import ../picking { point_on }
 import ../world_helpers { gallery_on_show, pixel_of, plate_on_show, targets }
-import ./helpers { hover, is_blue, look, open_forest, peel_front_log, twin }
+import ./helpers { caption, hover, is_blue, look, open_forest, peel_front_log, twin }
 
 with test_tabs
 
@@ -67,4 +67,21 @@ test "an open log counts its brood, and tells whose tunnel is under the pointer"
   tab.click("Peel")
   wait(100ms)
   expect tab.is_visible("Under the bark")
+}
+
+test "Peel and Next log go round the three opening logs, each with its own counts" {
+  set_time_limit(480s)
+  tab = open_forest()
+  captions = ["Peel", "Next log", "Next log", "Next log"].map(button => {
+    tab.click(button)
+    wait(100ms)
+    caption(tab).join(", ")
+  })
+
+  expect captions == [
+    "20 mothers, 195 growing, 7 flown, 81 starved",
+    "21 mothers, 195 growing, 18 flown, 159 starved",
+    "19 mothers, 256 growing, 4 flown, 78 starved",
+    "20 mothers, 195 growing, 7 flown, 81 starved",
+  ]
 }

@@ -16,12 +16,17 @@ pub type Hand = mouse | finger
 
 // A viewer who asks for reduced motion gets a paused forest, which holds still to be looked at.
 // Drawing is slow in a test, so it's off except in `look`.
-pub fn open_forest(across: Int = width, down: Int = height, by: Hand = :mouse) -> BrowserTab {
+pub fn open_forest(
+  across: Int = width,
+  down: Int = height,
+  by: Hand = :mouse,
+  is_motion_reduced: Bool = true,
+) -> BrowserTab {
   tab = open_blank_tab()
   tab.add_gpu()
   if by == :finger { tab.add_touch_screen() }
   tab.resize(across, down)
-  tab.set_reduced_motion(true)
+  tab.set_reduced_motion(is_motion_reduced)
   tab.set_frame_rate(10)
   tab.visit("/")
   tab.set_gpu_drawing(false)

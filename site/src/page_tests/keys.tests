@@ -37,6 +37,23 @@ test "the keys choose tools and speeds, and the guide can start a new forest" {
   expect tab.is_visible("Rain") and sky.b > sky.r
 }
 
+fn chosen_speeds(tab: BrowserTab) -> List<Str> {
+  labels: List<Str> = ["Pause", "Play", "Fast forward"]
+  labels.filter(label => tab.attribute(label, "aria-pressed") == "true")
+}
+
+test "without reduced motion the forest opens playing, and F and P each go back to that" {
+  set_time_limit(480s)
+  tab = open_forest(is_motion_reduced: false)
+  expect chosen_speeds(tab) == ["Play"]
+  for (key, speed) in [
+    ("f", "Fast forward"), ("f", "Play"), ("f", "Fast forward"), ("p", "Pause"), ("p", "Play"),
+  ] {
+    tab.press(key)
+    expect chosen_speeds(tab) == [speed]
+  }
+}
+
 // ## Panning and zooming
 
 // The figures of the tree under the pointer, once this key has moved the view.

@@ -1,10 +1,12 @@
-// Which tree a click or a tap goes to.
-import shading { vec2 }
-import test_tabs { TestColor, css }
+// Which tree a click or a tap goes to, and what doesn't count as one.
+import shading { Vec2, vec2 }
+import test_tabs { BrowserTab, TestColor, css }
 import ../life/forest_helpers { gold_tree }
+import ../life/tree { Tree }
 import ../picking { point_on }
-import ./helpers { Hand, felled_and_alive, hover, is_green, look, offers_undo, open_forest, touch }
-import ./helpers { twin, zoom_in_on }
+import ../world_helpers { targets }
+import ./helpers { Hand, card_at, felled_and_alive, hover, is_green, look, offers_undo }
+import ./helpers { open_forest, open_with_axe, touch, twin, zoom_in_on }
 
 with test_tabs
 
@@ -66,4 +68,50 @@ test "from close up, the gold tree is lit where the GPU paints it, and not on th
   }
 
   expect on_gold > 50 and on_green > 20
+}
+
+// ## What isn't a touch
+
+test "neither a right click nor a drag fells a tree, but a click where the drag ended does" {
+  set_time_limit(480s)
+  tab = open_with_axe()
+
+  // This is in the middle of the canvas, where the drag begins.
+  tab.right_click(css("canvas"))
+  expect felled_and_alive(tab) == ["0", "89"]
+
+  hover(tab, vec2(400, 240))
+  tab.pointer_down()
+  hover(tab, vec2(460, 240))
+  tab.pointer_up()
+  expect felled_and_alive(tab) == ["0", "89"]
+  touch(tab, vec2(460, 240))
+  expect felled_and_alive(tab) == ["1", "88"]
+}
+
+// The resin of the tree at each of these pixels, as its card gives it.
+fn resin_shown(tab: BrowserTab, pixels: [Vec2]) -> List<Text?> {
+  pixels.map(pixel => card_at(tab, pixel).get(1))
+}
+
+test "two fingers that spread zoom in, and fell nothing" {
+  set_time_limit(480s)
+  tab = open_forest(390, 844, :finger)
+  var zoomed = twin(390, 844)
+  _ = zoomed.handle(:shift(vec2(195, 420), Vec2.zero(), 3))
+  in_view = targets(zoomed, 0.6, Tree.is_alive)
+    .filter(one => 0 < one.pixel.x < 390 and 120 < one.pixel.y < 700)
+  pixels = in_view.map(one => one.pixel)
+  resin: List<Text?> = in_view.map(one => some("{one.tree.resin.units}"))
+  expect pixels.size >= 2 and resin_shown(tab, pixels) != resin
+
+  tab.tap("Fell")
+  tab.finger_down(css("canvas"), 170.0, 420.0, finger: 1)
+  tab.finger_down(css("canvas"), 220.0, 420.0, finger: 2)
+  tab.finger_move(css("canvas"), 120.0, 420.0, finger: 1)
+  tab.finger_move(css("canvas"), 270.0, 420.0, finger: 2)
+  for finger in [1, 2] { tab.finger_up(finger: finger) }
+  expect resin_shown(tab, pixels) == resin
+  tab.press("r")
+  expect felled_and_alive(tab) == ["0", "89"] and not offers_undo(tab)
 }
