@@ -63,7 +63,7 @@ pub fn spot_to_water(stand: Stand, point: Vec2, light: Light) -> Vec2 {
   var spot = ground.from_picture(point), nearest: F32 = 4.5
   for _, tree in stand.trees {
     distance = (point_on(tree, 0.17) - point).length()
-    if tree.was_alive_at_last_tick() and distance < nearest {
+    if (tree.is_alive() or tree.is_just_felled()) and distance < nearest {
       (spot, nearest) = (tree.at, distance)
     }
   }

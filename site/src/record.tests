@@ -70,7 +70,7 @@ fn after_seven_minutes(is_tended: Bool) -> (Counts, Int) {
     beetles += forest.swarm.beetles.size
     if not is_tended { continue }
     for id in ids_where(forest, tree => tree.is_log()) { _ = forest.strip(id) }
-    for id in ids_where(forest, tree => (tree.dead_for else 0) >= 10) { forest.fell(id) }
+    for id in ids_where(forest, tree => tree.seconds_dead() >= 10) { forest.fell(id) }
   }
 
   (record.counts(forest), beetles / 84)
@@ -97,8 +97,8 @@ data Notebook {
 fn Notebook.look_round(edit self, forest: Forest, birth: Cause, death: Cause) {
   for id, tree in forest.stand.trees {
     if not @born.has(id) { @born[id] = birth }
-    if tree.dead_for is not none and not @dead.has(id) { @dead[id] = death }
-    if tree.dead_for is none and @dead.get(id) == :axe { _ = @dead.swap_remove(id) }
+    if tree.life is not :living and not @dead.has(id) { @dead[id] = death }
+    if tree.life is :living and @dead.get(id) == :axe { _ = @dead.swap_remove(id) }
     if tree.gallery is some(gallery) { @young[id] = gallery.occupants.map(one => one.stage) }
   }
 }

@@ -80,7 +80,7 @@ fn condition_of(tree: Tree, boring: Int) -> Condition {
   // No one beetle can get past a tree that the page calls healthy.
   claim if result == :healthy { tree.is_alive() and tree.resin.units >= most_vigor }
 
-  if tree.is_stripped { return :stripped }
+  if tree.is_stripped() { return :stripped }
   if tree.is_log() { return :log }
   if tree.is_fallen() { return :falling }
   if not tree.is_alive() { return :overcome }
@@ -90,7 +90,7 @@ fn condition_of(tree: Tree, boring: Int) -> Condition {
 }
 
 fn LogReport.of(log: Tree, picked: Size?) -> LogReport {
-  killed: Int? = if log.is_stripped { log.gallery?.killed() else 0 } else { none }
+  killed: Int? = if log.is_stripped() { log.gallery?.killed() else 0 } else { none }
   some(gallery) = log.gallery
     else return LogReport { mothers: 0, growing: 0, flown: 0, starved: 0, killed, story: none }
 

@@ -83,7 +83,7 @@ fn World.touch(edit self, point: Vec2, tool: Tool) -> Refusal? {
   spec is_on_log = under is some(id) and old @forest.stand.trees[id].is_log()
   claim @peel?.tree == if is_on_log and tool != :strip { under } else { none }
   claim if is_on_log and tool == :strip and under is some(id) {
-    @forest.stand.trees[id].is_stripped
+    @forest.stand.trees[id].is_stripped()
   }
 
   touched = @tree_at(point)

@@ -129,7 +129,7 @@ test "anywhere in the window, and with any tool, a touch acts on the tree that's
       _ = world.handle(:touch(pixel, tool))
       watered = newly(world, opening, tree => tree.moisture == 1)
       felled = newly(world, opening, tree => tree.is_fallen())
-      stripped = newly(world, opening, tree => tree.is_stripped)
+      stripped = newly(world, opening, tree => tree.is_stripped())
       expect world.peel?.tree == if is_log and tool != :strip { some(id) } else { none }
       expect stripped == if is_log and tool == :strip { [id] } else { [] }
       expect if tool == :water and not is_log { watered.has(id) } else { watered.is_empty() }

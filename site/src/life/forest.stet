@@ -112,9 +112,9 @@ pub fn Forest.undoable(self) -> Int? {
         and felling.tree == id
         and @ticks - felling.ticks < 10 * ticks_a_second
         and @stand.trees.get(id) is some(tree)
-        and tree.was_felled
+        and tree.was_felled()
         and tree.gallery is none
-        and not tree.is_stripped)
+        and not tree.is_stripped())
   }
 
   felling = try @last_felling

@@ -29,14 +29,14 @@ pub spec fn Stand.flown(self) -> Int { @trees.values().sum(tree => tree.flown())
 pub spec fn Stand.has_log(self, id: Int) -> Bool { @trees.get(id) is some(tree) and tree.is_log() }
 
 pub spec fn Stand.has_stripped(self, id: Int) -> Bool {
-  @trees.get(id) is some(tree) and tree.is_stripped
+  @trees.get(id) is some(tree) and tree.is_stripped()
 }
 
 // The trees that are here now are stripped only if they were then, and those are the same inside.
 pub spec fn Stand.has_the_stripped_of(self, earlier: Stand) -> Bool {
   every id, tree in @trees {
-    tree.is_stripped == earlier.has_stripped(id)
-      and (if tree.is_stripped { identical(tree.gallery, earlier.trees[id].gallery) })
+    tree.is_stripped() == earlier.has_stripped(id)
+      and (if tree.is_stripped() { identical(tree.gallery, earlier.trees[id].gallery) })
   }
 }
 

@@ -39,8 +39,8 @@ pub fn Tally.of(tree: Tree) -> Tally {
   own = Tally {
     planted: Int(tree.was_planted),
     seeded: Int(not tree.was_planted),
-    overcome: Int(not tree.is_alive() and not tree.was_felled),
-    felled: Int(tree.was_felled),
+    overcome: Int(not tree.is_alive() and not tree.was_felled()),
+    felled: Int(tree.was_felled()),
     alive: Int(tree.is_alive()),
   }
 

@@ -27,10 +27,25 @@ const most_pitch_tubes = 40
 pub type Reception = pitched_out | settled | no_room
 pub type Stripping = stripped | not_a_log | already_stripped
 
+// The storm's trees count as the axe's.
+pub type Killer = beetles | axe
+
+// The times are in seconds. They differ for a tree that stood dead for a while.
+pub data Fall { killer: Killer, dead_for: F32, fallen_for: F32 }
+
+// The stages of a tree's life, and what leads from each to the next:
+//
+//     living ── the axe ──> just_felled ── any time at all ──┐
+//       └───── a beetle ──> overcome ── toppling, or the axe ┴─> fallen ── stripping ──> stripped
+//
+// A fallen tree takes a moment to land, and is then a log until it rots. The only way back is to
+// undo a felling, which `can_stand_up` allows.
+pub type Life = living | just_felled | overcome(dead_for: F32) | fallen(Fall) | stripped(Fall)
+
 // `growth` and `moisture` run from 0 to 1. `soil` scales the moisture that its roots find, and
 // `lean` is the angle from upright at which it will lie. `sap` is the part of a unit of resin that
 // it has made so far, and `pitch_tubes` are the spots on its trunk where it has flushed a beetle
-// out. `was_felled` is whether it was an axe or the storm that killed it.
+// out.
 pub type Tree {
   pub readonly id: Int,
   pub readonly at: Vec2,
@@ -38,10 +53,7 @@ pub type Tree {
   pub readonly moisture: F32,
   pub readonly resin: Resin,
   pub readonly was_planted: Bool,
-  pub readonly was_felled: Bool = false,
-  pub readonly dead_for: F32? = none,
-  pub readonly fallen_for: F32? = none,
-  pub readonly is_stripped: Bool = false,
+  pub readonly life: Life = :living,
   pub readonly gallery: Gallery? = none,
   pub readonly pitch_tubes: List<Vec2> = [],
   pub readonly repelled: Int = 0,
@@ -50,27 +62,37 @@ pub type Tree {
   lean: F32,
   sap: F32 = 0,
 }
-  // Nothing ever breeds in a living tree.
-  claim @gallery is none or @dead_for is not none
-  // Until beetles have drained it, it has the resin to pitch out the strongest of them.
-  claim if @resin.spent == 0 { @resin.units >= most_vigor }
-  claim @resin.spent >= 0
-  // Resin is only ever spent on a beetle, and only a beetle or an axe kills a tree.
-  claim every method except [receive] {
-    @resin.spent == old @resin.spent and @resin.made >= old @resin.made
-  }
+  // ### Its stages
+  // Only a beetle or an axe kills a tree, and what killed it only changes if a felling is undone.
   claim every method except [receive, fell, stand_up] { @is_alive() == (old self).is_alive() }
-  // Where it came from never changes, and nor does what killed it, unless a felling is undone.
-  claim every method { @was_planted == old @was_planted }
-  claim every method except [fell, stand_up] { @was_felled == old @was_felled }
-  claim if @was_felled { @dead_for is not none }
+  claim every method except [fell, stand_up] { @was_felled() == (old self).was_felled() }
   // One that beetles killed never comes back.
-  claim every method { (old self).is_alive() or old @was_felled or not @is_alive() }
-  // It never moves, and while it's down it keeps the size and the resin that it had.
+  claim every method {
+    (old self).is_alive() or (old self).was_felled() or not @is_alive()
+  }
+  claim every method except [strip] { @is_stripped() == (old self).is_stripped() }
+
+  // ### What stays the same
+  // It never moves, and where it came from never changes.
   claim every method { identical((@at, @stature), old (@at, @stature)) }
+  claim every method { @was_planted == old @was_planted }
+  // While it's down it keeps the size and the resin that it had.
   claim every method {
     if not (old self).is_alive() { identical((@growth, @resin), old (@growth, @resin)) }
   }
+
+  // ### Its resin
+  // Until beetles have drained it, it has the resin to pitch out the strongest of them.
+  claim if @resin.spent == 0 { @resin.units >= most_vigor }
+  // Resin is only ever spent on a beetle.
+  claim @resin.spent >= 0
+  claim every method except [receive] {
+    @resin.spent == old @resin.spent and @resin.made >= old @resin.made
+  }
+
+  // ### Its gallery
+  // Nothing ever breeds in a living tree.
+  claim @gallery is none or not @is_alive()
   // It keeps the one gallery, which only ever grows.
   claim every method {
     if old @gallery is some(was) {
@@ -81,12 +103,9 @@ pub type Tree {
   claim every method except [raise_brood] { @flown() == (old self).flown() }
   // Once it's stripped, nothing gets into it, is chewed in it or flies out of it, ever.
   claim every method {
-    if old @is_stripped { @is_stripped and identical(@gallery, old @gallery) }
+    if (old self).is_stripped() { @is_stripped() and identical(@gallery, old @gallery) }
   }
-  claim every method except [strip] { @is_stripped == old @is_stripped }
-  claim if @is_stripped { @fallen_for is not none }
-  claim if @is_stripped and @gallery is some(gallery) { gallery.is_still() }
-  claim @fallen_for is none or @dead_for is not none
+  claim if @is_stripped() and @gallery is some(gallery) { gallery.is_still() }
 
 pub fn Tree.new(
   id: Int,
@@ -116,36 +135,68 @@ fn capacity(growth: F32, moisture: F32) -> Units {
   (growth * mix(20, resin.most_units, moisture)).to_int_clamped(10, resin.most_units)
 }
 
-pub fn Tree.is_alive(self) -> Bool { @dead_for is none }
-
-// A tree that's been felled since still counts, until time passes.
-pub fn Tree.was_alive_at_last_tick(self) -> Bool { @is_alive() or (@was_felled and @dead_for == 0) }
-
-pub fn Tree.is_fallen(self) -> Bool { @fallen_for is not none }
-
-pub fn Tree.is_log(self) -> Bool { (@fallen_for else 0) >= time_to_fall }
-
 pub fn Tree.thirst(self) -> F32 { smoothstep(0.45, 0.12, @moisture) }
 
-pub fn Tree.has_rotted(self) -> Bool { (@fallen_for else 0) >= time_to_rot }
+// ## Its stage
+
+pub fn Tree.is_alive(self) -> Bool { @life is :living }
+
+// It's been felled, but no time has passed since.
+pub fn Tree.is_just_felled(self) -> Bool { @life is :just_felled }
+
+// Whether it was the axe that killed it.
+pub fn Tree.was_felled(self) -> Bool {
+  claim if result { not @is_alive() }
+
+  match @life {
+    :living | :overcome(_) => false
+    :just_felled => true
+    :fallen(fall) | :stripped(fall) => fall.killer == :axe
+  }
+}
+
+// This is true from the moment that it starts to fall.
+pub fn Tree.is_fallen(self) -> Bool {
+  claim if result { not @is_alive() } else { not @is_stripped() }
+
+  @life is :just_felled | :fallen(_) | :stripped(_)
+}
+
+pub fn Tree.is_log(self) -> Bool { @seconds_fallen() >= time_to_fall }
+
+pub fn Tree.is_stripped(self) -> Bool { @life is :stripped(_) }
+
+pub fn Tree.has_rotted(self) -> Bool { @seconds_fallen() >= time_to_rot }
+
+pub fn Tree.seconds_dead(self) -> F32 {
+  match @life {
+    :living | :just_felled => 0
+    :overcome(dead_for) => dead_for
+    :fallen(fall) | :stripped(fall) => fall.dead_for
+  }
+}
+
+pub fn Tree.seconds_fallen(self) -> F32 {
+  if @life is :fallen(fall) | :stripped(fall) { fall.fallen_for } else { 0 }
+}
 
 // ## Its shape
 
 pub fn Tree.height(self) -> F32 { @stature * mix(0.13, 1, @growth) * ground.scale_at(@at) }
 
 // A log is a little stouter than it stood, so that it's easier to touch.
-pub fn Tree.radius(self) -> F32 { @height() * mix(0.036, 0.052, @fall()) }
+pub fn Tree.radius(self) -> F32 { @height() * mix(0.036, 0.052, @descent()) }
 
 // How far it has fallen, from 0 to 1. It goes slowly at first, as a real tree does.
-fn Tree.fall(self) -> F32 { saturate((@fallen_for else 0) / time_to_fall).powi(3) }
+fn Tree.descent(self) -> F32 { saturate(@seconds_fallen() / time_to_fall).powi(3) }
 
 // How much of its crown has broken off as it lands, from 0 to 1.
 pub fn Tree.breakage(self) -> F32 {
-  smoothstep(time_to_fall * 0.95, time_to_fall * 1.4, @fallen_for else 0)
+  smoothstep(time_to_fall * 0.95, time_to_fall * 1.4, @seconds_fallen())
 }
 
 // Its angle from upright.
-pub fn Tree.tilt(self) -> F32 { @lean * @fall() }
+pub fn Tree.tilt(self) -> F32 { @lean * @descent() }
 
 // A place on the trunk. x goes from -1 to 1 across it, and y from 0 at its foot to 1 at its tip.
 pub fn Tree.place_on_trunk(self, spot: Vec2) -> Vec3 {
@@ -156,43 +207,52 @@ pub fn Tree.place_on_trunk(self, spot: Vec2) -> Vec3 {
   )
 }
 
-// ## Its life
+// ## From stage to stage
 
 pub fn Tree.water(edit self) { @moisture = 1 }
 
+// The axe. It brings down a dead tree too, but that's still one that beetles killed.
 pub fn Tree.fell(edit self) {
-  claim @was_felled == (old @was_felled or (old self).is_alive())
-  claim @was_alive_at_last_tick() == (old self).was_alive_at_last_tick()
+  claim @was_felled() == ((old self).was_felled() or (old self).is_alive())
+  claim not @is_alive() and @is_just_felled() == (old @life is :living | :just_felled)
 
-  if @is_alive() { @was_felled = true }
-  @dead_for = @dead_for else 0
-  @fallen_for = @fallen_for else 0
+  match @life {
+    :living => @life = :just_felled
+    :overcome(dead_for) => @life = toppled(dead_for)
+    :just_felled | :fallen(_) | :stripped(_) => {}
+  }
 }
+
+// A tree that beetles killed, as it starts to fall.
+fn toppled(dead_for: F32) -> Life { :fallen(Fall { killer: :beetles, dead_for, fallen_for: 0 }) }
 
 // It's too late once a beetle has got in, since nothing breeds in a living tree and no tunnel is
 // ever struck out. A stripped log has to stay closed to beetles for good.
-pub fn Tree.can_stand_up(self) -> Bool { @was_felled and @gallery is none and not @is_stripped }
+pub fn Tree.can_stand_up(self) -> Bool { @was_felled() and @gallery is none and not @is_stripped() }
 
 pub fn Tree.stand_up(edit self) {
   proved require @can_stand_up()
-  claim identical(self, Tree { ..old self, was_felled: false, dead_for: none, fallen_for: none })
+  claim identical(self, Tree { ..old self, life: :living })
 
-  (@was_felled, @dead_for, @fallen_for) = (false, none, none)
+  @life = :living
 }
 
 pub fn Tree.strip(edit self) -> Stripping {
-  claim (result == :stripped) == ((old self).is_log() and not old @is_stripped)
+  claim (result == :stripped) == ((old self).is_log() and not (old self).is_stripped())
   claim if result != :stripped { identical(self, old self) }
-  claim if result == :stripped { @is_stripped and @growing() == 0 }
+  claim if result == :stripped { @is_stripped() and @growing() == 0 }
   claim identical(@gallery?.tunnels, old @gallery?.tunnels)
 
   // It lies where it did, and rots at the usual time.
-  claim identical(self, Tree { ..old self, is_stripped: @is_stripped, gallery: @gallery })
+  claim identical(self, Tree { ..old self, life: @life, gallery: @gallery })
+  claim if result == :stripped {
+    old @life is :fallen(fall) and identical(@life, :stripped(fall))
+  }
 
   if not @is_log() { return :not_a_log }
-  if @is_stripped { return :already_stripped }
+  :fallen(fall) = @life else return :already_stripped
   if edit @gallery is some(gallery) { gallery.strip() }
-  @is_stripped = true
+  @life = :stripped(fall)
   :stripped
 }
 
@@ -200,20 +260,28 @@ pub fn Tree.strip(edit self) -> Stripping {
 pub fn Tree.age(edit self, seconds: F32, wetness: F32, is_watched: Bool) {
   // Neither age nor drought ever kills a tree, or costs it any resin.
   claim @is_alive() == (old self).is_alive() and @resin.units >= old @resin.units
-  claim if is_watched and (old self).is_log() { identical(@fallen_for, old @fallen_for) }
+  claim if is_watched and (old self).is_log() {
+    identical(@seconds_fallen(), (old self).seconds_fallen())
+  }
 
   @moisture += (min(wetness * @soil, 1) - @moisture) * seconds / 35
-  if @fallen_for is some(time) and (time < time_to_fall or not is_watched) {
-    @fallen_for = time + seconds
+  match @life {
+    :living => {
+      @growth = min(@growth + (0.4 + 2.4 * @moisture.powi(2)) * seconds / time_to_grow, 1)
+      @make_resin(seconds)
+    }
+    :just_felled => @life = :fallen(Fall { killer: :axe, dead_for: seconds, fallen_for: seconds })
+    :overcome(dead_for) if dead_for > time_to_topple => @life = toppled(dead_for + seconds)
+    :overcome(dead_for) => @life = :overcome(dead_for + seconds)
+    :fallen(fall) => @life = :fallen(fall.after(seconds, is_watched))
+    :stripped(fall) => @life = :stripped(fall.after(seconds, is_watched))
   }
+}
 
-  if @dead_for is some(time) {
-    @dead_for = time + seconds
-    if time > time_to_topple { @fell() }
-  } else {
-    @growth = min(@growth + (0.4 + 2.4 * @moisture.powi(2)) * seconds / time_to_grow, 1)
-    @make_resin(seconds)
-  }
+fn Fall.after(self, seconds: F32, is_watched: Bool) -> Fall {
+  goes_on = @fallen_for < time_to_fall or not is_watched
+  fallen_for = if goes_on { @fallen_for + seconds } else { @fallen_for }
+  Fall { ..self, dead_for: @dead_for + seconds, fallen_for }
 }
 
 // A thirsty tree makes a unit every few seconds, and a freshly watered one makes a dozen a second.
@@ -236,7 +304,7 @@ fn Tree.make_resin(edit self, seconds: F32) {
 
 // Whether a beetle would stop to consider it. The bark of a dead tree soon dries out.
 pub fn Tree.is_host(self) -> Bool {
-  @growth >= growth_to_host and (@dead_for else 0) < time_to_dry and not @is_stripped
+  @growth >= growth_to_host and @seconds_dead() < time_to_dry and not @is_stripped()
 }
 
 // The spot on the floor that its scent comes from.
@@ -251,11 +319,10 @@ pub fn Tree.growing(self) -> Int { @gallery?.growing() else 0 }
 // The scent that it gives off in a second. Freshly dead wood is inviting by itself. The mothers
 // inside call for a while too, but the more of them there are, the more they signal that it's full.
 pub fn Tree.odor(self) -> Odor {
-  claim if @is_stripped or @is_alive() { result == Odor {} }
+  claim if @is_stripped() or @is_alive() { result == Odor {} }
 
-  dead_for = @dead_for else return Odor {}
-  if not @is_host() { return Odor {} }
-  mothers = F32(@mothers())
+  if @is_alive() or not @is_host() { return Odor {} }
+  (dead_for, mothers) = (@seconds_dead(), F32(@mothers()))
   Odor {
     invitation: (400 + 90 * mothers) * smoothstep(time_to_dry, 5, dead_for),
     crowding: 170 * max(mothers - F32(roomy_crowd), 0) * smoothstep(time_to_dry + 10, 10, dead_for),
@@ -270,7 +337,7 @@ pub fn Tree.receive(edit self, tag: Int, vigor: Vigor, spot: Vec2, edit dice: Di
   claim @mothers() == (old self).mothers() + (if result == :settled { 1 } else { 0 })
   claim @is_host() == (old self).is_host() and identical(@heart(), (old self).heart())
 
-  if @is_stripped { return :no_room }
+  if @is_stripped() { return :no_room }
   if @is_alive() and @resin.resist(vigor) == :pitched_out {
     if @pitch_tubes.size >= most_pitch_tubes { _ = @pitch_tubes.remove(0) }
     @pitch_tubes.push(spot)
@@ -278,7 +345,7 @@ pub fn Tree.receive(edit self, tag: Int, vigor: Vigor, spot: Vec2, edit dice: Di
     return :pitched_out
   }
 
-  @dead_for = @dead_for else 0
+  if @is_alive() { @life = :overcome(0) }
   var gallery = @gallery.take() else Gallery()
   has_room = gallery.enter(tag, edit dice)
   @gallery = gallery

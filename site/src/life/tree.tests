@@ -34,7 +34,23 @@ test "a killed tree dries out, and topples by itself" {
   expect not tree.is_host() and not tree.is_fallen() and tree.odor() == Odor {}
 
   for _ in 0..30 { tree.age(1, 0.5, false) }
-  expect tree.is_fallen()
+  expect tree.is_fallen() and not tree.was_felled()
+}
+
+test "a felled tree is only just felled until time passes, and a dead one never is" {
+  var dice = Dice(1), tree = grown_tree(edit dice), dead = grown_tree(edit dice)
+  for _ in 0..2 {
+    tree.fell()
+    expect tree.life == :just_felled
+  }
+
+  tree.age(1, 0.5, false)
+  expect tree.life == :fallen(Fall { killer: :axe, dead_for: 1, fallen_for: 1 })
+
+  while dead.is_alive() { _ = attack(edit dead, edit dice) }
+  dead.age(5, 0.5, false)
+  dead.fell()
+  expect dead.life == :fallen(Fall { killer: :beetles, dead_for: 5, fallen_for: 0 })
 }
 
 test "a sapling is of no interest to beetles" {

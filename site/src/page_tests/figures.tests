@@ -13,7 +13,7 @@ test "the page counts the trees and beetles, and tells of the tree under the poi
   set_time_limit(480s)
   (tab, world) = (open_forest(), twin())
   (trees, beetles) = (world.forest.stand.trees.values(), world.forest.swarm.beetles)
-  living = trees.filter(tree => tree.dead_for is none)
+  living = trees.filter(tree => tree.life is :living)
   expect living.size < trees.size
   expect tab.texts(css(".tally span"))
     == ["{living.size} trees", "{beetles.size.with_commas()} beetles", "Fair"]

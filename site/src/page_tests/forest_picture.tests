@@ -17,7 +17,7 @@ test "the first screen has a warm sky, brown trunks, green and dying crowns, and
   tree = left_spruce(world)
   dying = world.forest.stand.trees.values()
       .filter(one => not one.is_fallen())
-      .max_by(one => one.dead_for else 0)
+      .max_by(one => one.seconds_dead())
     else panic("there are trees")
   stone = world.plants
       .filter(plant => plant.kind == :stone and plant.foot.y > 84)

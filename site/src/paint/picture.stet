@@ -24,7 +24,7 @@ pub fn draw(world: World, canvas: HTMLCanvasElement) {
       tree = world.forest.stand.trees[peel.tree]
       log = Engraving {
         plate,
-        is_stripped: tree.is_stripped,
+        is_stripped: tree.is_stripped(),
         opening: peel.opening(),
         opacity: min(peel.lift() * 12, 1),
         seed: F32(peel.tree % 50),

@@ -17,7 +17,7 @@ pub fn Bead.of(tree: Tree, spot: Vec2) -> Bead {
   Bead {
     at: ground.to_picture(tree.place_on_trunk(spot)),
     radius: tree.height() * 0.0075,
-    freshness: smoothstep(bead_seconds, 0, tree.dead_for else 0),
+    freshness: smoothstep(bead_seconds, 0, tree.seconds_dead()),
   }
 }
 

@@ -70,7 +70,7 @@ fn Scene.add_tree(edit self, tree: Tree, borers: [Insect], is_picked: Bool) {
   @spruces.push(spruce)
   @figures.push((spruce.foot.y, :spruce(spruce)))
   @add_plants(fireweed_by(tree))
-  if (tree.dead_for else 0) < bead_seconds and not tree.is_stripped {
+  if tree.seconds_dead() < bead_seconds and not tree.is_stripped() {
     for spot in tree.pitch_tubes { @figures.push((spruce.foot.y, :bead(Bead.of(tree, spot)))) }
   }
 

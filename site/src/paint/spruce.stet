@@ -33,10 +33,10 @@ pub fn Spruce.of(tree: Tree, is_picked: Bool) -> Spruce {
     tilt: tree.tilt(),
     growth: tree.growth,
     thirst: tree.thirst(),
-    wilt: saturate((tree.dead_for else 0) / time_to_topple),
+    wilt: saturate(tree.seconds_dead() / time_to_topple),
     down: tree.breakage(),
-    rot: (tree.fallen_for else 0) / time_to_rot,
-    is_stripped: tree.is_stripped,
+    rot: tree.seconds_fallen() / time_to_rot,
+    is_stripped: tree.is_stripped(),
     seed: fract(F32(tree.id % 1000) * 0.618) * 50,
     brightness: if is_picked { 1.7 } else { 1 },
   }

@@ -31,7 +31,7 @@ pub fn scatter() -> List<Plant> {
 
 // They come up as a log mosses over, and go when it does.
 pub fn fireweed_by(tree: Tree) -> List<Plant> {
-  rot = (tree.fallen_for else 0) / time_to_rot
+  rot = tree.seconds_fallen() / time_to_rot
   if rot < 0.2 { return [] }
   List.filled_by(6, k => {
     seed = random(tree.id * 16 + k)
