@@ -35,6 +35,10 @@ pub type Forest {
   claim every method except [strip] { @stand.has_the_stripped_of(old @stand) }
   // The last felling is in the past.
   claim @ticks >= 0 and (if @last_felling is some(felling) { 0 <= felling.ticks <= @ticks })
+  // Its tree is just felled for exactly as long as the forest's clock hasn't moved.
+  claim if @last_felling is some(felling) {
+    @stand.has_just_felled(felling.tree) == (felling.ticks == @ticks)
+  }
   // Only a felling offers an undo, and nothing but that, undoing or planting forgets the last one.
   claim every method except [fell] { @last_felling is none or @last_felling == old @last_felling }
   claim every method except [fell, undo_felling, plant] { @last_felling == old @last_felling }
@@ -56,7 +60,9 @@ pub fn Forest.new(seed: u32) -> Forest {
   forest
 }
 
-pub fn Forest.time(self) -> F32 { F32(@ticks) * tick }
+fn time_of(ticks: Int) -> F32 { F32(ticks) * tick }
+
+pub fn Forest.time(self) -> F32 { time_of(@ticks) }
 
 pub fn Forest.weather(self) -> Weather { Weather.at(@time()) }
 
@@ -72,7 +78,7 @@ pub fn Forest.plant(edit self, at: Vec2) -> Planting {
   // A felling that's undone before any time has passed must leave no trace, and a seedling that
   // only had room because of it would be one.
   takes_its_room = @last_felling is some(felling)
-    and felling.ticks == @ticks
+    and @stand.has_just_felled(felling.tree)
     and @stand.would_crowd(felling.tree, at)
   planting = @stand.plant(at, edit @dice)
   if planting == :planted and takes_its_room { @last_felling = none }
@@ -189,7 +195,7 @@ pub fn Forest.step(edit self, watched: Int? = none) {
   claim if watched is some(id) and old @stand.has_log(id) { @stand.has_log(id) }
 
   @ticks += 1
-  weather = @weather()
+  weather = Weather.at(time_of(@ticks))
   @stand.step(tick, weather, watched, edit @dice)
   @raise_broods()
   @air.step(tick, weather)

@@ -32,6 +32,10 @@ pub spec fn Stand.has_stripped(self, id: Int) -> Bool {
   @trees.get(id) is some(tree) and tree.is_stripped()
 }
 
+pub fn Stand.has_just_felled(self, id: Int) -> Bool {
+  @trees.get(id) is some(tree) and tree.is_just_felled()
+}
+
 // The trees that are here now are stripped only if they were then, and those are the same inside.
 pub spec fn Stand.has_the_stripped_of(self, earlier: Stand) -> Bool {
   every id, tree in @trees {
@@ -134,9 +138,12 @@ pub fn Stand.step(edit self, seconds: F32, weather: Weather, watched: Int?, edit
   claim if (old self).is_tidy() { @is_tidy() }
   claim if watched is some(id) and (old self).is_tidy() and (old self).has_log(id) { @has_log(id) }
   claim if (old self).is_tidy() { @has_the_stripped_of(old self) }
+  claim every id: Int { not @has_just_felled(id) }
 
   drinkers = @drinkers()
   for id, edit tree in @trees {
+    invariant every other, one in @trees { _rest.has(other) or not one.is_just_felled() }
+
     tree.age(seconds, weather.wetness() * water_share(tree.at, drinkers), watched == id)
   }
 

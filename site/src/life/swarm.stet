@@ -118,8 +118,10 @@ pub fn Swarm.step(edit self, edit stand: Stand, edit air: Air, wind: Vec2, edit 
   // A beetle is counted as settled exactly when some tree gains a mother.
   claim @settled - old @settled == stand.mothers() - (old stand).mothers()
 
-  // A log stays a log.
+  // A log stays a log, and no tree is felled or rots.
+  claim if (old stand).is_tidy() { stand.is_tidy() }
   claim every id: Int { stand.has_log(id) == (old stand).has_log(id) }
+  claim every id: Int { stand.has_just_felled(id) == (old stand).has_just_felled(id) }
 
   // It changes nothing in a stripped log, and lands no beetle on one.
   claim stand.has_the_stripped_of(old stand)

@@ -141,7 +141,8 @@ pub fn Tree.thirst(self) -> F32 { smoothstep(0.45, 0.12, @moisture) }
 
 pub fn Tree.is_alive(self) -> Bool { @life is :living }
 
-// It's been felled, but no time has passed since.
+// It's been felled, but no time has passed since. A felling that's undone now must leave no trace,
+// so `spot_to_water` and `Forest.plant` both ask this.
 pub fn Tree.is_just_felled(self) -> Bool { @life is :just_felled }
 
 // Whether it was the axe that killed it.
