@@ -2,20 +2,20 @@
 import browser
 import gpu
 import graphics
-import page
 import shading { vec2 }
 import widgets/toasts
 import widgets/tooltips
 import ./chart { Chart }
 import ./controls
 import ./guide { Guide }
+import ./late_click
 import ./paint/picture
 import ./panels { LogCaption, Masthead, TreeCard }
 import ./record { Counts }
 import ./record_panel { RecordPanel }
 import ./report { Report }
 import ./toolbar { Toolbar }
-import ./world { World }
+import ./world { Request, World }
 
 var screen: HTMLCanvasElement? = none
 var has_gpu: Bool? = none
@@ -51,25 +51,33 @@ task play {
     requests = controls.take_requests()
     if @has_gpu != true { continue }
 
-    graphics.resize_to_display(canvas, most_pixels: 3_000_000)
-    world.camera.resize(vec2(F32(canvas.client_width), F32(canvas.client_height)))
-    for request in requests {
-      if world.handle(request) is some(refusal) { toasts.show(refusal.text, duration: 2.5s) }
-    }
-
+    fit_to_window(edit world, canvas)
+    handle_requests(edit world, requests)
     world.advance(seconds, controls.speed.factor)
     picture.draw(world, canvas)
-    fresh = Report.of(world)
+    update_panels(world)
+  }
+}
 
-    // The button is still drawn, so this is the last chance to see where it is.
-    is_offer_over = @report?.can_undo == true and not fresh.can_undo
-    if is_offer_over and page.rect(".undo") is some(place) { controls.vacate(place) }
-    @report = fresh
-    @record_shown = if controls.shows_record {
-      (world.record.counts(world.forest), Chart.of(world.record, world.forest))
-    } else {
-      none
-    }
+fn fit_to_window(edit world: World, canvas: HTMLCanvasElement) {
+  graphics.resize_to_display(canvas, most_pixels: 3_000_000)
+  world.camera.resize(vec2(F32(canvas.client_width), F32(canvas.client_height)))
+}
+
+fn handle_requests(edit world: World, requests: [Request]) {
+  for request in requests {
+    if world.handle(request) is some(refusal) { toasts.show(refusal.text, duration: 2.5s) }
+  }
+}
+
+fn update_panels(world: World) {
+  fresh = Report.of(world)
+  late_click.watch_button(fresh.can_undo)
+  @report = fresh
+  @record_shown = if controls.shows_record {
+    (world.record.counts(world.forest), Chart.of(world.record, world.forest))
+  } else {
+    none
   }
 }
 
@@ -80,10 +88,10 @@ view Page() {
       aria-label="A spruce forest at dusk, where swarms of bark beetles follow amber and blue scents."
       class.over-log={@report?.tree?.condition is some(:log | :stripped)}
       on.mount={@screen = element}
-      on.pointerdown={controls.press(event)}
-      on.pointermove={controls.move(event)}
-      on.pointerup={controls.lift(event)}
-      on.pointercancel={controls.cancel(event)}
+      on.pointerdown={controls.use_pointer(:press, event)}
+      on.pointermove={controls.use_pointer(:move, event)}
+      on.pointerup={controls.use_pointer(:lift, event)}
+      on.pointercancel={controls.use_pointer(:cancel, event)}
       on.wheel={controls.turn_wheel(event)}
     ></canvas>
     if @has_gpu == false {

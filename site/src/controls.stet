@@ -1,8 +1,8 @@
 // What the viewer has chosen, and what they've asked of the world since its last frame.
-import page { Rect }
 import shading { Vec2, vec2 }
 import extra/gestures { Motion }
 import widgets/shortcuts { Command }
+import ./late_click { Phase }
 import ./tools { Speed, Tool }
 import ./world { Request }
 
@@ -26,10 +26,6 @@ const sight_step: F32 = 10
 var listener = shortcuts.Listener()
 var requests: List<Request> = []
 var pointers = gestures.Pointers.new()
-
-// The places that a button has just left, and whether the pointer was pressed in one of them.
-var vacated: List<Rect> = []
-var is_late_press = false
 
 pub fn choose_tool(chosen: Tool) { @tool = chosen }
 
@@ -119,48 +115,20 @@ pub fn take_requests() -> List<Request> { replace(edit @requests, []) }
 
 fn pixel_of(event: PointerEvent) -> Vec2 { vec2(F32(event.x), F32(event.y)) }
 
-fn point(event: PointerEvent) {
-  if @is_late_press { return }
-  @sight = none
-  ask(:point(pixel_of(event)))
-}
+// A late click neither points nor touches, but it can still drag or pinch.
+pub fn use_pointer(phase: Phase, event: PointerEvent) {
+  is_late = late_click.catches(phase, event)
+  if phase is :press | :move and not is_late {
+    @sight = none
+    ask(:point(pixel_of(event)))
+  }
 
-// For a second after a button has gone, a click or a tap in its place was still meant for it.
-pub action vacate(place: Rect) {
-  overlap if running
-
-  @vacated.push(place)
-  await sleep(1s)
-  _ = @vacated.remove(0)
-}
-
-fn is_on_vacated(event: PointerEvent) -> Bool {
-  @vacated.any(place => {
-    place.x <= event.client_x <= place.x + place.width
-      and place.y <= event.client_y <= place.y + place.height
-  })
-}
-
-// A late press can still begin a drag or a pinch.
-pub fn press(event: PointerEvent) {
-  @is_late_press = event.button == 0 and is_on_vacated(event)
-  point(event)
-  if event.button == 0 { @pointers.press(event) }
-}
-
-pub fn move(event: PointerEvent) {
-  point(event)
-  if @pointers.move(event) is some(motion) { follow(motion) }
-}
-
-pub fn lift(event: PointerEvent) {
-  is_late = replace(edit @is_late_press, false) or is_on_vacated(event)
-  if @pointers.lift(event) and not is_late { ask(:touch(pixel_of(event), @tool)) }
-}
-
-pub fn cancel(event: PointerEvent) {
-  @is_late_press = false
-  @pointers.cancel(event)
+  match phase {
+    :press => if event.button == 0 { @pointers.press(event) }
+    :move => if @pointers.move(event) is some(motion) { follow(motion) }
+    :lift => if @pointers.lift(event) and not is_late { ask(:touch(pixel_of(event), @tool)) }
+    :cancel => @pointers.cancel(event)
+  }
 }
 
 pub fn turn_wheel(event: PointerEvent) {
