@@ -240,6 +240,8 @@ fn bore(
 
   claim stand.mothers() == (old stand).mothers() + (if result == :settles { 1 } else { 0 })
   claim beetle.tag == old beetle.tag
+  claim every id: Int { stand.has_log(id) == (old stand).has_log(id) }
+  claim every id: Int { stand.has_just_felled(id) == (old stand).has_just_felled(id) }
   claim every id, was in (old stand).trees {
     stand.trees.get(id) is some(tree)
       and tree.is_host() == was.is_host()

@@ -337,6 +337,7 @@ pub fn Tree.receive(edit self, tag: Int, vigor: Vigor, spot: Vec2, edit dice: Di
   claim if result == :pitched_out { @resin.units == old @resin.units - vigor }
   claim @mothers() == (old self).mothers() + (if result == :settled { 1 } else { 0 })
   claim @is_host() == (old self).is_host() and identical(@heart(), (old self).heart())
+  claim identical(@seconds_fallen(), (old self).seconds_fallen())
 
   if @is_stripped() { return :no_room }
   if @is_alive() and @resin.resist(vigor) == :pitched_out {
