@@ -1,4 +1,4 @@
-fn pass(edit stand: Stand, seconds: Int, weather: Weather = Weather {}, watched: Int? = none) {
+fn age_stand(edit stand: Stand, seconds: Int, weather: Weather = Weather {}, watched: Int? = none) {
   var dice = Dice(1)
   for _ in 0..seconds * 4 { stand.step(0.25, weather, watched, edit dice) }
 }
@@ -17,7 +17,7 @@ test "watering makes the trees within reach grow faster and hold more resin" {
   near = stand.add(vec2(50, 50), 0.6, edit dice)
   far = stand.add(vec2(75, 50), 0.6, edit same_dice)
   stand.water(vec2(60, 50))
-  pass(edit stand, 10)
+  age_stand(edit stand, 10)
   expect stand.trees[near].growth > stand.trees[far].growth + 0.05
   expect stand.trees[near].resin.units > stand.trees[far].resin.units + 20
 }
@@ -26,8 +26,8 @@ test "a drought slows the resin" {
   var fair = Stand.empty(), dice = Dice(1)
   id = fair.add(vec2(50, 50), 0.3, edit dice)
   var dry = copy fair
-  pass(edit fair, 80)
-  pass(edit dry, 80, weather: Weather { drought: 1 })
+  age_stand(edit fair, 80)
+  age_stand(edit dry, 80, weather: Weather { drought: 1 })
   expect dry.trees[id].resin.units < fair.trees[id].resin.units * 2 / 3
 }
 
@@ -41,7 +41,7 @@ test "ten minutes of drought parch a stand that's planted full, and kill none of
   }
 
   ids = stand.trees.keys()
-  pass(edit stand, 600, weather: Weather { drought: 1 })
+  age_stand(edit stand, 600, weather: Weather { drought: 1 })
   expect ids.size > 200 and stand.trees.keys() == ids
   expect stand.trees.count((_, tree) => tree.thirst() == 1) > ids.size * 9 / 10
   expect stand.trees.all((_, tree) => tree.is_alive())
@@ -51,15 +51,15 @@ test "a felled tree lies down and rots away, but not while it's being watched" {
   var stand = Stand.empty(), dice = Dice(1)
   id = stand.add(vec2(50, 50), 1, edit dice)
   stand.fell(id)
-  pass(edit stand, 200, watched: id)
+  age_stand(edit stand, 200, watched: id)
   expect stand.trees[id].tilt().abs() > 1.3 and not stand.trees[id].is_alive()
 
-  pass(edit stand, 120)
+  age_stand(edit stand, 120)
   expect not stand.trees.has(id)
 }
 
 test "bare ground seeds itself" {
   var stand = Stand.empty()
-  pass(edit stand, 150)
+  age_stand(edit stand, 150)
   expect stand.trees.size > 50
 }
